@@ -1,0 +1,79 @@
+// Cover dates. Each one is a span of days, however it's worded, so any two can be compared.
+import time { Date, Month, YearMonth }
+
+pub data Span { first: Date, last: Date } where first.day_number() <= last.day_number()
+
+pub fn Span.of(first: Date, last: Date) -> Span? {
+  if first.day_number() <= last.day_number() { Span { first, last } } else { none }
+}
+
+pub fn Span.of_day(day: Date) -> Span { Span { first: day, last: day } }
+
+// Whether the two have a day in common.
+pub fn Span.overlaps(self, other: Span) -> Bool {
+  @first.day_number() <= other.last.day_number() and other.first.day_number() <= @last.day_number()
+}
+
+pub fn Span.contains(self, other: Span) -> Bool {
+  @first.day_number() <= other.first.day_number() and other.last.day_number() <= @last.day_number()
+}
+
+pub fn Span.is_before(self, other: Span) -> Bool { @last.day_number() < other.first.day_number() }
+
+// Months that come round every year. They cross New Year if `last` is less than `first`.
+pub data Months { first: Month, last: Month }
+
+pub const whole_year = Months { first: 1, last: 12 }
+
+pub fn Months.crosses_new_year(self) -> Bool { @last < @first }
+
+// Returns the days of these months when they start in `year`, or none past the calendar's ends.
+pub fn Months.starting_in(self, year: Int) -> Span? {
+  first = try Date.of(year, @first, 1)
+  last = try Date.of(if @crosses_new_year() { first.year + 1 } else { first.year }, @last, 1)
+  Span.of(first, last.year_month().last_day())
+}
+
+pub table Season | word: Str {
+  spring         | "Spring"
+  summer         | "Summer"
+  fall           | "Fall"
+  winter         | "Winter"
+}
+
+// How a cover gives its date.
+pub type Wording = days | months | seasons(Season, Season) | years
+
+pub data Cover { span: Span, wording: Wording }
+
+pub Cover is Shown {
+  fn text(self) -> Text {
+    Span { first, last } = @span
+    match @wording {
+      :days => range_text(day_text(first), day_text(last))
+      :months => periods_text(month_name(first.month), month_name(last.month), @span)
+      :seasons(opening, closing) => periods_text(opening.word, closing.word, @span)
+      :years => range_text(year_text(first), year_text(last))
+    }
+  }
+}
+
+fn periods_text(opening: Str, closing: Str, span: Span) -> Text {
+  first_year = year_text(span.first)
+  last_year = year_text(span.last)
+  if opening == closing or first_year == last_year {
+    "{range_text(opening, closing)} {range_text(first_year, last_year)}"
+  } else {
+    "{opening} {first_year}/{closing} {last_year}"
+  }
+}
+
+fn range_text(first: Str, last: Str) -> Text {
+  if first == last { first } else { "{first}/{last}" }
+}
+
+fn day_text(day: Date) -> Text { "{day.day} {month_name(day.month)} {year_text(day)}" }
+
+fn year_text(day: Date) -> Text { day.year.zero_pad(4) }
+
+fn month_name(month: Month) -> Str { time.month_names[month - 1].first_bytes(3) }
