@@ -1,5 +1,5 @@
 // Cover dates. Each one is a span of days, however it's worded, so any two can be compared.
-import time { Date, Month, YearMonth }
+import time { Date, Month }
 
 pub data Span { first: Date, last: Date } where first.day_number() <= last.day_number()
 
@@ -43,6 +43,16 @@ pub table Season | word: Str {
 
 // How a cover gives its date.
 pub type Wording = days | months | seasons(Season, Season) | years
+
+// The wording of a date that runs from one worded like this to one worded like `last`.
+pub fn Wording.through(self, last: Wording) -> Wording {
+  match (self, last) {
+    (:seasons(opening, _), :seasons(_, closing)) => :seasons(opening, closing)
+    (:years, :years) => :years
+    (:days, _) | (_, :days) => :days
+    else => :months
+  }
+}
 
 pub data Cover { span: Span, wording: Wording }
 

@@ -1,0 +1,122 @@
+// A title's publishing year: which issues come out, and which of them start a volume.
+import time { Month }
+import ./cover { Cover, Months, Wording, whole_year }
+import ./dates { Period, Seasons }
+
+// How many issue numbers one issue takes. It's more than one for a combined issue.
+type Width = Int where 1 <= it
+
+// An issue that the calendar calls for, before it's numbered.
+pub data Planned { cover: Cover, width: Width, opens_volume: Bool }
+
+type Slot { months: Months, wording: Wording, width: Width, opens_volume: Bool }
+
+// The publishing year starts with the first slot, in whatever month that is.
+pub type Calendar { slots: List<Slot> = [], months_used: Int = 0 }
+
+pub type Problem = no_issues | unknown_issue(Text) | out_of_order(Text)
+
+pub fn Problem.message(self) -> Text {
+  match self {
+    :no_issues => "a volume needs its issues, as in: volume Oct-Jun Jul+Aug Sep"
+    :unknown_issue(word) =>
+      "can't read the issue '{word}': write Mar, Jan-Jun, Jan/Feb, Jul+Aug, Summer*3 or Year"
+    :out_of_order(word) =>
+      "'{word}' is out of order or overlaps another issue: a pattern goes round the year once"
+  }
+}
+
+pub fn Calendar.new() -> Calendar { Calendar {} }
+
+pub fn Calendar.is_empty(self) -> Bool { @slots.is_empty() }
+
+// Adds the year's next volume, given the words for its issues.
+pub fn Calendar.add_volume(edit self, words: [Str], seasons: Seasons) {
+  if words.is_empty() { fail Problem.no_issues }
+
+  opening = @slots.size
+  for word in words {
+    issues = read_issues(word, seasons) else fail Problem.unknown_issue(word)
+    for parts in issues { @add_issue(parts, word) }
+  }
+
+  @slots[opening].opens_volume = true
+}
+
+fn Calendar.add_issue(edit self, parts: [Slot], word: Str) {
+  opening = parts[0]
+  closing = parts[parts.size - 1]
+  first_month = (@slots.first() else opening).months.first
+  for part in parts {
+    start = (part.months.first - first_month).floor_mod(12)
+    end = start + month_count(part.months)
+    if start < @months_used or end > 12 { fail Problem.out_of_order(word) }
+    @months_used = end
+  }
+
+  @slots.push(Slot {
+    months: Months { first: opening.months.first, last: closing.months.last },
+    wording: opening.wording.through(closing.wording),
+    width: parts.sum(part => part.width),
+    opens_volume: false,
+  })
+}
+
+fn month_count(months: Months) -> Int { (months.last - months.first).floor_mod(12) + 1 }
+
+// Returns the issues that a word stands for, each as the parts that are combined in it.
+fn read_issues(word: Str, seasons: Seasons) -> List<List<Slot>>? {
+  if word.cut('-') is (from, some(to)) {
+    (some(:month(first)), some(:month(last))) =
+      (Period.read(from), Period.read(to)) else return none
+    return List.filled_by(month_count(Months { first, last }), n => [
+      monthly((first - 1 + n) % 12 + 1),
+    ])
+  }
+
+  var parts = List<Slot>()
+  for part in word.split('+') { parts.push(try read_part(part, seasons)) }
+  [parts]
+}
+
+fn monthly(month: Month) -> Slot {
+  Slot {
+    months: Months { first: month, last: month },
+    wording: :months,
+    width: 1,
+    opens_volume: false,
+  }
+}
+
+// Reads Mar, Jan/Feb, Summer or Year, with an optional count of numbers as in Summer*3.
+fn read_part(text: Str, seasons: Seasons) -> Slot? {
+  (name, count) = text.cut('*')
+  width = try Width.of(try (count else "1").parse_digits_max(10, 999))
+  if name.equals_no_case_ascii("year") {
+    return Slot { months: whole_year, wording: :years, width, opens_volume: false }
+  }
+
+  (from, to) = name.cut('/')
+  opening = try Period.read(from)
+  closing = try Period.read(to else from)
+  wording: Wording = match (opening, closing) {
+    (:season(first), :season(last)) => :seasons(first, last)
+    else => :months
+  }
+
+  Slot { months: seasons.between(opening, closing), wording, width, opens_volume: false }
+}
+
+// The issues of the publishing year that starts in `year`, in order. It leaves out any whose dates
+// fall outside the years 0 to 9999.
+pub fn Calendar.plan(self, year: Int) -> List<Planned> {
+  var planned = List<Planned>()
+  for slot in @slots {
+    is_next_year = slot.months.first < @slots[0].months.first
+    span = slot.months.starting_in(if is_next_year { year + 1 } else { year }) else continue
+    cover = Cover { span, wording: slot.wording }
+    planned.push(Planned { cover, width: slot.width, opens_volume: slot.opens_volume })
+  }
+
+  planned
+}
