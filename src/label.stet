@@ -1,0 +1,49 @@
+// Volume and issue numbers, written as 12(3), or 12(7/8) for a combined issue.
+
+// A title's numbers are counted up from one of these, so the limit keeps them from overflowing.
+const max_number = 999_999_999
+
+pub fn read_number(text: Str) -> Int? { text.trim().parse_digits_max(10, max_number) }
+
+// One issue, which covers the numbers from `first` to `last` of its volume.
+pub data Label { volume: Int, first: Int, last: Int } where first <= last
+
+pub Label is Ordered
+
+pub Label is Shown {
+  fn text(self) -> Text { "{@volume}({@numbers_text()})" }
+}
+
+pub fn Label.numbers_text(self) -> Text {
+  if @first == @last { "{@first}" } else { "{@first}/{@last}" }
+}
+
+// Reads 12(3) or 12(7/8).
+pub fn Label.read(text: Str) -> Label? {
+  (volume, rest) = text.trim().cut('(')
+  Label.of_volume(try read_number(volume), try (try rest).strip_suffix(")"))
+}
+
+// Reads an issue's numbers, such as 3, 7/8 or 6/7/8. With just two, it covers those between them.
+pub fn Label.of_volume(volume: Int, text: Str) -> Label? {
+  var numbers = List<Int>()
+  for part in text.split('/') { numbers.push(try read_number(part)) }
+
+  first = try numbers.first()
+  last = try numbers.last()
+  skips_one = numbers.size > 2 and numbers != List.filled_by(numbers.size, at => first + at)
+  if first > last or skips_one { none } else { Label { volume, first, last } }
+}
+
+pub fn Label.covers(self, volume: Int, number: Int) -> Bool {
+  @volume == volume and @first <= number <= @last
+}
+
+pub fn Label.contains(self, other: Label) -> Bool {
+  @volume == other.volume and @first <= other.first and other.last <= @last
+}
+
+// Whether all of its numbers come before all of the other's.
+pub fn Label.is_before(self, other: Label) -> Bool {
+  @volume < other.volume or (@volume == other.volume and @last < other.first)
+}

@@ -1,0 +1,86 @@
+// The expected run: every issue that a title's patterns predict.
+import time { Date }
+import ./calendar { Planned }
+import ./cover { Cover, Span }
+import ./label { Label }
+import ./title { Pattern, Title }
+
+pub data Issue { label: Label, cover: Cover }
+
+pub Issue is Shown {
+  fn text(self) -> Text { "{@label} {@cover}" }
+}
+
+fn Issue.is_before(self, later: Issue) -> Bool {
+  @label.is_before(later.label) and @cover.span.is_before(later.cover.span)
+}
+
+pub type Run { pub readonly issues: List<Issue> = [] }
+  // Numbers and dates only go forward, so no number and no day belongs to two issues.
+  claim every j in 0..@issues.size {
+    every i in 0..j { @issues[i].is_before(@issues[j]) }
+  }
+
+// A change of pattern would take the numbers or the dates backward.
+pub data Conflict { earlier: Issue, later: Issue }
+
+// A title that's still published has no last issue, so a prediction stops once it has passed both
+// this year and this volume.
+pub data Horizon { year: Int, volume: Int = 0 }
+
+const last_year = 9999
+
+pub const whole_calendar = Horizon { year: last_year }
+
+pub fn predict(title: Title, horizon: Horizon) -> Run {
+  var run = Run {}
+  for at, pattern in title.patterns {
+    run.follow(title, pattern, title.patterns.get(at + 1)?.start, horizon)
+  }
+
+  run
+}
+
+// Adds a pattern's issues, up to the start of the next pattern if there's one.
+fn Run.follow(edit self, title: Title, pattern: Pattern, next_start: Date?, horizon: Horizon) {
+  var previous: Label? = none
+
+  // The publishing year that holds the pattern's start may have begun in the year before.
+  for year in pattern.start.year - 1..=last_year {
+    for planned in pattern.calendar.plan(year) {
+      day = planned.cover.span.first
+      if day < pattern.start { continue }
+      if next_start is some(end) and day >= end { return }
+      if title.ceased is some(end) and day > end { return }
+
+      label = next_label(pattern, previous, planned)
+
+      // Every pattern gets its first issue, so that a conflict shows whatever the horizon is.
+      is_past_horizon = day.year > horizon.year and label.volume > horizon.volume
+      if is_past_horizon and next_start is none and previous is not none { return }
+
+      @add(Issue { label, cover: planned.cover }, title.suspensions)
+      previous = label
+    }
+  }
+}
+
+fn next_label(pattern: Pattern, previous: Label?, planned: Planned) -> Label {
+  (volume, first) = match previous {
+    none => (pattern.volume, pattern.number)
+    some(label) if not planned.opens_volume => (label.volume, label.last + 1)
+    some(label) => (label.volume + 1, if pattern.is_continuous { label.last + 1 } else { 1 })
+  }
+
+  Label { volume, first, last: first + planned.width - 1 }
+}
+
+// An issue that's wholly inside a suspension was never published, so a later pattern may use its
+// numbers. One that's only partly inside may have been, so it stays.
+fn Run.add(edit self, issue: Issue, suspensions: [Span]) {
+  if @issues.last() is some(earlier) and not earlier.is_before(issue) {
+    fail Conflict { earlier, later: issue }
+  }
+
+  if not suspensions.any(span => span.contains(issue.cover.span)) { @issues.push(issue) }
+}

@@ -1,0 +1,22 @@
+// What staff know about a journal: its patterns over time, and when it didn't publish.
+import time { Date }
+import ./calendar { Calendar }
+import ./cover { Span }
+import ./dates { Seasons }
+
+// A pattern applies from `start` until the next one starts.
+pub data Pattern {
+  start: Date,
+  volume: Int,  // of its first issue
+  number: Int,  // likewise
+  calendar: Calendar,
+  is_continuous: Bool = false,  // Issue numbers don't go back to 1 with each volume.
+}
+
+pub data Title {
+  name: Text,
+  patterns: List<Pattern> = [],  // oldest first
+  suspensions: List<Span> = [],
+  ceased: Date? = none,  // No issue starts after this day.
+  seasons: Seasons = dates.usual_seasons,
+}
