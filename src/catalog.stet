@@ -1,0 +1,179 @@
+// The patterns file, which describes each title. README.md gives its format.
+import time { Date }
+import unicode
+import ./calendar { Calendar }
+import ./cover { Span }
+import ./dates { Period }
+import ./label { Label }
+import ./run { Horizon }
+import ./title { Pattern, Title }
+
+pub type Catalog { by_name: Map<Text, Title> }
+
+// Case doesn't matter in a title's name.
+pub fn Catalog.find(self, name: Str) -> read Title? { @by_name.get(unicode.name_key(name)) }
+
+pub fn Catalog.titles(self) -> List<Title> { @by_name.values() }
+
+// A mistake in an input file.
+pub data BadLine { line: Int, message: Text }
+
+data Line { number: Int, keyword: Text, rest: Text }
+
+fn Line.mistake(self, message: Str) -> BadLine { BadLine { line: @number, message } }
+
+pub fn read(text: Str) -> Catalog {
+  var by_name = Map<Text, Title>()
+  for lines in sections(meaningful_lines(text), "title") {
+    title = read_title(lines)
+    key = unicode.name_key(title.name)
+    if by_name.has(key) { fail lines[0].mistake("'{title.name}' is described twice") }
+    by_name[key] = title
+  }
+
+  Catalog { by_name }
+}
+
+fn meaningful_lines(text: Str) -> List<Line> {
+  var lines = List<Line>()
+  for at, line in text.trim_prefix("\u{feff}").lines() {
+    keyword = line.words().first() else continue
+    if keyword.starts_with("#") { continue }
+    lines.push(Line { number: at + 1, keyword, rest: line.trim().trim_prefix(keyword).trim() })
+  }
+
+  lines
+}
+
+// Starts a new section at each line that has this keyword.
+fn sections(lines: [Line], keyword: Str) -> List<List<Line>> {
+  var found = List<List<Line>>()
+  for line in lines {
+    if line.keyword == keyword or found.is_empty() { found.push([]) }
+    found[found.size - 1].push(line)
+  }
+
+  found
+}
+
+fn read_title(lines: [Line]) -> Title {
+  parts = sections(lines, "from")
+  heading = lines[0]
+  if heading.keyword != "title" or heading.rest.is_empty() {
+    fail heading.mistake("expected a title, as in: title Coastal Studies")
+  }
+
+  if parts.size == 1 {
+    fail heading.mistake("a title needs a pattern, which begins with 'from'")
+  }
+
+  var title = Title { name: heading.rest }
+  for line in parts[0][1..] {
+    match line.keyword {
+      "season" => read_season(edit title, line)
+      else => fail line.mistake("expected 'season' or 'from'")
+    }
+  }
+
+  for part in parts[1..] { read_pattern(edit title, part) }
+
+  check_numbering(title, heading)
+  title
+}
+
+fn read_season(edit title: Title, line: Line) {
+  words = line.rest.split_in(ascii_set(" \t/")).filter(word => not word.is_empty())
+  (season, opening, closing) = match words.map(word => Period.read(word)) {
+    [some(:season(season)), some(:month(only))] => (season, only, only)
+    [some(:season(season)), some(:month(first)), some(:month(last))] => (season, first, last)
+    else => fail line.mistake("expected a season and its months, as in: season Winter Jan/Mar")
+  }
+
+  title.seasons.months[Int(season)] = cover.Months { first: opening, last: closing }
+}
+
+// Reads a `from` line and the lines below it.
+fn read_pattern(edit title: Title, lines: [Line]) {
+  heading = lines[0]
+  (date, numbers) = heading.rest.cut_text(" as ")
+  first = Label.read(numbers else "")
+    else fail heading.mistake("expected the first issue, as in: from Oct 2018 as 12(1)")
+  opening = read_date(title, heading, date)
+  if title.ceased is not none { fail heading.mistake("a pattern can't follow 'ceased'") }
+
+  var pattern = Pattern {
+    start: opening.first,
+    volume: first.volume,
+    number: first.first,
+    calendar: Calendar.new(),
+  }
+
+  for line in lines[1..] {
+    match line.keyword {
+      "volume" => pattern.calendar.add_volume(line.rest.words().list(), title.seasons) catch e {
+        fail line.mistake(e.message())
+      }
+      "continuous" if line.rest.is_empty() => pattern.is_continuous = true
+      "suspended" => title.suspensions.push(read_suspension(title, line))
+      "ceased" if title.ceased is none => {
+        last_day = read_date(title, line, line.rest).last
+        if last_day < pattern.start { fail line.mistake("it ceased before this pattern began") }
+        title.ceased = last_day
+      }
+      else => fail line.mistake("expected 'volume', 'continuous', 'suspended' or one 'ceased'")
+    }
+  }
+
+  if title.patterns.last() is some(earlier) {
+    if pattern.start <= earlier.start { fail heading.mistake("patterns go oldest first") }
+    if pattern.calendar.is_empty() {
+      pattern.calendar = earlier.calendar
+      pattern.is_continuous = pattern.is_continuous or earlier.is_continuous
+    }
+  }
+
+  check_opening(pattern, opening, first, heading)
+  title.patterns.push(pattern)
+}
+
+// A date that misses its issue would shift every later number without any sign.
+fn check_opening(pattern: Pattern, opening: Span, first: Label, heading: Line) {
+  if pattern.calendar.is_empty() { fail heading.mistake("this pattern needs a 'volume' line") }
+
+  planned =
+    pattern.calendar.plan(pattern.start.year - 1) + pattern.calendar.plan(pattern.start.year)
+  issue = planned.first_where(each => opening.contains(Span.of_day(each.cover.span.first)))
+    else fail heading.mistake("no issue of this pattern starts at that date")
+  if time.days_between(opening.first, opening.last) >= 364 and not issue.opens_volume {
+    fail heading.mistake("give the first issue's month or season too")
+  }
+
+  if first.last > first.first and first.last - first.first + 1 != issue.width {
+    fail heading.mistake("the pattern doesn't combine {first} in its issue of {issue.cover}")
+  }
+}
+
+fn read_suspension(title: Title, line: Line) -> Span {
+  if line.rest.strip_prefix("since ") is some(date) {
+    end_of_calendar = Date { year: 9999, month: 12, day: 31 }
+    return Span { first: read_date(title, line, date).first, last: end_of_calendar }
+  }
+
+  (from, to) = line.rest.cut_text(" to ")
+  Span.of(read_date(title, line, from).first, read_date(title, line, to else from).last)
+    else fail line.mistake("the suspension ends before it starts")
+}
+
+fn read_date(title: Title, line: Line, text: Str) -> Span {
+  match dates.readings(text, title.seasons) {
+    [span] => span
+    [] => fail line.mistake("can't read the date '{text}'")
+    else => fail line.mistake("'{text}' could mean two dates: write it as in Winter 2020/21")
+  }
+}
+
+fn check_numbering(title: Title, heading: Line) {
+  _ = run.predict(title, Horizon { year: 0 }) catch conflict {
+    fail heading.mistake("a change of pattern puts {conflict.later} after {conflict.earlier}")
+  }
+}

@@ -1,0 +1,74 @@
+fn run_of(text: Str) -> Text {
+  catalog = read(text)
+  title = catalog.find(" COASTAL studies") else panic("the test describes it")
+  run.predict(title, Horizon { year: 2021 }).issues.map(issue => "{issue}").join(", ")
+}
+
+test "a title's history is read in order" {
+  text = """
+    \u{feff}# A comment
+    title Other
+      from 1990 as 1(1)
+        volume Year
+
+    title Coastal Studies
+      season Winter Jan/Mar
+      from Oct 2018 as 12(1)
+        volume Oct Jul+Aug
+      from Winter 2020 as 13(40)
+        volume Winter Fall
+        continuous
+        suspended Sep 2020 to Mar 2021
+      from Fall 2021 as 13(41)
+        ceased 2021
+    """
+  expect run_of(text)
+    == "12(1) Oct 2018, 12(2/3) Jul/Aug 2019, 13(1) Oct 2019, 13(40) Winter 2020, 13(41) Fall 2021"
+}
+
+test "a suspension may be one date, or have no end" {
+  text =
+    "title Coastal Studies\nfrom 2018 as 1(1)\nvolume Year\nsuspended 2019\nsuspended since 2021"
+  expect run_of(text) == "1(1) 2018, 3(1) 2020"
+}
+
+// The lines of `text` are separated by semicolons.
+fn mistake(text: Str) -> Text {
+  _ = read(text.replace("; ", "\n")) catch e { return "{e.line}: {e.message}" }
+  "accepted"
+}
+
+test "a mistake in a title's heading is reported with its line" {
+  expect mistake(each("volume Jan", "title")) == "1: expected a title, as in: title Coastal Studies"
+  expect mistake("title J") == "1: a title needs a pattern, which begins with 'from'"
+  expect mistake("title J; volume Jan; from 2020 as 1(1)") == "2: expected 'season' or 'from'"
+  expect mistake("title J; season Winter Jan-Mar; from 2020 as 1(1)")
+    == "2: expected a season and its months, as in: season Winter Jan/Mar"
+  expect mistake("title J; from 2020 as 1(1); volume Jan; title j; from 2020 as 1(1); volume Jan")
+    == "4: 'j' is described twice"
+}
+
+test "a pattern has to name its first issue exactly" {
+  expect mistake("title J; from Jan 2020")
+    == "2: expected the first issue, as in: from Oct 2018 as 12(1)"
+  expect mistake("title J; from Jan 2020 as 1(1)") == "2: this pattern needs a 'volume' line"
+  expect mistake("title J; from Aug 2020 as 1(1); volume Jan Jul+Aug")
+    == "2: no issue of this pattern starts at that date"
+  expect mistake("title J; from 2020 as 1(1); volume Oct-Sep")
+    == "2: give the first issue's month or season too"
+  expect mistake("title J; from Winter 2020 as 1(1); volume Winter")
+    == "2: 'Winter 2020' could mean two dates: write it as in Winter 2020/21"
+  expect mistake("title J; from Jan 2020 as 1(1/2); volume Jan")
+    == "2: the pattern doesn't combine 1(1/2) in its issue of Jan 2020"
+}
+
+test "a history that contradicts itself is refused" {
+  start = "title J; from Jan 2020 as 5(1); volume Jan-Dec"
+  expect mistake("{start}; from Jan 2020 as 6(1)") == "4: patterns go oldest first"
+  expect mistake("{start}; from Jan 2021 as 5(12)")
+    == "1: a change of pattern puts 5(12) Jan 2021 after 5(12) Dec 2020"
+  expect mistake("{start}; suspended 2022 to 2021") == "4: the suspension ends before it starts"
+  expect mistake("{start}; suspended soon") == "4: can't read the date 'soon'"
+  expect mistake("{start}; ceased 2019") == "4: it ceased before this pattern began"
+  expect mistake("{start}; ceased 2021; from 2022 as 9(1)") == "5: a pattern can't follow 'ceased'"
+}
