@@ -1,0 +1,50 @@
+// These tests run the real main on a simulated machine.
+import server/scenarios { CommandResult, run_command, write_file }
+
+const patterns: [u8] = embed "../examples/patterns.txt"
+
+fn with_tool(scene: fn()) {
+  files: [(Str, [u8])] = [("patterns", patterns)]
+  scenarios.run(main, autostart: false, files: files, scene)
+}
+
+fn prints(lines: Str, exit_code: u8 = 0) -> CommandResult {
+  CommandResult { stdout: "{lines}\n", exit_code }
+}
+
+fn refuses(message: Str) -> CommandResult {
+  CommandResult { exit_code: 2, stderr: "gapfinder: {message}\n" }
+}
+
+test "run lists the expected issues" with scenarios {
+  with_tool(() => {
+    expect run_command("run patterns --since 2020-03 --until 2020-10") == prints("""
+      title            issue      date
+      Coastal Studies  13(6)      Mar 2020
+      Coastal Studies  13(10/11)  Jul/Aug 2020
+      Coastal Studies  13(12)     Sep 2020
+      Coastal Studies  14(1)      Oct 2020
+      """)
+    expect run_command("run patterns --csv --since 1940 --today 1946-01-01") == prints("""
+      title,issue,date
+      Alpine Botany Review,2(4),Winter 1939/1940
+      Alpine Botany Review,3(1),Spring 1946
+      Alpine Botany Review,3(2),Summer 1946
+      Alpine Botany Review,3(3),Fall 1946
+      Alpine Botany Review,3(4),Winter 1946/1947
+      """)
+    expect run_command("run patterns --title 'coastal studies' --until 2000")
+      == prints("No issues are expected in that time.")
+  })
+}
+
+test "bad input is refused, and nothing is printed" with scenarios {
+  with_tool(() => {
+    write_file("bad", "title J\nfrom soon as 1(1)\n")
+    expect run_command("run bad") == refuses("bad:2: can't read the date 'soon'")
+    expect run_command("run none") == refuses("none: no such file or folder")
+    expect run_command("run patterns --title X") == refuses("no pattern is given for 'X'")
+    expect run_command("run patterns --since x") == refuses("can't read the date 'x'")
+    expect run_command("run patterns --today 2020").exit_code == 2
+  })
+}
