@@ -2,6 +2,7 @@
 import time { Date }
 import ./cover { Span }
 import ./dates
+import ./label { Label }
 import ./report { Report }
 import ./run { Horizon, Issue }
 import ./title { Title }
@@ -9,12 +10,16 @@ import ./title { Title }
 // Something on the command line can't be used.
 pub data BadArgument { message: Text }
 
+fn read_dates(title: Title, text: Str) -> List<Span> {
+  readings = dates.readings(text, title.seasons)
+  if readings.is_empty() { fail BadArgument { message: "can't read the date '{text}'" } }
+  readings
+}
+
 // Where a date has two readings, this spans both.
 fn read_date(title: Title, text: Str) -> Span {
-  readings = dates.readings(text, title.seasons)
-  (some(first), some(last)) = (readings.first(), readings.last())
-    else fail BadArgument { message: "can't read the date '{text}'" }
-  Span { first: first.first, last: last.last }
+  readings = read_dates(title, text)
+  Span { first: readings[0].first, last: readings[readings.size - 1].last }
 }
 
 // The issues that don't end before `since`, if there's such a date.
@@ -40,4 +45,38 @@ pub fn expected_run(titles: [Title], since: Str?, until: Str?, today: Date) -> R
   }
 
   report
+}
+
+// Converts a volume, or one issue of it, to cover dates.
+pub fn dates_of(title: Title, volume_text: Str, issue_text: Str?) -> Report {
+  volume = label.read_number(volume_text)
+    else fail BadArgument { message: "can't read the volume '{volume_text}'" }
+  wanted: Label? = if issue_text is some(text) {
+    Label.of_volume(volume, text) else fail BadArgument { message: "can't read the issue '{text}'" }
+  } else {
+    none
+  }
+
+  found = run.predict(title, Horizon { year: 0, volume }).issues.filter(issue => {
+    if wanted is some(label) { issue.label.overlaps(label) } else { issue.label.volume == volume }
+  })
+
+  conversion(title, found, "No issue is expected with that number.")
+}
+
+// Converts a cover date to the issues that share a day with it.
+pub fn numbers_of(title: Title, date: Str) -> Report {
+  readings = read_dates(title, date)
+  expected = run.predict(title, Horizon { year: readings[readings.size - 1].last.year })
+  found = expected.issues.filter(issue => issue.is_dated(readings))
+  if title.is_suspended(readings) {
+    conversion(title, found, "No issue is expected then: the title was suspended.")
+  } else {
+    conversion(title, found, "No issue is expected then.")
+  }
+}
+
+fn conversion(title: Title, found: [Issue], if_empty: Str) -> Report {
+  rows = found.map(issue => issue_row(title, issue))
+  Report { columns: issue_columns, rows, if_empty, needs_attention: found.is_empty() }
 }

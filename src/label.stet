@@ -43,6 +43,10 @@ pub fn Label.contains(self, other: Label) -> Bool {
   @volume == other.volume and @first <= other.first and other.last <= @last
 }
 
+pub fn Label.overlaps(self, other: Label) -> Bool {
+  @volume == other.volume and @first <= other.last and other.first <= @last
+}
+
 // Whether all of its numbers come before all of the other's.
 pub fn Label.is_before(self, other: Label) -> Bool {
   @volume < other.volume or (@volume == other.volume and @last < other.first)

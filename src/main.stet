@@ -18,7 +18,9 @@ data Options {
 }
 
 type Command =
-  | run(patterns: cli.File, RunOptions)  // list the expected issues
+  | run(patterns: cli.File, RunOptions)                                // list the expected issues
+  | date(patterns: cli.File, title: Text, volume: Text, issue: Text?)  // convert numbers to dates
+  | number(patterns: cli.File, title: Text, date: Text)                // convert a date to numbers
 
 data RunOptions {
   title: Text?,  // only this title
@@ -68,6 +70,10 @@ fn answer(options: Options) -> Report {
       titles = choose_titles(load_catalog(patterns), only.title)
       commands.expected_run(titles, only.since, only.until, find_today(options))
     }
+    :date(patterns, name, volume, issue) =>
+      commands.dates_of(find_title(load_catalog(patterns), name), volume, issue)
+    :number(patterns, name, date) =>
+      commands.numbers_of(find_title(load_catalog(patterns), name), date)
   }
 }
 
@@ -89,5 +95,5 @@ fn main() -> u8 {
     return io.report(3, "gapfinder: the output is incomplete: {e}")
   }
 
-  0
+  if result.needs_attention { 1 } else { 0 }
 }

@@ -48,3 +48,39 @@ test "bad input is refused, and nothing is printed" with scenarios {
     expect run_command("run patterns --today 2020").exit_code == 2
   })
 }
+
+test "date converts numbers to cover dates" with scenarios {
+  with_tool(() => {
+    expect run_command("date patterns 'Coastal Studies' 12 {each("10", "11", "10/11")} --csv")
+      == prints("title,issue,date\nCoastal Studies,12(10/11),Jul/Aug 2019")
+    expect run_command("date patterns 'Coastal Studies' 115 --csv") == prints("""
+      title,issue,date
+      Coastal Studies,115(1),Oct 2121
+      Coastal Studies,115(2),Jan 2122
+      Coastal Studies,115(3),Apr 2122
+      Coastal Studies,115(4),Jul 2122
+      """)
+    expect run_command("date patterns 'Coastal Studies' 15 5")
+      == prints("No issue is expected with that number.", 1)
+    expect run_command("date patterns 'Coastal Studies' XII")
+      == refuses("can't read the volume 'XII'")
+    expect run_command("date patterns 'Coastal Studies' 12 S")
+      == refuses("can't read the issue 'S'")
+  })
+}
+
+test "number converts cover dates to numbers" with scenarios {
+  with_tool(() => {
+    expect run_command("number patterns 'Coastal Studies' 'August 2019' --csv")
+      == prints("title,issue,date\nCoastal Studies,12(10/11),Jul/Aug 2019")
+    expect run_command("number patterns 'Alpine Botany Review' 'Winter 1939' --csv") == prints("""
+      title,issue,date
+      Alpine Botany Review,1(4),Winter 1938/1939
+      Alpine Botany Review,2(4),Winter 1939/1940
+      """)
+    expect run_command("number patterns 'Coastal Studies' 2020-05")
+      == prints("No issue is expected then: the title was suspended.", 1)
+    expect run_command("number patterns 'Coastal Studies' 2022-02")
+      == prints("No issue is expected then.", 1)
+  })
+}

@@ -5,7 +5,8 @@ import unicode
 pub data Report {
   columns: List<Text>,
   rows: List<List<Text>> = [],
-  if_empty: Text,  // what to tell a person in place of a table with no rows
+  if_empty: Text,                 // what to tell a person in place of a table with no rows
+  needs_attention: Bool = false,  // The command exits with 1.
 }
 
 pub fn Report.to_table(self) -> Text {

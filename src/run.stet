@@ -11,6 +11,11 @@ pub Issue is Shown {
   fn text(self) -> Text { "{@label} {@cover}" }
 }
 
+// Whether its cover date shares a day with any reading of a date.
+pub fn Issue.is_dated(self, readings: [Span]) -> Bool {
+  readings.any(span => span.overlaps(@cover.span))
+}
+
 fn Issue.is_before(self, later: Issue) -> Bool {
   @label.is_before(later.label) and @cover.span.is_before(later.cover.span)
 }
@@ -29,8 +34,6 @@ pub data Conflict { earlier: Issue, later: Issue }
 pub data Horizon { year: Int, volume: Int = 0 }
 
 const last_year = 9999
-
-pub const whole_calendar = Horizon { year: last_year }
 
 pub fn predict(title: Title, horizon: Horizon) -> Run {
   var run = Run {}

@@ -46,7 +46,7 @@ test "a run ends where the title ceased, or past its horizon, or with the calend
   title = titled([pattern("Jan 2020", 1, 1, "Year")])
   expect listed(Title { ..title, ceased: month("Jun 2020").last }) == "1(1) 2020"
   expect listed(title, Horizon { year: 2020, volume: 3 }) == "1(1) 2020, 2(1) 2021, 3(1) 2022"
-  expect listed(titled([pattern("Winter 9998/99", 1, 1, "Winter")]), whole_calendar)
+  expect listed(titled([pattern("Winter 9998/99", 1, 1, "Winter")]), Horizon { year: 9999 })
     == "1(1) Winter 9998/9999"
 }
 

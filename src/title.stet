@@ -20,3 +20,8 @@ pub data Title {
   ceased: Date? = none,  // No issue starts after this day.
   seasons: Seasons = dates.usual_seasons,
 }
+
+// Whether any of these days are in a suspension.
+pub fn Title.is_suspended(self, spans: [Span]) -> Bool {
+  spans.any(span => @suspensions.any(suspension => suspension.overlaps(span)))
+}
