@@ -87,3 +87,14 @@ fn Run.add(edit self, issue: Issue, suspensions: [Span]) {
 
   if not suspensions.any(span => span.contains(issue.cover.span)) { @issues.push(issue) }
 }
+
+// Returns the position of the issue that covers all of these numbers.
+pub fn Run.find(self, label: Label) -> Size? {
+  claim if result is some(at) { at < @issues.size and @issues[at].label.contains(label) }
+  claim if result is none {
+    every issue in @issues { not issue.label.contains(label) }
+  }
+
+  at = @issues.partition_point(issue => issue.label.is_before(label))
+  if at < @issues.size and @issues[at].label.contains(label) { at } else { none }
+}

@@ -1,0 +1,74 @@
+// Coverage ranges, such as 12(1)-14(6), which stand for the issues held.
+import ./label { Label }
+import ./run { Run }
+
+pub type Range =
+  | stretch(from: Size, to: Size)  // the run's issues at these positions, and all between them
+  | single(Label)                  // an issue that may not be in the run
+
+pub spec fn Range.is_in(self, run: Run) -> Bool {
+  if self is :stretch(from, to) { from <= to < run.issues.size } else { true }
+}
+
+pub fn Range.expand(self, run: Run) -> List<Label> {
+  claim result == labels_in(self, run)
+
+  match self {
+    :stretch(from, to) => run.issues[from..to + 1].map(issue => issue.label)
+    :single(label) => [label]
+  }
+}
+
+spec fn labels_in(range: Range, run: Run) -> [Label] {
+  match range {
+    :stretch(from, to) if range.is_in(run) => run.issues[from..to + 1].map(issue => issue.label)
+    :stretch(_, _) => []
+    :single(label) => [label]
+  }
+}
+
+spec fn expansion(ranges: [Range], run: Run) -> [Label] {
+  last = ranges.last() else return []
+  expansion(ranges[..ranges.size - 1], run) + labels_in(last, run)
+}
+
+// Joins held issues into a range wherever one follows another in the run.
+pub fn compress(held: [Label], run: Run) -> List<Range> {
+  // Expanding the coverage ranges gives exactly the issues held.
+  claim expansion(result, run) == held
+  claim every range in result { range.is_in(run) }
+
+  var ranges = List<Range>()
+  for done, label in held {
+    invariant expansion(ranges, run) == held[..done]
+    invariant every range in ranges { range.is_in(run) }
+
+    if run.find(label) is some(at) and run.issues[at].label == label {
+      if ranges.last() is some(:stretch(from, to)) and to + 1 == at {
+        ranges[ranges.size - 1] = :stretch(from, at)
+      } else {
+        ranges.push(:stretch(at, at))
+      }
+    } else {
+      ranges.push(:single(label))
+    }
+  }
+
+  ranges
+}
+
+// Writes 12(3), 12(1-6) or 12(1)-14(6).
+pub fn Range.notation(self, run: Run) -> Text {
+  (first, last) = match self {
+    :stretch(from, to) => (run.issues[from].label, run.issues[to].label)
+    :single(label) => (label, label)
+  }
+
+  if first == last {
+    "{first}"
+  } else if first.volume == last.volume {
+    "{first.volume}({first.numbers_text()}-{last.numbers_text()})"
+  } else {
+    "{first}-{last}"
+  }
+}
