@@ -1,0 +1,82 @@
+// Reads lists of issues and ranges, such as "12, 13(1-6), 13(10/11)-14(2)". Staff write their
+// holdings this way, and it's how coverage is printed.
+import ./coverage { Range }
+import ./label { Label }
+import ./run { Run }
+
+pub type End = volume(Int) | issue(Label)
+
+// A lone issue or volume has the same two ends.
+pub data Entry { from: End, to: End }
+
+pub type Problem = unreadable(Text) | not_in_run(End) | backward
+
+pub fn Problem.message(self) -> Text {
+  match self {
+    :unreadable(text) => "can't read '{text}': write 12(3), 12(7/8), 12(1-6), 12(1)-14(6) or 12-14"
+    :not_in_run(:volume(volume)) => "no issues are expected in volume {volume}"
+    :not_in_run(:issue(label)) => "{label} isn't an expected issue, so a range can't end at it"
+    :backward => "a range ends before it starts"
+  }
+}
+
+pub fn read_list(text: Str) -> List<Entry> {
+  var entries = List<Entry>()
+  for part in text.split_in(ascii_set(",;")) {
+    if part.is_blank() { continue }
+    entries.push(read_entry(part.replace("–", "-")) else fail Problem.unreadable(part.trim()))
+  }
+
+  entries
+}
+
+fn read_entry(text: Str) -> Entry? {
+  (from, to) = text.cut('-')
+  if to is some(rest) and from.has('(') and not from.has(')') {
+    first = try Label.read("{from})")
+    last = try Label.read("{first.volume}({rest}")
+    return Entry { from: :issue(first), to: :issue(last) }
+  }
+
+  Entry { from: try read_end(from), to: try read_end(to else from) }
+}
+
+fn read_end(text: Str) -> End? {
+  if label.read_number(text) is some(volume) {
+    :volume(volume)
+  } else {
+    :issue(try Label.read(text))
+  }
+}
+
+// The run has to reach this volume before the entry is looked up in it.
+pub fn Entry.last_volume(self) -> Int { max(volume_of(@from), volume_of(@to)) }
+
+fn volume_of(end: End) -> Int {
+  match end {
+    :volume(volume) => volume
+    :issue(label) => label.volume
+  }
+}
+
+pub fn Entry.to_range(self, run: Run) -> Range {
+  claim if succeeds { result.is_in(run) }
+
+  if @from is :issue(label) and @from == @to { return :single(label) }
+
+  (from, _) = positions(@from, run) else fail Problem.not_in_run(@from)
+  (_, to) = positions(@to, run) else fail Problem.not_in_run(@to)
+  if from > to { fail Problem.backward }
+  :stretch(from, to)
+}
+
+// The first and last of the run's issues that an end stands for.
+fn positions(end: End, run: Run) -> (Size, Size)? {
+  match end {
+    :issue(label) => run.find(label).map(at => (at, at))
+    :volume(volume) => {
+      first = try run.issues.find_where(issue => issue.label.volume == volume)
+      (first, try run.issues.find_last_where(issue => issue.label.volume == volume))
+    }
+  }
+}
