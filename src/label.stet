@@ -35,10 +35,6 @@ pub fn Label.of_volume(volume: Int, text: Str) -> Label? {
   if first > last or skips_one { none } else { Label { volume, first, last } }
 }
 
-pub fn Label.covers(self, volume: Int, number: Int) -> Bool {
-  @volume == volume and @first <= number <= @last
-}
-
 pub fn Label.contains(self, other: Label) -> Bool {
   @volume == other.volume and @first <= other.first and other.last <= @last
 }

@@ -1,0 +1,78 @@
+// The issues of one title that are held, each of them once.
+import ./label { Label }
+import ./run { Run }
+
+pub type Holdings { pub readonly items: List<Label> }
+  // They're in order, and none is the same as another or a part of it.
+  claim is_tidy(@items)
+
+spec fn is_tidy(items: [Label]) -> Bool {
+  every j in 0..items.size {
+    every i in 0..j { starts_and_ends_before(items[i], items[j]) }
+  }
+}
+
+spec fn starts_and_ends_before(a: Label, b: Label) -> Bool {
+  a.volume < b.volume or (a.volume == b.volume and a.first < b.first and a.last < b.last)
+}
+
+// A part of an expected combined issue names the whole of it. Anything else is taken as written.
+fn item_named(label: Label, run: Run) -> Label {
+  claim result.contains(label)
+  claim result == label or run.issues.any(issue => issue.label == result)
+  claim every issue in run.issues {
+    if issue.label.contains(label) { result == issue.label }
+  }
+
+  if run.find(label) is some(at) { run.issues[at].label } else { label }
+}
+
+pub fn Holdings.of(listed: [Label], run: Run) -> Holdings {
+  // Nothing that's listed is lost, and nothing is made up.
+  claim every label in listed {
+    any item in result.items { item.contains(item_named(label, run)) }
+  }
+
+  claim every item in result.items {
+    any label in listed { item == item_named(label, run) }
+  }
+
+  without_parts(listed.map(label => item_named(label, run)).sorted())
+}
+
+// Leaves out second copies, and any issue that's a part of a combined one.
+fn without_parts(sorted: [Label]) -> Holdings {
+  proved require sorted.is_sorted()
+  claim every label in sorted {
+    any item in result.items { item.contains(label) }
+  }
+
+  claim every item in result.items { sorted.has(item) }
+
+  var items = List<Label>()
+  for done, label in sorted {
+    invariant is_tidy(items)
+    invariant every earlier in sorted[..done] {
+      any item in items { item.contains(earlier) }
+    }
+
+    invariant every item in items { sorted[..done].has(item) }
+
+    match items.last() {
+      some(last) if last.contains(label) => {}
+      some(last) if label.contains(last) => items[items.size - 1] = label
+      else => items.push(label)
+    }
+  }
+
+  Holdings { items }
+}
+
+pub fn Holdings.has(self, volume: Int, number: Int) -> Bool {
+  // A combined issue satisfies each number that it covers.
+  claim result == any item in @items { item.volume == volume and item.first <= number <= item.last }
+
+  wanted = Label { volume, first: number, last: number }
+  at = @items.partition_point(item => item.is_before(wanted))
+  at < @items.size and @items[at].contains(wanted)
+}
