@@ -7,6 +7,7 @@ import ./dates { Period }
 import ./label { Label }
 import ./run { Horizon }
 import ./title { Pattern, Title }
+import ./input
 
 pub type Catalog { by_name: Map<Text, Title> }
 
@@ -15,12 +16,9 @@ pub fn Catalog.find(self, name: Str) -> read Title? { @by_name.get(unicode.name_
 
 pub fn Catalog.titles(self) -> List<Title> { @by_name.values() }
 
-// A mistake in an input file.
-pub data BadLine { line: Int, message: Text }
-
 data Line { number: Int, keyword: Text, rest: Text }
 
-fn Line.mistake(self, message: Str) -> BadLine { BadLine { line: @number, message } }
+fn Line.mistake(self, message: Str) -> input.BadLine { input.BadLine { line: @number, message } }
 
 pub fn read(text: Str) -> Catalog {
   var by_name = Map<Text, Title>()

@@ -1,10 +1,12 @@
 // Each command's report, worked out from input that has already been read.
 import time { Date }
 import ./cover { Span }
+import ./coverage { Range }
 import ./dates
+import ./inventory { Inventory }
 import ./label { Label }
 import ./report { Report }
-import ./run { Horizon, Issue }
+import ./run { Horizon, Issue, Run }
 import ./title { Title }
 
 // Something on the command line can't be used.
@@ -79,4 +81,51 @@ pub fn numbers_of(title: Title, date: Str) -> Report {
 fn conversion(title: Title, found: [Issue], if_empty: Str) -> Report {
   rows = found.map(issue => issue_row(title, issue))
   Report { columns: issue_columns, rows, if_empty, needs_attention: found.is_empty() }
+}
+
+pub fn coverage_ranges(titles: [Title], listed: Inventory) -> Report {
+  var report = Report { columns: ["title", "issues", "items", "dates"], if_empty: nothing_held }
+  for title in titles {
+    shelf = listed.shelf(title, 0)
+    for range in coverage.compress(shelf.held.items, shelf.expected) {
+      report.rows.push([
+        title.name,
+        range.notation(shelf.expected),
+        "{range.expand(shelf.expected).size}",
+        dates_held(range, shelf.expected),
+      ])
+    }
+  }
+
+  report
+}
+
+pub fn held_issues(titles: [Title], listed: Inventory) -> Report {
+  var report = Report { columns: issue_columns, if_empty: nothing_held }
+  for title in titles {
+    shelf = listed.shelf(title, 0)
+    for item in shelf.held.items {
+      report.rows.push([title.name, "{item}", dates_held(:single(item), shelf.expected)])
+    }
+  }
+
+  report
+}
+
+const nothing_held = "No issues are held."
+
+// A combined issue that wasn't predicted takes the dates of the issues that it stands in for.
+fn dates_held(range: Range, expected: Run) -> Text {
+  (first, last) = match range {
+    :stretch(from, to) => (from, to)
+    :single(item) => {
+      (some(from), some(to)) = (
+        expected.find(Label { ..item, last: item.first }),
+        expected.find(Label { ..item, first: item.last }),
+      ) else return "not expected"
+      (from, to)
+    }
+  }
+
+  expected.issues[first].cover.text_through(expected.issues[last].cover)
 }

@@ -68,6 +68,11 @@ pub Cover is Shown {
   }
 }
 
+// Names the time from one cover date to a later one.
+pub fn Cover.text_through(self, last: Cover) -> Text {
+  if self == last { "{self}" } else { "{self} to {last}" }
+}
+
 fn periods_text(opening: Str, closing: Str, span: Span) -> Text {
   first_year = year_text(span.first)
   last_year = year_text(span.last)

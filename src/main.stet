@@ -4,8 +4,10 @@ import io
 import system
 import time { Date }
 import zone
-import ./catalog { BadLine, Catalog }
+import ./catalog { Catalog }
 import ./commands { BadArgument }
+import ./input { BadLine }
+import ./inventory
 import ./report { Report }
 import ./run
 import ./title { Title }
@@ -21,11 +23,17 @@ type Command =
   | run(patterns: cli.File, RunOptions)                                // list the expected issues
   | date(patterns: cli.File, title: Text, volume: Text, issue: Text?)  // convert numbers to dates
   | number(patterns: cli.File, title: Text, date: Text)                // convert a date to numbers
+  | coverage(patterns: cli.File, holdings: cli.File, HeldOptions)      // print the ranges held
+  | expand(patterns: cli.File, holdings: cli.File, HeldOptions)        // list each issue held
 
 data RunOptions {
   title: Text?,  // only this title
   since: Text?,  // start at this cover date
   until: Text?,  // stop after this cover date, in place of this year
+}
+
+data HeldOptions {
+  title: Text?,  // only this title
 }
 
 Options is cli.Cli { today as "--today DAY", command as "COMMAND" }
@@ -34,12 +42,17 @@ RunOptions is cli.Cli {
   title as "--title TITLE", since as "--since DATE", until as "--until DATE"
 }
 
+HeldOptions is cli.Cli { title as "--title TITLE" }
+
 data BadFile { message: Text }
 
-// Reads a file, and puts its name on any mistake that `parse` finds.
-fn load<T: Owned>(file: cli.File, parse: fn(Str) -> T fails BadLine) -> T {
+// Reads a file, and puts its name on any mistake that `use_text` finds in it.
+fn load<T: Owned>(
+  file: cli.File,
+  use_text: fn(Str) -> T fails BadLine | BadArgument | run.Conflict,
+) -> T {
   text = io.read_text(file.path()) catch e { fail BadFile { message: "{e.unquoted()}" } }
-  parse(text) catch e {
+  use_text(text) catch BadLine(e) {
     fail BadFile { message: "{file.text()}:{e.line}: {e.message}" }
   }
 }
@@ -74,6 +87,16 @@ fn answer(options: Options) -> Report {
       commands.dates_of(find_title(load_catalog(patterns), name), volume, issue)
     :number(patterns, name, date) =>
       commands.numbers_of(find_title(load_catalog(patterns), name), date)
+    :coverage(patterns, holdings, only) => {
+      known = load_catalog(patterns)
+      titles = choose_titles(known, only.title)
+      load(holdings, text => commands.coverage_ranges(titles, inventory.read(text, known)))
+    }
+    :expand(patterns, holdings, only) => {
+      known = load_catalog(patterns)
+      titles = choose_titles(known, only.title)
+      load(holdings, text => commands.held_issues(titles, inventory.read(text, known)))
+    }
   }
 }
 

@@ -2,9 +2,10 @@
 import server/scenarios { CommandResult, run_command, write_file }
 
 const patterns: [u8] = embed "../examples/patterns.txt"
+const holdings: [u8] = embed "../examples/holdings.csv"
 
 fn with_tool(scene: fn()) {
-  files: [(Str, [u8])] = [("patterns", patterns)]
+  files: [(Str, [u8])] = [("patterns", patterns), ("holdings", holdings)]
   scenarios.run(main, autostart: false, files: files, scene)
 }
 
@@ -82,5 +83,47 @@ test "number converts cover dates to numbers" with scenarios {
       == prints("No issue is expected then: the title was suspended.", 1)
     expect run_command("number patterns 'Coastal Studies' 2022-02")
       == prints("No issue is expected then.", 1)
+  })
+}
+
+test "coverage prints the ranges held" with scenarios {
+  with_tool(() => {
+    expect run_command("coverage patterns holdings") == prints("""
+      title                 issues        items  dates
+      Coastal Studies       12(1)-13(3)   14     Oct 2018 to Dec 2019
+      Coastal Studies       13(5)-14(2)   6      Feb 2020 to Nov 2020
+      Coastal Studies       14(3/4)       1      Dec 2020 to Jan 2021
+      Coastal Studies       14(5-9)       5      Feb 2021 to Jun 2021
+      Coastal Studies       14(12)-15(2)  3      Sep 2021 to Jan 2022
+      Alpine Botany Review  1(1)-4(3)     15     Spring 1938 to Fall 1947
+      """)
+  })
+}
+
+test "expand lists each issue held, and reads coverage's CSV" with scenarios {
+  with_tool(() => {
+    write_file("ranges", run_command("coverage patterns holdings --csv").stdout)
+    expect run_command("expand patterns ranges") == run_command("expand patterns holdings")
+
+    write_file("some", "title,issues\ncoastal studies,\"13(8), 12(11), 12(9-10)\"\n")
+    expect run_command("expand patterns some") == prints("""
+      title            issue      date
+      Coastal Studies  12(9)      Jun 2019
+      Coastal Studies  12(10/11)  Jul/Aug 2019
+      Coastal Studies  13(8)      not expected
+      """)
+    expect run_command("expand patterns some --title 'Alpine Botany Review'")
+      == prints("No issues are held.")
+  })
+}
+
+test "a mistake in the holdings is reported with its line" with scenarios {
+  with_tool(() => {
+    write_file("a", "title,issues\nCoastal Studies,12\nCostal Studies,13\n")
+    expect run_command("coverage patterns a")
+      == refuses("a:3: no pattern is given for 'Costal Studies'")
+    write_file("b", "title,issues\nCoastal Studies,15(1-9)\n")
+    expect run_command("coverage patterns b")
+      == refuses("b:2: 15(9) isn't an expected issue, so a range can't end at it")
   })
 }

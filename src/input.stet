@@ -1,0 +1,39 @@
+// What the input files have in common.
+import csv
+
+// A mistake in an input file.
+pub data BadLine { line: Int, message: Text }
+
+pub data Row { line: Int, cells: List<Text> }
+
+// Reads CSV, and returns each row's cells in these columns, trimmed. Other columns are ignored, and
+// so are rows in which every cell is blank.
+pub fn read_rows(text: Str, columns: [Str]) -> List<Row> {
+  read_csv(text, columns) catch csv.ParseError(e) {
+    fail BadLine { line: e.line, message: "{e.kind.message()}" }
+  }
+}
+
+fn read_csv(text: Str, columns: [Str]) -> List<Row> {
+  var reader = csv.named_reader(text, ',')
+  reader.rename_columns(name => name.trim().lower_ascii())
+
+  var positions = List<Int>()
+  for column in columns {
+    positions.push(reader.names.find_where(name => name == column) else fail BadLine {
+      line: 1,
+      message: "the header needs these columns: {columns.join(", ")}",
+    })
+  }
+
+  var rows = List<Row>()
+  while reader.next() {
+    if reader.row.all(cell => cell.is_blank()) { continue }
+
+    // Our own CSV marks cells that a spreadsheet would run as formulas, and it may be read back.
+    cells = positions.map(at => csv.unescape_formula(reader.row[at].trim()))
+    rows.push(Row { line: reader.line, cells })
+  }
+
+  rows
+}

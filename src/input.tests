@@ -1,0 +1,15 @@
+fn rows(text: Str) -> List<Row> { read_rows(text, ["title", "issues"]) }
+
+test "columns are found by name, as a spreadsheet saves them" {
+  expect rows("\u{feff}Note, Issues ,TITLE\r\nx,\"1, 2\", J \r\n,,\r\n\r\ny,3,K\r\n")
+    == [Row { line: 2, cells: ["J", "1, 2"] }, Row { line: 5, cells: ["K", "3"] }]
+}
+
+test "a missing column or a broken row is refused" {
+  expect rows(each("", "title\nJ")) fails BadLine {
+    line: 1,
+    message: "the header needs these columns: title, issues",
+  }
+
+  expect rows("title,issues\nJ,1\nJ,1, 2") fails BadLine { line: 3, .. }
+}

@@ -1,0 +1,47 @@
+// The holdings file: what staff say that they hold of each title.
+import ./catalog { Catalog }
+import ./entry { Entry }
+import ./holdings { Holdings }
+import ./input { BadLine }
+import ./label { Label }
+import ./run { Horizon, Run }
+import ./title { Title }
+
+data Listing { line: Int, entry: Entry }
+
+pub type Inventory { by_title: Map<Text, List<Listing>> }
+
+pub fn read(text: Str, known: Catalog) -> Inventory {
+  var by_title = Map<Text, List<Listing>>()
+  for row in input.read_rows(text, ["title", "issues"]) {
+    line = row.line
+    title = known.find(row.cells[0])
+      else fail BadLine { line, message: "no pattern is given for '{row.cells[0]}'" }
+    entries = entry.read_list(row.cells[1]) catch e { fail BadLine { line, message: e.message() } }
+    by_title.get_or_insert(title.name, []).append(entries.map(entry => Listing { line, entry }))
+  }
+
+  Inventory { by_title }
+}
+
+// What's held of a title, beside what's expected.
+pub data Shelf { expected: Run, held: Holdings }
+
+// The run goes at least to the end of `year`, and far enough to cover all that's listed.
+pub fn Inventory.shelf(self, title: Title, year: Int) -> Shelf {
+  listings = @by_title.get(title.name) else []
+  volume = listings.map(listing => listing.entry.last_volume()).max() else 0
+  expected = run.predict(title, Horizon { year, volume })
+
+  var listed = List<Label>()
+  for listing in listings {
+    range = listing.entry.to_range(expected) catch e {
+      fail BadLine { line: listing.line, message: e.message() }
+    }
+
+    listed.append(range.expand(expected))
+  }
+
+  held = Holdings.of(listed, expected)
+  Shelf { expected, held }
+}
