@@ -6,8 +6,8 @@
   before a suspension are still reported while it lasts.
 - **When is an issue due?** On the last day of its cover date, plus the title's `lag`, which is 0
   unless staff give one. It's reported from the next day.
-- **How does overdue differ from missing?** A late issue is missing if a later issue is held, and
-  overdue if none is.
+- **How does overdue differ from missing?** A late issue is missing if a later issue is held or the
+  title has ceased, and is otherwise overdue.
 - **If the pattern combines 7/8 and staff list only 7, what do they hold?** We take it as the whole
   of 7/8, since the pattern says that no separate 7 exists.
 - **Does numbering pause during a suspension?** We let it follow the calendar, so the suspended

@@ -1,5 +1,6 @@
 # Volumes start in October. It was monthly with a combined summer issue, and is now quarterly.
 title Coastal Studies
+  lag 30 days
   from Oct 2018 as 12(1)
     volume Oct-Jun Jul+Aug Sep
     suspended Apr 2020 to Jun 2020

@@ -69,7 +69,8 @@ fn read_title(lines: [Line]) -> Title {
   for line in parts[0][1..] {
     match line.keyword {
       "season" => read_season(edit title, line)
-      else => fail line.mistake("expected 'season' or 'from'")
+      "lag" => title.lag_days = read_lag(line)
+      else => fail line.mistake("expected 'season', 'lag' or 'from'")
     }
   }
 
@@ -77,6 +78,15 @@ fn read_title(lines: [Line]) -> Title {
 
   check_numbering(title, heading)
   title
+}
+
+fn read_lag(line: Line) -> Int {
+  if line.rest.words().list() is [count, "days" | "day"]
+      and label.read_number(count) is some(days) {
+    return days
+  }
+
+  fail line.mistake("expected a number of days, as in: lag 45 days")
 }
 
 fn read_season(edit title: Title, line: Line) {

@@ -41,7 +41,10 @@ fn mistake(text: Str) -> Text {
 test "a mistake in a title's heading is reported with its line" {
   expect mistake(each("volume Jan", "title")) == "1: expected a title, as in: title Coastal Studies"
   expect mistake("title J") == "1: a title needs a pattern, which begins with 'from'"
-  expect mistake("title J; volume Jan; from 2020 as 1(1)") == "2: expected 'season' or 'from'"
+  expect mistake("title J; volume Jan; from 2020 as 1(1)")
+    == "2: expected 'season', 'lag' or 'from'"
+  expect mistake("title J; lag {each("3", "3 months", "-3 days")}; from 2020 as 1(1)")
+    == "2: expected a number of days, as in: lag 45 days"
   expect mistake("title J; season Winter Jan-Mar; from 2020 as 1(1)")
     == "2: expected a season and its months, as in: season Winter Jan/Mar"
   expect mistake("title J; from 2020 as 1(1); volume Jan; title j; from 2020 as 1(1); volume Jan")

@@ -3,6 +3,7 @@ import time { Date }
 import ./cover { Span }
 import ./coverage { Range }
 import ./dates
+import ./gaps { Gap }
 import ./inventory { Inventory }
 import ./label { Label }
 import ./report { Report }
@@ -128,4 +129,27 @@ fn dates_held(range: Range, expected: Run) -> Text {
   }
 
   expected.issues[first].cover.text_through(expected.issues[last].cover)
+}
+
+pub fn late_issues(titles: [Title], listed: Inventory, since: Str?, today: Date) -> Report {
+  var rows = List<List<Text>>()
+  for title in titles {
+    shelf = listed.shelf(title, today.year)
+    expected = issues_since(shelf.expected.issues, title, since)
+    for gap in gaps.find(title, expected, shelf.held, today) {
+      rows.push([title.name, lacking_text(gap), "{gap.issue.cover}", "{gap.due}", gap.status.name])
+    }
+  }
+
+  Report {
+    columns: ["title", "issue", "date", "due", "status"],
+    needs_attention: not rows.is_empty(),
+    rows,
+    if_empty: "No issues are missing or overdue.",
+  }
+}
+
+// The numbers that a held issue leaves uncovered are always next to each other.
+fn lacking_text(gap: Gap) -> Text {
+  "{Label { ..gap.issue.label, first: gap.lacking[0], last: gap.lacking[gap.lacking.size - 1] }}"
 }

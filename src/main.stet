@@ -20,11 +20,12 @@ data Options {
 }
 
 type Command =
-  | run(patterns: cli.File, RunOptions)                                // list the expected issues
+  | run(patterns: cli.File, RunOptions)  // list the expected issues
   | date(patterns: cli.File, title: Text, volume: Text, issue: Text?)  // convert numbers to dates
-  | number(patterns: cli.File, title: Text, date: Text)                // convert a date to numbers
-  | coverage(patterns: cli.File, holdings: cli.File, HeldOptions)      // print the ranges held
-  | expand(patterns: cli.File, holdings: cli.File, HeldOptions)        // list each issue held
+  | number(patterns: cli.File, title: Text, date: Text)  // convert a date to numbers
+  | coverage(patterns: cli.File, holdings: cli.File, HeldOptions)  // print the ranges held
+  | expand(patterns: cli.File, holdings: cli.File, HeldOptions)  // list each issue held
+  | gaps(patterns: cli.File, holdings: cli.File, GapOptions)  // list missing and overdue issues
 
 data RunOptions {
   title: Text?,  // only this title
@@ -36,6 +37,11 @@ data HeldOptions {
   title: Text?,  // only this title
 }
 
+data GapOptions {
+  title: Text?,  // only this title
+  since: Text?,  // start at this cover date
+}
+
 Options is cli.Cli { today as "--today DAY", command as "COMMAND" }
 
 RunOptions is cli.Cli {
@@ -43,6 +49,7 @@ RunOptions is cli.Cli {
 }
 
 HeldOptions is cli.Cli { title as "--title TITLE" }
+GapOptions is cli.Cli { title as "--title TITLE", since as "--since DATE" }
 
 data BadFile { message: Text }
 
@@ -96,6 +103,14 @@ fn answer(options: Options) -> Report {
       known = load_catalog(patterns)
       titles = choose_titles(known, only.title)
       load(holdings, text => commands.held_issues(titles, inventory.read(text, known)))
+    }
+    :gaps(patterns, holdings, only) => {
+      known = load_catalog(patterns)
+      titles = choose_titles(known, only.title)
+      today = find_today(options)
+      load(holdings, text => {
+        commands.late_issues(titles, inventory.read(text, known), only.since, today)
+      })
     }
   }
 }

@@ -127,3 +127,26 @@ test "a mistake in the holdings is reported with its line" with scenarios {
       == refuses("b:2: 15(9) isn't an expected issue, so a range can't end at it")
   })
 }
+
+test "gaps lists missing and overdue issues" with scenarios {
+  with_tool(() => {
+    expect run_command("gaps patterns holdings --today 2022-08-15") == prints(
+      """
+        title                 issue      date              due         status
+        Coastal Studies       13(4)      Jan 2020          2020-03-01  missing
+        Coastal Studies       14(10/11)  Jul/Aug 2021      2021-09-30  missing
+        Coastal Studies       15(3)      Apr 2022          2022-05-30  overdue
+        Alpine Botany Review  4(4)       Winter 1947/1948  1948-02-29  missing
+        """,
+      1,
+    )
+    expect run_command("gaps patterns holdings --today 2022-05-30 --since 2021-09")
+      == prints("No issues are missing or overdue.")
+
+    write_file("part", "title,issues\nCoastal Studies,12(9/10)\n")
+    expect run_command("gaps patterns part --today 2019-10-01 --since 2019-06 --csv") == prints(
+      "title,issue,date,due,status\nCoastal Studies,12(11),Jul/Aug 2019,2019-09-30,overdue",
+      1,
+    )
+  })
+}

@@ -18,6 +18,7 @@ pub data Title {
   patterns: List<Pattern> = [],  // oldest first
   suspensions: List<Span> = [],
   ceased: Date? = none,  // No issue starts after this day.
+  lag_days: Size = 0,    // how long after its cover date ends an issue is due
   seasons: Seasons = dates.usual_seasons,
 }
 
