@@ -1,15 +1,13 @@
 // Reads lists of issues and ranges, such as "12, 13(1-6), 13(10/11)-14(2)". Staff write their
 // holdings this way, and it's how coverage is printed.
 import ./coverage { Range }
-import ./label { Label }
+import ./label { Label, Reference }
 import ./run { Run }
 
-pub type End = volume(Int) | issue(Label)
-
 // A lone issue or volume has the same two ends.
-pub data Entry { from: End, to: End }
+pub data Entry { from: Reference, to: Reference }
 
-pub type Problem = unreadable(Text) | not_in_run(End) | backward
+pub type Problem = unreadable(Text) | not_in_run(Reference) | backward
 
 pub fn Problem.message(self) -> Text {
   match self {
@@ -41,7 +39,7 @@ fn read_entry(text: Str) -> Entry? {
   Entry { from: try read_end(from), to: try read_end(to else from) }
 }
 
-fn read_end(text: Str) -> End? {
+fn read_end(text: Str) -> Reference? {
   if label.read_number(text) is some(volume) {
     :volume(volume)
   } else {
@@ -50,14 +48,7 @@ fn read_end(text: Str) -> End? {
 }
 
 // The run has to reach this volume before the entry is looked up in it.
-pub fn Entry.last_volume(self) -> Int { max(volume_of(@from), volume_of(@to)) }
-
-fn volume_of(end: End) -> Int {
-  match end {
-    :volume(volume) => volume
-    :issue(label) => label.volume
-  }
-}
+pub fn Entry.last_volume(self) -> Int { max(@from.volume_number(), @to.volume_number()) }
 
 pub fn Entry.to_range(self, run: Run) -> Range {
   claim if succeeds { result.is_in(run) }
@@ -71,7 +62,7 @@ pub fn Entry.to_range(self, run: Run) -> Range {
 }
 
 // The first and last of the run's issues that an end stands for.
-fn positions(end: End, run: Run) -> (Size, Size)? {
+fn positions(end: Reference, run: Run) -> (Size, Size)? {
   match end {
     :issue(label) => run.find(label).map(at => (at, at))
     :volume(volume) => {

@@ -47,3 +47,21 @@ pub fn Label.overlaps(self, other: Label) -> Bool {
 pub fn Label.is_before(self, other: Label) -> Bool {
   @volume < other.volume or (@volume == other.volume and @last < other.first)
 }
+
+// A whole volume, or some of its numbers.
+pub type Reference = volume(Int) | issue(Label)
+
+pub fn Reference.volume_number(self) -> Int {
+  match self {
+    :volume(volume) => volume
+    :issue(label) => label.volume
+  }
+}
+
+// Whether it refers to this issue. One number is enough to name a combined issue.
+pub fn Reference.names(self, issue: Label) -> Bool {
+  match self {
+    :volume(volume) => issue.volume == volume
+    :issue(label) => issue.contains(label)
+  }
+}

@@ -98,3 +98,20 @@ pub fn Run.find(self, label: Label) -> Size? {
   at = @issues.partition_point(issue => issue.label.is_before(label))
   if at < @issues.size and @issues[at].label.contains(label) { at } else { none }
 }
+
+pub fn Run.in_volume(self, volume: Int) -> [Issue] {
+  claim every issue in result { @issues.has(issue) }
+  claim every issue in @issues { result.has(issue) == (issue.label.volume == volume) }
+
+  from = @issues.partition_point(issue => issue.label.volume < volume)
+  @issues[from..@issues.partition_point(issue => issue.label.volume <= volume)]
+}
+
+// The issues whose cover dates share a day with `span`.
+pub fn Run.dated(self, span: Span) -> [Issue] {
+  claim every issue in result { @issues.has(issue) }
+  claim every issue in @issues { result.has(issue) == span.overlaps(issue.cover.span) }
+
+  from = @issues.partition_point(issue => issue.cover.span.is_before(span))
+  @issues[from..@issues.partition_point(issue => not span.is_before(issue.cover.span))]
+}
