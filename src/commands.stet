@@ -5,7 +5,7 @@ import ./coverage { Range }
 import ./dates
 import ./gaps { Gap }
 import ./inventory { Inventory }
-import ./label { Label }
+import ./label { Label, Reference }
 import ./report { Report }
 import ./run { Horizon, Issue, Run }
 import ./title { Title }
@@ -51,17 +51,12 @@ pub fn expected_run(titles: [Title], since: Str?, until: Str?, today: Date) -> R
 }
 
 // Converts a volume, or one issue of it, to cover dates.
-pub fn dates_of(title: Title, volume_text: Str, issue_text: Str?) -> Report {
-  volume = label.read_number(volume_text)
-    else fail BadArgument { message: "can't read the volume '{volume_text}'" }
-  wanted: Label? = if issue_text is some(text) {
-    Label.of_volume(volume, text) else fail BadArgument { message: "can't read the issue '{text}'" }
-  } else {
-    none
-  }
-
-  found = run.predict(title, Horizon { year: 0, volume }).issues.filter(issue => {
-    if wanted is some(label) { issue.label.overlaps(label) } else { issue.label.volume == volume }
+pub fn dates_of(title: Title, volume: Str, issue: Str) -> Report {
+  wanted = Reference.read(volume, issue)
+    else fail BadArgument { message: "expected a volume and an issue such as 12 3 or 12 7/8" }
+  expected = run.predict(title, Horizon { year: 0, volume: wanted.volume_number() })
+  found = expected.in_volume(wanted.volume_number()).filter(each => {
+    if wanted is :issue(label) { each.label.overlaps(label) } else { true }
   })
 
   conversion(title, found, "No issue is expected with that number.")

@@ -51,6 +51,13 @@ pub fn Label.is_before(self, other: Label) -> Bool {
 // A whole volume, or some of its numbers.
 pub type Reference = volume(Int) | issue(Label)
 
+// Reads a volume and its issue, which may be blank. Here 7-8 is another way to write 7/8.
+pub fn Reference.read(volume_text: Str, issue_text: Str) -> Reference? {
+  volume = try read_number(volume_text)
+  if issue_text.is_blank() { return :volume(volume) }
+  :issue(try Label.of_volume(volume, issue_text.replace("–", "/").replace("-", "/")))
+}
+
 pub fn Reference.volume_number(self) -> Int {
   match self {
     :volume(volume) => volume

@@ -4,6 +4,7 @@ import io
 import system
 import time { Date }
 import zone
+import ./audit
 import ./catalog { Catalog }
 import ./commands { BadArgument }
 import ./input { BadLine }
@@ -26,6 +27,7 @@ type Command =
   | coverage(patterns: cli.File, holdings: cli.File, HeldOptions)  // print the ranges held
   | expand(patterns: cli.File, holdings: cli.File, HeldOptions)  // list each issue held
   | gaps(patterns: cli.File, holdings: cli.File, GapOptions)  // list missing and overdue issues
+  | citations(patterns: cli.File, citations: cli.File)  // correct citations that don't fit
 
 data RunOptions {
   title: Text?,  // only this title
@@ -91,7 +93,7 @@ fn answer(options: Options) -> Report {
       commands.expected_run(titles, only.since, only.until, find_today(options))
     }
     :date(patterns, name, volume, issue) =>
-      commands.dates_of(find_title(load_catalog(patterns), name), volume, issue)
+      commands.dates_of(find_title(load_catalog(patterns), name), volume, issue else "")
     :number(patterns, name, date) =>
       commands.numbers_of(find_title(load_catalog(patterns), name), date)
     :coverage(patterns, holdings, only) => {
@@ -111,6 +113,11 @@ fn answer(options: Options) -> Report {
       load(holdings, text => {
         commands.late_issues(titles, inventory.read(text, known), only.since, today)
       })
+    }
+    :citations(patterns, citations) => {
+      known = load_catalog(patterns)
+      today = find_today(options)
+      load(citations, text => audit.check_citations(text, known, today))
     }
   }
 }

@@ -63,10 +63,8 @@ test "date converts numbers to cover dates" with scenarios {
       """)
     expect run_command("date patterns 'Coastal Studies' 15 5")
       == prints("No issue is expected with that number.", 1)
-    expect run_command("date patterns 'Coastal Studies' XII")
-      == refuses("can't read the volume 'XII'")
-    expect run_command("date patterns 'Coastal Studies' 12 S")
-      == refuses("can't read the issue 'S'")
+    expect run_command("date patterns 'Coastal Studies' {each("XII", "12 S")}")
+      == refuses("expected a volume and an issue such as 12 3 or 12 7/8")
   })
 }
 
@@ -148,5 +146,58 @@ test "gaps lists missing and overdue issues" with scenarios {
       "title,issue,date,due,status\nCoastal Studies,12(11),Jul/Aug 2019,2019-09-30,overdue",
       1,
     )
+  })
+}
+
+const citation_header = "id,title,cited,cited date,problem,likely,likely date,change"
+
+test "citations lists those that don't fit, in the file's order" with scenarios {
+  with_tool(() => {
+    write_file(
+      "cited",
+      """
+        id,title,volume,issue,date
+        a,Coastal Studies,13,2,Nov 2020
+        b,Alpine Botany Review,9,,1946
+        c,coastal studies,12,10-11,2019
+        d,Coastal Studies,13,8,May 2020
+        e,Coastal Studies,12,Suppl,2019
+        f,Coastal Studies,12,1,n.d.
+        =g,Nowhere,1,1,2020
+        """,
+    )
+    expect run_command("citations patterns cited --csv --today 2022-08-15") == prints(
+      """
+        {citation_header}
+        a,Coastal Studies,13(2),Nov 2020,numbers and date disagree,13(2),Nov 2019,date
+        a,Coastal Studies,13(2),Nov 2020,numbers and date disagree,14(2),Nov 2020,volume
+        b,Alpine Botany Review,9,1946,no such issue,3,Spring 1946 to Winter 1946/1947,volume
+        d,Coastal Studies,13(8),May 2020,title was suspended,,,
+        e,Coastal Studies,12(Suppl),2019,unreadable numbers,,,
+        f,Coastal Studies,12(1),n.d.,unreadable date,12(1),Oct 2018,date
+        "'=g","Nowhere","1(1)","2020","unknown title","","",""
+        """,
+      1,
+    )
+  })
+}
+
+test "a suggested volume is dated to its end, even if that's in a later year" with scenarios {
+  with_tool(() => {
+    write_file("cited", "id,title,volume,issue,date\na,Coastal Studies,1,,Oct 2022\n")
+    expect run_command("citations patterns cited --csv --today 2023-01-01") == prints(
+      """
+        {citation_header}
+        a,Coastal Studies,1,Oct 2022,no such issue,16,Oct 2022 to Jul 2023,volume
+        """,
+      1,
+    )
+  })
+}
+
+test "a citation that agrees with the pattern fits, however far ahead it is" with scenarios {
+  with_tool(() => {
+    write_file("cited", "id,title,volume,issue,date\na,Coastal Studies,115,2,2122\n")
+    expect run_command("citations patterns cited") == prints("Every citation fits.")
   })
 }

@@ -29,8 +29,8 @@ pub type Run { pub readonly issues: List<Issue> = [] }
 // A change of pattern would take the numbers or the dates backward.
 pub data Conflict { earlier: Issue, later: Issue }
 
-// A title that's still published has no last issue, so a prediction stops once it has passed both
-// this year and this volume.
+// A title that's still published has no last issue, so a prediction stops at the end of a volume,
+// once it has passed both this year and this volume.
 pub data Horizon { year: Int, volume: Int = 0 }
 
 const last_year = 9999
@@ -59,7 +59,8 @@ fn Run.follow(edit self, title: Title, pattern: Pattern, next_start: Date?, hori
       label = next_label(pattern, previous, planned)
 
       // Every pattern gets its first issue, so that a conflict shows whatever the horizon is.
-      is_past_horizon = day.year > horizon.year and label.volume > horizon.volume
+      is_past_horizon =
+        planned.opens_volume and day.year > horizon.year and label.volume > horizon.volume
       if is_past_horizon and next_start is none and previous is not none { return }
 
       @add(Issue { label, cover: planned.cover }, title.suspensions)

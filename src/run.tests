@@ -18,7 +18,7 @@ fn titled(take patterns: List<Pattern>) -> Title { Title { name: "J", patterns }
 test "a volume that starts in October can be joined midway" {
   expect listed(titled([pattern("Mar 2020", 4, 2, "Oct Mar Jul+Aug")]))
     == "4(2) Mar 2020, 4(3/4) Jul/Aug 2020, 5(1) Oct 2020, 5(2) Mar 2021, 5(3/4) Jul/Aug 2021, "
-      + "6(1) Oct 2021"
+      + "6(1) Oct 2021, 6(2) Mar 2022, 6(3/4) Jul/Aug 2022"
 }
 
 test "the frequency may change in the middle of a volume" {

@@ -1,0 +1,122 @@
+// Checks a file of citations. A row that can't be understood is reported like any other that
+// doesn't fit, so that one bad citation doesn't hide the rest.
+import time { Date }
+import unicode
+import ./catalog { Catalog }
+import ./citation { Citation, Correction }
+import ./label { Label, Reference }
+import ./report { Report }
+import ./run { Horizon, Run }
+import ./title { Title }
+import ./input
+import ./dates
+
+// A row of the file, as it was written.
+data Cited { position: Size, id: Text, title: Text, volume: Text, issue: Text, date: Text }
+
+table Problem        | description: Str {
+  unknown_title      | "unknown title"
+  unreadable_numbers | "unreadable numbers"
+  unreadable_date    | "unreadable date"
+  disagreement       | "numbers and date disagree"
+  suspended          | "title was suspended"
+  no_such_issue      | "no such issue"
+}
+
+// The cells that follow the problem in a row of the report.
+data Suggestion { issue: Text = "", date: Text = "", change: Text = "" }
+
+data Finding { cited: Cited, problem: Problem, suggestions: List<Suggestion> = [] }
+
+pub fn check_citations(text: Str, known: Catalog, today: Date) -> Report {
+  // Going title by title, each run is predicted once and only one is in memory.
+  var findings = List<Finding>()
+  for _, group in read_cited(text).group_by(cited => unicode.name_key(cited.title)) {
+    findings.append(match known.find(group[0].title) {
+      some(title) => check_title(title, group, today)
+      none => group.map(cited => Finding { cited, problem: :unknown_title })
+    })
+  }
+
+  findings.sort_by(finding => finding.cited.position)
+  Report {
+    columns: ["id", "title", "cited", "cited date", "problem", "likely", "likely date", "change"],
+    rows: findings.flat_map(finding => finding.rows()),
+    if_empty: "Every citation fits.",
+    needs_attention: not findings.is_empty(),
+  }
+}
+
+fn read_cited(text: Str) -> List<Cited> {
+  var all = List<Cited>()
+  for position, row in input.read_rows(text, ["id", "title", "volume", "issue", "date"]) {
+    [id, title, volume, issue, date] = row.cells else panic("five columns were asked for")
+    all.push(Cited { position, id, title, volume, issue, date })
+  }
+
+  all
+}
+
+fn check_title(title: Title, group: [Cited], today: Date) -> List<Finding> {
+  var findings = List<Finding>(), readable = List<(Cited, Citation)>()
+  var horizon = Horizon { year: 0 }
+  for cited in group {
+    numbers = Reference.read(cited.volume, cited.issue) else {
+      findings.push(Finding { cited, problem: :unreadable_numbers })
+      continue
+    }
+
+    readings = dates.readings(cited.date, title.seasons)
+    horizon.volume = max(horizon.volume, numbers.volume_number())
+    for span in readings { horizon.year = max(horizon.year, span.last.year) }
+    readable.push((cited, Citation { numbers, dates: readings }))
+  }
+
+  expected = run.predict(title, horizon)
+  for (cited, citation) in readable {
+    if citation.fits(expected) { continue }
+
+    findings.push(Finding {
+      cited,
+      problem: problem_with(citation, title, expected),
+      suggestions: citation.corrections(expected, today)
+        .map(correction => describe(correction, citation.numbers, expected)),
+    })
+  }
+
+  findings
+}
+
+fn problem_with(citation: Citation, title: Title, expected: Run) -> Problem {
+  if citation.dates.is_empty() { return :unreadable_date }
+  if not citation.numbered(expected).is_empty() { return :disagreement }
+
+  is_suspended = citation.dates.all(date => title.suspensions.any(span => span.contains(date)))
+  if is_suspended { :suspended } else { :no_such_issue }
+}
+
+fn describe(correction: Correction, cited: Reference, expected: Run) -> Suggestion {
+  change = correction.change.description
+  issue = correction.issue
+  match cited {
+    :issue(_) => Suggestion { issue: "{issue.label}", date: "{issue.cover}", change }
+    :volume(_) => {
+      volume = expected.in_volume(issue.label.volume)
+      date = volume[0].cover.text_through(volume[volume.size - 1].cover)
+      Suggestion { issue: "{issue.label.volume}", date, change }
+    }
+  }
+}
+
+// One row for each suggestion, or a single row if there's none.
+fn Finding.rows(self) -> List<List<Text>> {
+  numbers = if @cited.issue.is_empty() { @cited.volume } else { "{@cited.volume}({@cited.issue})" }
+  start: List<Text> = [@cited.id, @cited.title, numbers, @cited.date, @problem.description]
+  suggestions: List<Suggestion> = if @suggestions.is_empty() {
+    [Suggestion {}]
+  } else {
+    @suggestions
+  }
+
+  suggestions.map(likely => start + [likely.issue, likely.date, likely.change])
+}
