@@ -1,6 +1,6 @@
 // A title's publishing year: which issues come out, and which of them start a volume.
-import time { Month }
-import ./cover { Cover, Months, Wording, whole_year }
+import time { Date, Day, Month }
+import ./cover { Cover, Months, Span, Wording, whole_year }
 import ./dates { Period, Seasons }
 
 // How many issue numbers one issue takes. It's more than one for a combined issue.
@@ -9,12 +9,16 @@ type Width = Int where 1 <= it
 // An issue that the calendar calls for, before it's numbered.
 pub data Planned { cover: Cover, width: Width, opens_volume: Bool }
 
-type Slot { months: Months, wording: Wording, width: Width, opens_volume: Bool }
+// The days of a month on which issues come out. Weekday 1 is Monday.
+type Days = weekday(Int) | of_month(List<Day>)
+
+// One issue, or with `days`, one on each of those days.
+type Slot { months: Months, wording: Wording, width: Width, opens_volume: Bool, days: Days? = none }
 
 // The publishing year starts with the first slot, in whatever month that is.
 pub type Calendar { slots: List<Slot> = [], months_used: Int = 0 }
 
-pub type Problem = no_issues | unknown_issue(Text) | out_of_order(Text)
+pub type Problem = no_issues | unknown_issue(Text) | out_of_order(Text) | unknown_days
 
 pub fn Problem.message(self) -> Text {
   match self {
@@ -23,6 +27,7 @@ pub fn Problem.message(self) -> Text {
       "can't read the issue '{word}': write Mar, Jan-Jun, Jan/Feb, Jul+Aug, Summer*3 or Year"
     :out_of_order(word) =>
       "'{word}' is out of order or overlaps another issue: a pattern goes round the year once"
+    :unknown_days => "expected a weekday or days of the month, as in: on Thursday, or: on 1 15"
   }
 }
 
@@ -30,17 +35,48 @@ pub fn Calendar.new() -> Calendar { Calendar {} }
 
 pub fn Calendar.is_empty(self) -> Bool { @slots.is_empty() }
 
-// Adds the year's next volume, given the words for its issues.
+// Adds the year's next volume, given the words for its issues, and perhaps "on" and their days.
 pub fn Calendar.add_volume(edit self, words: [Str], seasons: Seasons) {
-  if words.is_empty() { fail Problem.no_issues }
+  days_at = words.find_where(word => word == "on") else words.size
+  if days_at == 0 { fail Problem.no_issues }
 
   opening = @slots.size
-  for word in words {
+  for word in words[..days_at] {
     issues = read_issues(word, seasons) else fail Problem.unknown_issue(word)
     for parts in issues { @add_issue(parts, word) }
   }
 
   @slots[opening].opens_volume = true
+  if days_at == words.size { return }
+
+  // Only plain months are split into days, so a weekly can have a single summer issue.
+  days = read_days(words[days_at + 1..]) else fail Problem.unknown_days
+  for edit slot in @slots[opening..] {
+    is_plain_month = slot.wording == :months and month_count(slot.months) == 1 and slot.width == 1
+    if is_plain_month { slot.days = days }
+  }
+}
+
+const weekdays: [Str; 7] = [
+  "monday", "tuesday", "wednesday", "thursday", "friday", "saturday", "sunday",
+]
+
+fn read_days(words: [Str]) -> Days? {
+  if words is [word] and word.size >= 3 {
+    return :weekday(try weekdays.find_where(name => name.starts_with(word.lower_ascii())) + 1)
+  }
+
+  var days = List<Day>()
+  for word in words { days.push(try Day.of(try word.parse_digits(10))) }
+  if days.is_empty() { none } else { :of_month(days) }
+}
+
+// A day that the month is too short for means its last day.
+fn Days.has(self, date: Date) -> Bool {
+  match self {
+    :weekday(weekday) => date.weekday() == weekday
+    :of_month(days) => days.any(day => date.with_day(day) == date)
+  }
 }
 
 fn Calendar.add_issue(edit self, parts: [Slot], word: Str) {
@@ -114,9 +150,21 @@ pub fn Calendar.plan(self, year: Int) -> List<Planned> {
   for slot in @slots {
     is_next_year = slot.months.first < @slots[0].months.first
     span = slot.months.starting_in(if is_next_year { year + 1 } else { year }) else continue
-    cover = Cover { span, wording: slot.wording }
-    planned.push(Planned { cover, width: slot.width, opens_volume: slot.opens_volume })
+    for at, cover in slot.covers(span) {
+      planned.push(Planned {
+        cover,
+        width: slot.width,
+        opens_volume: slot.opens_volume and at == 0,
+      })
+    }
   }
 
   planned
+}
+
+fn Slot.covers(self, span: Span) -> List<Cover> {
+  days = @days else return [Cover { span, wording: @wording }]
+  span.first.through(span.last)
+    .filter(date => days.has(date))
+    .map(date => Cover { span: Span.of_day(date), wording: :days })
 }

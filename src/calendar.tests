@@ -46,3 +46,19 @@ test "an issue that can't be read is refused" {
   expect year_of([word]) fails Problem.unknown_issue(word)
   expect year_of([""]) fails Problem.no_issues
 }
+
+test "a weekly has an issue on each of its weekdays" {
+  expect year_of(["Jan Jul/Aug on Thursday", "Sep"])
+    == ">2 Jan 2020, 9 Jan 2020, 16 Jan 2020, 23 Jan 2020, 30 Jan 2020, Jul/Aug 2020, >Sep 2020"
+}
+
+test "a day that a month lacks is its last day" {
+  expect year_of(["Jan-Feb on 31 15 30"])
+    == ">15 Jan 2020, 30 Jan 2020, 31 Jan 2020, 15 Feb 2020, 29 Feb 2020"
+}
+
+test "days that can't be read are refused" {
+  expect year_of([
+    "Jan on {each("", "0", "32", "T", "Thor", "Mon Thu")}",
+  ]) fails Problem.unknown_days
+}

@@ -55,3 +55,9 @@ test "numbers and dates can't go backward, even past the horizon" {
   second = each(pattern("Sep 2030", 5, 3, "Sep"), pattern("Aug 2030", 6, 1, "Aug"))
   expect listed(titled([first, second])) fails Conflict { .. }
 }
+
+test "a weekly's volume has 53 issues in some years" {
+  issues = predict(titled([pattern("2020", 1, 1, "Jan-Dec on Thu")]), Horizon { year: 2021 }).issues
+  expect issues.size == 53 + 52
+  expect "{issues[52]}, {issues[53]}" == "1(53) 31 Dec 2020, 2(1) 7 Jan 2021"
+}
