@@ -123,12 +123,15 @@ fn read_pattern(edit title: Title, lines: [Line]) {
       }
       "continuous" if line.rest.is_empty() => pattern.is_continuous = true
       "suspended" => title.suspensions.push(read_suspension(title, line))
+      "combined" => title.combined.push(read_combined(line))
       "ceased" if title.ceased is none => {
         last_day = read_date(title, line, line.rest).last
         if last_day < pattern.start { fail line.mistake("it ceased before this pattern began") }
         title.ceased = last_day
       }
-      else => fail line.mistake("expected 'volume', 'continuous', 'suspended' or one 'ceased'")
+      else => fail line.mistake(
+        "expected 'volume', 'continuous', 'combined', 'suspended' or one 'ceased'"
+      )
     }
   }
 
@@ -161,6 +164,11 @@ fn check_opening(pattern: Pattern, opening: Span, first: Label, heading: Line) {
   }
 }
 
+fn read_combined(line: Line) -> Label {
+  if Label.read(line.rest) is some(label) and label.first < label.last { return label }
+  fail line.mistake("expected a combined issue, as in: combined 14(3/4)")
+}
+
 fn read_suspension(title: Title, line: Line) -> Span {
   if line.rest.strip_prefix("since ") is some(date) {
     end_of_calendar = Date { year: 9999, month: 12, day: 31 }
@@ -181,7 +189,15 @@ fn read_date(title: Title, line: Line, text: Str) -> Span {
 }
 
 fn check_numbering(title: Title, heading: Line) {
-  _ = run.predict(title, Horizon { year: 0 }) catch conflict {
+  volume = title.combined.map(label => label.volume).max() else 0
+  expected = run.predict(title, Horizon { year: 0, volume }) catch conflict {
     fail heading.mistake("a change of pattern puts {conflict.later} after {conflict.earlier}")
+  }
+
+  for label in title.combined {
+    is_made = expected.find(label) is some(at) and expected.issues[at].label == label
+    if not is_made {
+      fail heading.mistake("whole expected issues don't make up the combined {label}")
+    }
   }
 }

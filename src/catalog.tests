@@ -75,3 +75,18 @@ test "a history that contradicts itself is refused" {
   expect mistake("{start}; ceased 2019") == "4: it ceased before this pattern began"
   expect mistake("{start}; ceased 2021; from 2022 as 9(1)") == "5: a pattern can't follow 'ceased'"
 }
+
+test "issues may be combined once" {
+  text = "title Coastal Studies\nfrom 2020 as 1(1)\nvolume Jan Jul+Aug Dec\ncombined 1(2/4)"
+  expect run_of(text)
+    == "1(1) Jan 2020, 1(2/4) Jul/Dec 2020, 2(1) Jan 2021, 2(2/3) Jul/Aug 2021, 2(4) Dec 2021"
+}
+
+test "only whole expected issues can be combined" {
+  start = "title J; from 2020 as 1(1); volume Jan Jul+Aug Dec"
+  expect mistake("{start}; combined 1(4)")
+    == "4: expected a combined issue, as in: combined 14(3/4)"
+  label = each("1(1/2)", "9(4/5)", "0(1/3)")
+  expect mistake("{start}; combined {label}")
+    == "1: whole expected issues don't make up the combined {label}"
+}

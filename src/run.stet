@@ -63,7 +63,7 @@ fn Run.follow(edit self, title: Title, pattern: Pattern, next_start: Date?, hori
         planned.opens_volume and day.year > horizon.year and label.volume > horizon.volume
       if is_past_horizon and next_start is none and previous is not none { return }
 
-      @add(Issue { label, cover: planned.cover }, title.suspensions)
+      @add(Issue { label, cover: planned.cover }, title)
       previous = label
     }
   }
@@ -81,12 +81,29 @@ fn next_label(pattern: Pattern, previous: Label?, planned: Planned) -> Label {
 
 // An issue that's wholly inside a suspension was never published, so a later pattern may use its
 // numbers. One that's only partly inside may have been, so it stays.
-fn Run.add(edit self, issue: Issue, suspensions: [Span]) {
+fn Run.add(edit self, issue: Issue, title: Title) {
   if @issues.last() is some(earlier) and not earlier.is_before(issue) {
     fail Conflict { earlier, later: issue }
   }
 
-  if not suspensions.any(span => span.contains(issue.cover.span)) { @issues.push(issue) }
+  if title.suspensions.any(span => span.contains(issue.cover.span)) { return }
+
+  if @issues.last() is some(earlier)
+      and title.combined.any(both => both.contains(earlier.label) and both.contains(issue.label)) {
+    @issues[@issues.size - 1] = earlier.combined_with(issue)
+  } else {
+    @issues.push(issue)
+  }
+}
+
+fn Issue.combined_with(self, later: Issue) -> Issue {
+  Issue {
+    label: Label { ..@label, last: later.label.last },
+    cover: Cover {
+      span: Span { first: @cover.span.first, last: later.cover.span.last },
+      wording: @cover.wording.through(later.cover.wording),
+    },
+  }
 }
 
 // Returns the position of the issue that covers all of these numbers.

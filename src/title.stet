@@ -3,6 +3,7 @@ import time { Date }
 import ./calendar { Calendar }
 import ./cover { Span }
 import ./dates { Seasons }
+import ./label { Label }
 
 // A pattern applies from `start` until the next one starts.
 pub data Pattern {
@@ -17,8 +18,9 @@ pub data Title {
   name: Text,
   patterns: List<Pattern> = [],  // oldest first
   suspensions: List<Span> = [],
-  ceased: Date? = none,  // No issue starts after this day.
-  lag_days: Size = 0,    // how long after its cover date ends an issue is due
+  combined: List<Label> = [],  // issues that were combined once, outside the pattern
+  ceased: Date? = none,        // No issue starts after this day.
+  lag_days: Size = 0,          // how long after its cover date ends an issue is due
   seasons: Seasons = dates.usual_seasons,
 }
 
