@@ -1,0 +1,36 @@
+#!/bin/sh
+# Runs the built program on a large database: 5,000 titles since 1950, of which one in 50 is a
+# weekly, and 200,000 citations.
+set -eu
+
+awk 'BEGIN {
+  print "title,issues" > "holdings.csv"
+  for (n = 0; n < 5000; n++) {
+    print "title Journal " n "\nfrom Oct 1950 as 1(1)" > "patterns.txt"
+    print (n % 50 ? "volume Oct-Jun Jul+Aug Sep" : "volume Oct-Sep on Thu") > "patterns.txt"
+    print "Journal " n ",\"1-30(3), 30(5)-70\"" > "holdings.csv"
+  }
+
+  # One citation in 20 is a year out, and a few have a wild volume.
+  print "id,title,volume,issue,date" > "citations.csv"
+  for (n = 0; n < 200000; n++) {
+    volume = 2 + n % 67
+    print n ",Journal " int(n / 40) "," (n % 5001 ? volume : 999999) ",1,Oct " \
+      (1949 + volume + (n % 20 == 7)) > "citations.csv"
+  }
+}'
+
+# Checks a command's exit code, and how many rows it prints that have some text.
+check() {
+  expected_code=$1 text=$2 expected_rows=$3
+  shift 3
+  start=$(date +%s) code=0
+  "$PROGRAM" "$@" --csv --today 2020-10-01 > out || code=$?
+  rows=$(grep -cF -- "$text" out)
+  echo "$1: exit code $code and $rows rows in $(($(date +%s) - start)) s"
+  [ "$code" = "$expected_code" ] && [ "$rows" = "$expected_rows" ]
+}
+
+check 0 Journal 10000 coverage patterns.txt holdings.csv
+check 1 Journal 5000 gaps patterns.txt holdings.csv
+check 1 disagree 19996 citations patterns.txt citations.csv
