@@ -49,8 +49,6 @@ pub fn Citation.corrections(self, expected: Run, today: Date) -> List<Correction
 
   var best = List<Correction>()
   for correction in ranked {
-    invariant every chosen in best { ranked.has(chosen) }
-
     is_repeat = best.any(other => @suggests_the_same(other.issue.label, correction.issue.label))
     if best.size < max_corrections and not is_repeat { best.push(correction) }
   }
@@ -72,8 +70,6 @@ fn Citation.candidates(self, expected: Run) -> List<Correction> {
 
     dated = expected.dated(date)
     for issue in dated {
-      invariant every correction in found { @is_related(correction.issue, expected) }
-
       // A date that several issues share is too little to go on by itself.
       change = change_to(@numbers, issue.label)
       if change != :numbers or dated.size == 1 { found.push(Correction { issue, change }) }

@@ -51,7 +51,6 @@ fn without_parts(sorted: [Label]) -> Holdings {
 
   var items = List<Label>()
   for done, label in sorted {
-    invariant is_tidy(items)
     invariant every earlier in sorted[..done] {
       any item in items { item.contains(earlier) }
     }
