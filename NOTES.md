@@ -21,3 +21,32 @@
 5. A title's numbers and cover dates only go forward, so no number or day belongs to two issues.
 6. A citation that agrees with the pattern is never flagged, and one that doesn't always is.
 7. A suggested correction is always an issue of the expected run.
+
+## Other rules
+- Titles are matched without regard to case or to spaces at either end.
+- Today is the date in the machine's time zone, unless `--today` gives it. Without `--until`, `run`
+  stops at the end of this year.
+- Volume and issue numbers are whole numbers of up to nine digits, and dates are in English and in
+  the years 0 to 9999. Supplements, and issues that are combined across volumes, can't be described.
+- Volume numbers never go back, so a new series has to be a title of its own.
+- An issue that's wholly inside a suspension isn't in the expected run. One that's partly inside is,
+  but is never reported as late.
+- A `from` date has to be one at which an issue of its pattern starts. It may be a bare year only if
+  that year's first issue opens a volume.
+- A day that a month is too short for, as in `on 30`, means its last day.
+- `Winter 2021` may mean the winter that starts or ends in 2021. A citation or a conversion takes
+  either, and the patterns file refuses it. `2011-12` is a month, and `2011/12` is two years.
+- Second copies count once, and so does an issue that's listed beside a combined one that covers it.
+- A held issue that wasn't predicted stays in the coverage, as a range of its own. If it combines
+  expected issues it satisfies their numbers, and if its numbers aren't in the run it's marked "not
+  expected". A range's ends have to be expected issues.
+- Listing a whole volume lists all of its expected issues, even those that aren't due yet.
+- A title with no row in the holdings has nothing held, so all of its due issues are reported.
+- An unknown title or an unreadable entry in the holdings stops the command. In the citations it's
+  reported, and the other rows are still checked.
+- In a citation, issue `7-8` means the combined `7/8`. It only fits if the run has that combination.
+- Corrections are ranked: a swap of volume and issue, then a small slip in one field, then a larger
+  change to one field. Both numbers are changed only if the cited date picks out one issue. No issue
+  that starts after next year is suggested.
+- In CSV output, a cell that a spreadsheet would run as a formula gets a leading `'`, which is taken
+  off again when the file is read.

@@ -2,3 +2,97 @@
 
 Predicts a journal's volumes, issues and cover dates from its publishing pattern, then finds missing
 issues and citations whose numbers and dates disagree.
+
+Build it with `stet build -o gapfinder`, and try it on the files in examples/:
+
+    ./gapfinder run examples/patterns.txt --title "Coastal Studies" --since 2020 --until 2021
+    ./gapfinder date examples/patterns.txt "Coastal Studies" 12 11
+    ./gapfinder number examples/patterns.txt "Coastal Studies" "August 2019"
+    ./gapfinder coverage examples/patterns.txt examples/holdings.csv
+    ./gapfinder expand examples/patterns.txt examples/holdings.csv
+    ./gapfinder citations examples/patterns.txt examples/citations.csv
+    ./gapfinder gaps examples/patterns.txt examples/holdings.csv --today 2022-08-15
+
+The last one prints:
+
+    title                 issue      date              due         status
+    Coastal Studies       13(4)      Jan 2020          2020-03-01  missing
+    Coastal Studies       14(10/11)  Jul/Aug 2021      2021-09-30  missing
+    Coastal Studies       15(3)      Apr 2022          2022-05-30  overdue
+    Alpine Botany Review  4(4)       Winter 1947/1948  1948-02-29  missing
+
+A late issue is *missing* if a later one is held or the title has ceased, and otherwise *overdue*.
+If you never took a title's early years, leave them out with `--since`. Every command takes `--csv`
+and `--help`. The exit code is 1 if there are gaps or bad citations or a conversion finds nothing, 2
+for input that can't be used, and 3 if the output couldn't be written.
+
+## Patterns
+
+    title Coastal Studies
+      lag 30 days
+      from Oct 2018 as 12(1)
+        volume Oct-Jun Jul+Aug Sep
+        suspended Apr 2020 to Jun 2020
+      from Oct 2021 as 15(1)
+        volume Oct Jan Apr Jul
+
+Indentation is optional, and a line that starts with `#` is a comment.
+
+| Line | Meaning |
+|-|-|
+| `title NAME` | Starts a title. |
+| `lag 30 days` | Issues are due this long after their cover dates end. It's 0 by default. |
+| `season Winter Jan/Mar` | Changes a season's months. By default Spring is Mar/May, and so on to Winter, which is Dec/Feb. |
+| `from Oct 2018 as 12(1)` | Starts a pattern at this issue. Patterns go oldest first, after any `lag` and `season`. One with no `volume` line keeps the last one's issues, and only renumbers. |
+| `volume ISSUES` | A volume's issues, in order. For several volumes a year, write a line for each. |
+| `continuous` | This pattern's issue numbers don't go back to 1 with each volume. |
+| `combined 14(3/4)` | These issues were combined just once. |
+| `suspended DATE to DATE` | Nothing is expected in this time. You can also write `suspended DATE` or `suspended since DATE`. |
+| `ceased DATE` | No issue starts after this date. |
+
+| Issues | Meaning |
+|-|-|
+| `Mar`, `Spring`, `Year` | One issue. |
+| `Oct-Jun` | One issue in each of these months. |
+| `Jul/Aug` | One issue with one number. |
+| `Jul+Aug`, `Summer*3` | One combined issue, with two numbers or with three. |
+| `Jan-Jun on Thursday`, `Jan-Dec on 1 15` | At the end of a line, `on` gives each plain month an issue on each of those days. |
+
+Dates may be written as `2020`, `2020-07`, `2020-07-15`, `Jul 2020`, `15 July 2020`, `Jul/Aug 2020`,
+`2020 Jul-Aug` or `Winter 2020/21`.
+
+## Holdings and citations
+
+Both are CSV files with a header, and other columns are ignored.
+
+- **Holdings** need `title` and `issues`. A title may have many rows, and a cell may list several of
+  `12(3)`, `12(7/8)`, `12(1-6)`, `12(1)-14(6)`, `12` and `12-14`. A range or a whole volume stands
+  for the expected issues in it. What `coverage --csv` prints is itself a holdings file.
+- **Citations** need `id`, `title`, `volume`, `issue` and `date`, and `issue` may be blank. One fits
+  if an expected issue has its numbers and shares a day with its date. Each of the others gets up to
+  three corrections, likeliest first.
+
+## What's proved
+
+These hold for any expected run, once the files have been read:
+
+- A run's numbers and dates only go forward. A pattern that would break this is refused.
+- A combined issue satisfies each number that it covers. Listing an expected one several times, or
+  by its separate numbers, gives one item. No listed issue is lost, and none is made up.
+- No issue is reported before it's due, or if its cover date touches a suspension. Every other
+  expected number is reported just if no held issue covers it. Leaving out the issues before
+  `--since` is only tested.
+- Expanding the coverage ranges gives exactly the issues held.
+- A citation fits just if one expected issue has both its numbers and its date. Every correction is
+  an expected issue that has the cited numbers or the cited date.
+
+## What's only tested
+
+Predicting the run, the conversions, reading the files, and printing the reports, including the
+ranges' notation, are tested against examples. They're also tested against generated publishing
+histories, which have no weeklies or seasons. So are the choice between missing and overdue, and
+that the ranges are as few as can be. Which corrections are offered, and in what order, is a rule of
+thumb that's tested on examples.
+
+With 5,000 titles of 70 years each, `coverage` and `gaps` take about a second, and 200,000 citations
+take two. A report is held in memory, so listing all 4.5 million of those issues takes 1.5 GB.
