@@ -18,7 +18,11 @@ pub fn Span.contains(self, other: Span) -> Bool {
   @first.day_number() <= other.first.day_number() and other.last.day_number() <= @last.day_number()
 }
 
-pub fn Span.is_before(self, other: Span) -> Bool { @last.day_number() < other.first.day_number() }
+pub fn Span.is_before(self, other: Span) -> Bool {
+  claim result == (@first.day_number() < other.first.day_number() and not @overlaps(other))
+
+  @last.day_number() < other.first.day_number()
+}
 
 // Months that come round every year. They cross New Year if `last` is less than `first`.
 pub data Months { first: Month, last: Month }

@@ -36,6 +36,12 @@ pub fn Label.of_volume(volume: Int, text: Str) -> Label? {
 }
 
 pub fn Label.contains(self, other: Label) -> Bool {
+  // The claims about holdings and citations rest on this meaning.
+  claim result
+    == (@volume == other.volume
+      and @first <= other.first <= @last
+      and @first <= other.last <= @last)
+
   @volume == other.volume and @first <= other.first and other.last <= @last
 }
 
@@ -45,6 +51,8 @@ pub fn Label.overlaps(self, other: Label) -> Bool {
 
 // Whether all of its numbers come before all of the other's.
 pub fn Label.is_before(self, other: Label) -> Bool {
+  claim if result { @volume <= other.volume and not @overlaps(other) }
+
   @volume < other.volume or (@volume == other.volume and @last < other.first)
 }
 
