@@ -35,6 +35,8 @@ pub fn Label.of_volume(volume: Int, text: Str) -> Label? {
   if first > last or skips_one { none } else { Label { volume, first, last } }
 }
 
+pub spec fn Label.has_number(self, number: Int) -> Bool { @first <= number <= @last }
+
 pub fn Label.contains(self, other: Label) -> Bool {
   // The claims about holdings and citations rest on this meaning.
   claim result
@@ -46,6 +48,8 @@ pub fn Label.contains(self, other: Label) -> Bool {
 }
 
 pub fn Label.overlaps(self, other: Label) -> Bool {
+  claim result == (@volume == other.volume and max(@first, other.first) <= min(@last, other.last))
+
   @volume == other.volume and @first <= other.last and other.first <= @last
 }
 
@@ -75,6 +79,14 @@ pub fn Reference.volume_number(self) -> Int {
 
 // Whether it refers to this issue. One number is enough to name a combined issue.
 pub fn Reference.names(self, issue: Label) -> Bool {
+  // The issue is in the cited volume, and has every number that's cited.
+  claim if self is :volume(volume) { result == (issue.volume == volume) }
+  claim if self is :issue(cited) {
+    result
+      == (issue.volume == cited.volume
+        and every number in cited.first..=cited.last { issue.has_number(number) })
+  }
+
   match self {
     :volume(volume) => issue.volume == volume
     :issue(label) => issue.contains(label)

@@ -13,10 +13,20 @@ pub Issue is Shown {
 
 // Whether its cover date shares a day with any reading of a date.
 pub fn Issue.is_dated(self, readings: [Span]) -> Bool {
+  claim result == any span in readings {
+    span.first.day_number() <= @cover.span.last.day_number()
+      and @cover.span.first.day_number() <= span.last.day_number()
+  }
+
   readings.any(span => span.overlaps(@cover.span))
 }
 
 fn Issue.is_before(self, later: Issue) -> Bool {
+  // The run's claim rests on this meaning.
+  claim result
+    == ((@label.volume, @label.last) < (later.label.volume, later.label.first)
+      and @cover.span.last.day_number() < later.cover.span.first.day_number())
+
   @label.is_before(later.label) and @cover.span.is_before(later.cover.span)
 }
 
