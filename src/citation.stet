@@ -41,6 +41,22 @@ const max_corrections = 3
 // For a citation that doesn't fit, returns the likeliest corrections first.
 pub fn Citation.corrections(self, expected: Run, today: Date) -> List<Correction> {
   claim every correction in result { @is_related(correction.issue, expected) }
+  claim every correction in result {
+    @may_mean(correction.issue, expected) and starts_by_next_year(correction.issue, today)
+  }
+
+  // All that it may mean is offered, unless three other things are.
+  claim result.size <= 3
+  claim result.size == 3 or every issue in expected.issues {
+    if @may_mean(issue, expected) and starts_by_next_year(issue, today) {
+      any correction in result { @is_same_offer(correction.issue, issue) }
+    }
+  }
+
+  // Nothing is offered twice.
+  claim every j in 0..result.size {
+    every i in 0..j { not @is_same_offer(result[i].issue, result[j].issue) }
+  }
 
   // An article may be cited a little ahead of its cover date, but not years ahead.
   ranked = @candidates(expected)
@@ -48,7 +64,11 @@ pub fn Citation.corrections(self, expected: Run, today: Date) -> List<Correction
     .sorted_by(correction => @rank(correction))
 
   var best = List<Correction>()
-  for correction in ranked {
+  for done, correction in ranked {
+    invariant best.size == 3 or every at in 0..done {
+      any kept in best { @is_same_offer(kept.issue, ranked[at].issue) }
+    }
+
     is_repeat = best.any(other => @suggests_the_same(other.issue.label, correction.issue.label))
     if best.size < max_corrections and not is_repeat { best.push(correction) }
   }
@@ -61,22 +81,77 @@ spec fn Citation.is_related(self, issue: Issue, expected: Run) -> Bool {
   expected.issues.has(issue) and (@numbers.names(issue.label) or issue.is_dated(@dates))
 }
 
+// The issue has the cited numbers. Or it has the cited date, and either that picks it out or only
+// one thing about the numbers is wrong.
+spec fn Citation.may_mean(self, issue: Issue, expected: Run) -> Bool {
+  @numbers.names(issue.label) or any date in @dates { @is_suggested_by(date, issue, expected) }
+}
+
+spec fn Citation.is_suggested_by(self, date: Span, issue: Issue, expected: Run) -> Bool {
+  date.overlaps(issue.cover.span)
+    and (is_one_change_from(@numbers, issue.label) or every other in expected.issues {
+      if date.overlaps(other.cover.span) { other == issue }
+    })
+}
+
+spec fn is_one_change_from(cited: Reference, actual: Label) -> Bool {
+  :issue(label) = cited else return true
+  label.volume == actual.volume
+    or (actual.has_number(label.first) and actual.has_number(label.last))
+    or (label.first == label.last == actual.volume and actual.has_number(label.volume))
+}
+
+spec fn starts_by_next_year(issue: Issue, today: Date) -> Bool {
+  issue.cover.span.first.year - today.year <= 1
+}
+
+// A citation that gives no issue is offered whole volumes.
+spec fn Citation.is_same_offer(self, a: Issue, b: Issue) -> Bool {
+  a.label == b.label or (@numbers is :volume(_) and a.label.volume == b.label.volume)
+}
+
 fn Citation.candidates(self, expected: Run) -> List<Correction> {
   claim every correction in result { @is_related(correction.issue, expected) }
-
-  var found = @numbered(expected).map(issue => Correction { issue, change: :date })
-  for date in @dates {
-    invariant every correction in found { @is_related(correction.issue, expected) }
-
-    dated = expected.dated(date)
-    for issue in dated {
-      // A date that several issues share is too little to go on by itself.
-      change = change_to(@numbers, issue.label)
-      if change != :numbers or dated.size == 1 { found.push(Correction { issue, change }) }
+  claim every correction in result { @may_mean(correction.issue, expected) }
+  claim every issue in expected.issues {
+    if @may_mean(issue, expected) {
+      any correction in result { correction.issue == issue }
     }
   }
 
+  var found = @numbered(expected).map(issue => Correction { issue, change: :date })
+  for done, date in @dates {
+    invariant every correction in found { @is_related(correction.issue, expected) }
+    invariant every correction in found { @may_mean(correction.issue, expected) }
+    invariant every issue in expected.issues {
+      if @numbers.names(issue.label)
+          or any at in 0..done { @is_suggested_by(@dates[at], issue, expected) } {
+        any correction in found { correction.issue == issue }
+      }
+    }
+
+    found.append(@candidates_on(date, expected))
+  }
+
   found
+}
+
+fn Citation.candidates_on(self, date: Span, expected: Run) -> List<Correction> {
+  claim every correction in result {
+    expected.issues.has(correction.issue) and @is_suggested_by(date, correction.issue, expected)
+  }
+
+  claim every issue in expected.issues {
+    if @is_suggested_by(date, issue, expected) {
+      any correction in result { correction.issue == issue }
+    }
+  }
+
+  // A date that several issues share is too little to go on by itself.
+  dated = expected.dated(date)
+  dated
+    .map(issue => Correction { issue, change: change_to(@numbers, issue.label) })
+    .filter(correction => correction.change != :numbers or dated.size == 1)
 }
 
 fn Citation.suggests_the_same(self, a: Label, b: Label) -> Bool {
@@ -85,6 +160,8 @@ fn Citation.suggests_the_same(self, a: Label, b: Label) -> Bool {
 
 // What has to change for the cited numbers to become `actual`.
 fn change_to(cited: Reference, actual: Label) -> Change {
+  claim (result != :numbers) == is_one_change_from(cited, actual)
+
   :issue(label) = cited else return :volume
   swapped = Label { volume: label.first, first: label.volume, last: label.volume }
   if label.volume == actual.volume {

@@ -139,6 +139,7 @@ pub fn Run.in_volume(self, volume: Int) -> [Issue] {
 pub fn Run.dated(self, span: Span) -> [Issue] {
   claim every issue in result { @issues.has(issue) }
   claim every issue in @issues { result.has(issue) == span.overlaps(issue.cover.span) }
+  claim if result.size > 1 { result[0] != result[1] }
 
   from = @issues.partition_point(issue => issue.cover.span.is_before(span))
   @issues[from..@issues.partition_point(issue => not span.is_before(issue.cover.span))]
