@@ -25,11 +25,7 @@ fn read_date(title: Title, text: Str) -> Span {
   Span { first: readings[0].first, last: readings[readings.size - 1].last }
 }
 
-// The issues that don't end before `since`, if there's such a date.
-fn issues_since(issues: [Issue], title: Title, since: Str?) -> List<Issue> {
-  start = read_date(title, since else return copy issues)
-  issues.filter(issue => not issue.cover.span.is_before(start))
-}
+fn read_since(title: Title, since: Str?) -> Span? { read_date(title, try since) }
 
 fn issue_row(title: Title, issue: Issue) -> List<Text> {
   [title.name, "{issue.label}", "{issue.cover}"]
@@ -41,9 +37,11 @@ pub fn expected_run(titles: [Title], since: Str?, until: Str?, today: Date) -> R
   var report = Report { columns: issue_columns, if_empty: "No issues are expected in that time." }
   for title in titles {
     end = read_date(title, until else today.year.zero_pad(4))
+    start = read_since(title, since)
     expected = run.predict(title, Horizon { year: end.last.year })
-    for issue in issues_since(expected.issues, title, since) {
-      if not end.is_before(issue.cover.span) { report.rows.push(issue_row(title, issue)) }
+    for issue in expected.issues {
+      if issue.ends_before(start) or end.is_before(issue.cover.span) { continue }
+      report.rows.push(issue_row(title, issue))
     }
   }
 
@@ -130,9 +128,8 @@ pub fn late_issues(titles: [Title], listed: Inventory, since: Str?, today: Date)
   var rows = List<List<Text>>()
   for title in titles {
     shelf = listed.shelf(title, today.year)
-    expected = issues_since(shelf.expected.issues, title, since)
-    for gap in gaps.find(title, expected, shelf.held, today) {
-      rows.push([title.name, lacking_text(gap), "{gap.issue.cover}", "{gap.due}", gap.status.name])
+    for gap in gaps.find(title, shelf.expected, shelf.held, read_since(title, since), today) {
+      rows.push([title.name, "{gap.lacking}", "{gap.issue.cover}", "{gap.due}", gap.status.name])
     }
   }
 
@@ -142,9 +139,4 @@ pub fn late_issues(titles: [Title], listed: Inventory, since: Str?, today: Date)
     rows,
     if_empty: "No issues are missing or overdue.",
   }
-}
-
-// The numbers that a held issue leaves uncovered are always next to each other.
-fn lacking_text(gap: Gap) -> Text {
-  "{Label { ..gap.issue.label, first: gap.lacking[0], last: gap.lacking[gap.lacking.size - 1] }}"
 }

@@ -2,7 +2,8 @@
 import time { Date }
 import ./cover { Span }
 import ./holdings { Holdings }
-import ./run { Issue }
+import ./label { Label }
+import ./run { Issue, Run }
 import ./title { Title }
 
 pub type Status =
@@ -10,31 +11,56 @@ pub type Status =
   | overdue  // Nothing later has come, so it may just be late.
 
 // `lacking` is all of the issue's numbers, unless a held combined issue covers some of them.
-pub data Gap { issue: Issue, lacking: List<Int>, due: Date, status: Status }
+pub data Gap { issue: Issue, lacking: Label, due: Date, status: Status }
 
-pub fn find(title: Title, expected: [Issue], held: Holdings, today: Date) -> List<Gap> {
+// Leaves out the issues that end before `since`.
+pub fn find(title: Title, expected: Run, held: Holdings, since: Span?, today: Date) -> List<Gap> {
+  proved require held.has_whole_issues_of(expected)
+
   // No issue is reported before it's due, or during a suspension.
   claim every gap in result { is_past_due(gap.issue, title, today) }
   claim every gap in result { is_clear_of_suspensions(gap.issue.cover.span, title) }
 
   // Only expected issues are reported, and only for numbers that no held issue covers.
-  claim every gap in result { expected.has(gap.issue) and not gap.lacking.is_empty() }
   claim every gap in result {
-    every number in gap.lacking { lacks(held, gap.issue, number) }
+    expected.issues.has(gap.issue) and is_asked_for(gap.issue, since)
   }
 
+  claim every gap in result { is_just_what_lacks(gap.lacking, gap.issue, held) }
+
   // Every other number that isn't held is reported.
-  claim every issue in expected {
+  claim every issue in expected.issues {
     every number in issue.label.first..=issue.label.last {
       if lacks(held, issue, number)
+          and is_asked_for(issue, since)
           and is_past_due(issue, title, today)
           and is_clear_of_suspensions(issue.cover.span, title) {
-        any gap in result { gap.issue == issue and gap.lacking.has(number) }
+        any gap in result { gap.issue == issue and gap.lacking.has_number(number) }
       }
     }
   }
 
-  expected.filter_map(issue => gap_at(issue, title, held, today))
+  // They're in order, so a combined issue is reported once.
+  claim every j in 0..result.size {
+    every i in 0..j { result[i].issue.label.is_before(result[j].issue.label) }
+  }
+
+  claim every gap in result { gap.has_due_date_and_status(title, held, today) }
+
+  var found = List<Gap>()
+  for done, issue in expected.issues {
+    invariant every gap in found { expected.issues[..done].has(gap.issue) }
+
+    if issue.ends_before(since) { continue }
+    if gap_at(issue, title, held, today) is some(gap) { found.push(gap) }
+  }
+
+  found
+}
+
+spec fn is_asked_for(issue: Issue, since: Span?) -> Bool {
+  start = since else return true
+  issue.cover.span.last.day_number() >= start.first.day_number()
 }
 
 spec fn is_past_due(issue: Issue, title: Title, today: Date) -> Bool {
@@ -54,13 +80,33 @@ spec fn lacks(held: Holdings, issue: Issue, number: Int) -> Bool {
   }
 }
 
+// The label has each number that's lacking, and no held one lies between them.
+spec fn is_just_what_lacks(label: Label, issue: Issue, held: Holdings) -> Bool {
+  label.volume == issue.label.volume
+    and every number: Int { label.has_number(number) == lacks(held, issue, number) }
+}
+
+spec fn Gap.has_due_date_and_status(self, title: Title, held: Holdings, today: Date) -> Bool {
+  label = @issue.label
+  holds_later = any item in held.items {
+    item.volume > label.volume or (item.volume == label.volume and item.last > label.last)
+  }
+
+  @due.day_number() == @issue.cover.span.last.day_number() + title.lag_days
+    and (@status == :missing) == (holds_later or (title.ceased is some(day) and today > day))
+}
+
 fn gap_at(issue: Issue, title: Title, held: Holdings, today: Date) -> Gap? {
   claim (result is not none)
     == (is_past_due(issue, title, today)
       and is_clear_of_suspensions(issue.cover.span, title)
-      and not lacking_numbers(issue, held).is_empty())
+      and any number in issue.label.first..=issue.label.last { lacks(held, issue, number) })
   claim if result is some(gap) {
-    gap.issue == issue and gap.lacking == lacking_numbers(issue, held)
+    gap.issue == issue and gap.has_due_date_and_status(title, held, today)
+  }
+
+  claim if result is some(gap) and held.has_no_part_of(issue.label) {
+    is_just_what_lacks(gap.lacking, issue, held)
   }
 
   // An issue that's due after the calendar ends is never late.
@@ -68,21 +114,28 @@ fn gap_at(issue: Issue, title: Title, held: Holdings, today: Date) -> Gap? {
   if today.day_number() <= due.day_number() { return none }
   if title.is_suspended([issue.cover.span]) { return none }
 
-  lacking = lacking_numbers(issue, held)
-  if lacking.is_empty() { return none }
+  lacking = try lacking_numbers(issue, held)
   Gap { issue, lacking, due, status: status_of(issue, title, held, today) }
 }
 
-fn lacking_numbers(issue: Issue, held: Holdings) -> List<Int> {
-  claim every number in result { lacks(held, issue, number) }
+// A held issue can only cover one end of an expected one, so what's left is all in a row.
+fn lacking_numbers(issue: Issue, held: Holdings) -> Label? {
+  claim if result is some(found) {
+    found.volume == issue.label.volume
+      and lacks(held, issue, found.first)
+      and lacks(held, issue, found.last)
+  }
+
   claim every number in issue.label.first..=issue.label.last {
-    if lacks(held, issue, number) { result.has(number) }
+    if lacks(held, issue, number) { result is some(found) and found.has_number(number) }
   }
 
   label = issue.label
-  var lacking = List<Int>()
+  var lacking: Label? = none
   for number in label.first..label.last + 1 {
-    if not held.has(label.volume, number) { lacking.push(number) }
+    if not held.has(label.volume, number) {
+      lacking = Label { volume: label.volume, first: lacking?.first else number, last: number }
+    }
   }
 
   lacking

@@ -16,6 +16,15 @@ spec fn starts_and_ends_before(a: Label, b: Label) -> Bool {
   a.volume < b.volume or (a.volume == b.volume and a.first < b.first and a.last < b.last)
 }
 
+pub spec fn Holdings.has_whole_issues_of(self, run: Run) -> Bool {
+  every issue in run.issues { @has_no_part_of(issue.label) }
+}
+
+// No item has just some of these numbers and nothing else.
+pub spec fn Holdings.has_no_part_of(self, whole: Label) -> Bool {
+  every item in @items { item == whole or not whole.contains(item) }
+}
+
 // A part of an expected combined issue names the whole of it. Anything else is taken as written.
 fn item_named(label: Label, run: Run) -> Label {
   claim result.contains(label)
@@ -36,6 +45,8 @@ pub fn Holdings.of(listed: [Label], run: Run) -> Holdings {
   claim every item in result.items {
     any label in listed { item == item_named(label, run) }
   }
+
+  claim result.has_whole_issues_of(run)
 
   without_parts(listed.map(label => item_named(label, run)).sorted())
 }

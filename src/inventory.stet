@@ -29,6 +29,8 @@ pub data Shelf { expected: Run, held: Holdings }
 
 // The run goes at least to the end of `year`, and far enough to cover all that's listed.
 pub fn Inventory.shelf(self, title: Title, year: Int) -> Shelf {
+  claim if succeeds { result.held.has_whole_issues_of(result.expected) }
+
   listings = @by_title.get(title.name) else []
   volume = listings.map(listing => listing.entry.last_volume()).max() else 0
   expected = run.predict(title, Horizon { year, volume })

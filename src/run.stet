@@ -21,6 +21,10 @@ pub fn Issue.is_dated(self, readings: [Span]) -> Bool {
   readings.any(span => span.overlaps(@cover.span))
 }
 
+pub fn Issue.ends_before(self, since: Span?) -> Bool {
+  since is some(start) and @cover.span.is_before(start)
+}
+
 fn Issue.is_before(self, later: Issue) -> Bool {
   // The run's claim rests on this meaning.
   claim result
