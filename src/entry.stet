@@ -53,6 +53,22 @@ pub fn Entry.last_volume(self) -> Int { max(@from.volume_number(), @to.volume_nu
 pub fn Entry.to_range(self, run: Run) -> Range {
   claim if succeeds { result.is_in(run) }
 
+  // A lone issue is taken as it's written.
+  spec is_lone = @from is :issue(_) and @from == @to
+  claim if is_lone { succeeds and result is :single(label) and @from == :issue(label) }
+
+  // Anything else stands for just the expected issues between its ends, and is refused just if
+  // there are none.
+  claim if not is_lone {
+    succeeds == any at in 0..run.issues.size { @takes_in(at, run) }
+  }
+
+  claim if not is_lone and succeeds {
+    result is :stretch(from, to) and every at in 0..run.issues.size {
+      (from <= at <= to) == @takes_in(at, run)
+    }
+  }
+
   if @from is :issue(label) and @from == @to { return :single(label) }
 
   (from, _) = positions(@from, run) else fail Problem.not_in_run(@from)
@@ -61,8 +77,22 @@ pub fn Entry.to_range(self, run: Run) -> Range {
   :stretch(from, to)
 }
 
+// Its start names this issue or an earlier one, and its end names this one or a later one.
+spec fn Entry.takes_in(self, at: Int, run: Run) -> Bool {
+  (any i, issue in run.issues { i <= at and @from.names(issue.label) })
+    and any i, issue in run.issues { i >= at and @to.names(issue.label) }
+}
+
 // The first and last of the run's issues that an end stands for.
 fn positions(end: Reference, run: Run) -> (Size, Size)? {
+  claim if result is some((first, last)) {
+    first <= last < run.issues.size and end.names(run.issues[first].label) and end.names(run.issues[last].label)
+  }
+
+  claim every at, issue in run.issues {
+    if end.names(issue.label) { result is some((first, last)) and first <= at <= last }
+  }
+
   match end {
     :issue(label) => run.find(label).map(at => (at, at))
     :volume(volume) => {
