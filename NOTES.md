@@ -28,6 +28,7 @@
   stops at the end of this year.
 - Volume and issue numbers are whole numbers of up to nine digits, and dates are in English and in
   the years 0 to 9999. Supplements, and issues that are combined across volumes, can't be described.
+  Holdings are refused if they take in an issue whose number has counted up past nine digits.
 - Volume numbers never go back, so a new series has to be a title of its own.
 - An issue that's wholly inside a suspension isn't in the expected run. One that's partly inside is,
   but is never reported as late.

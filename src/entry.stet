@@ -55,7 +55,9 @@ pub fn Entry.to_range(self, run: Run) -> Range {
 
   // A lone issue is taken as it's written.
   spec is_lone = @from is :issue(_) and @from == @to
-  claim if is_lone { succeeds and result is :single(label) and @from == :issue(label) }
+  claim if is_lone {
+    succeeds and result is :single(label) and @from == :issue(label)
+  }
 
   // Anything else stands for just the expected issues between its ends, and is refused just if
   // there are none.
@@ -64,9 +66,8 @@ pub fn Entry.to_range(self, run: Run) -> Range {
   }
 
   claim if not is_lone and succeeds {
-    result is :stretch(from, to) and every at in 0..run.issues.size {
-      (from <= at <= to) == @takes_in(at, run)
-    }
+    result is :stretch(from, to)
+      and every at in 0..run.issues.size { (from <= at <= to) == @takes_in(at, run) }
   }
 
   if @from is :issue(label) and @from == @to { return :single(label) }
@@ -86,7 +87,9 @@ spec fn Entry.takes_in(self, at: Int, run: Run) -> Bool {
 // The first and last of the run's issues that an end stands for.
 fn positions(end: Reference, run: Run) -> (Size, Size)? {
   claim if result is some((first, last)) {
-    first <= last < run.issues.size and end.names(run.issues[first].label) and end.names(run.issues[last].label)
+    first <= last < run.issues.size
+      and end.names(run.issues[first].label)
+      and end.names(run.issues[last].label)
   }
 
   claim every at, issue in run.issues {

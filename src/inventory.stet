@@ -41,7 +41,13 @@ pub fn Inventory.shelf(self, title: Title, year: Int) -> Shelf {
       fail BadLine { line: listing.line, message: e.message() }
     }
 
-    listed.append(range.expand(expected))
+    // Coverage that had such an issue couldn't be read back.
+    labels = range.expand(expected)
+    if labels.first_where(each => not each.is_readable()) is some(issue) {
+      fail BadLine { line: listing.line, message: "{issue} has a number of more than nine digits" }
+    }
+
+    listed.append(labels)
   }
 
   held = Holdings.of(listed, expected)

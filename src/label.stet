@@ -10,6 +10,13 @@ pub data Label { volume: Int, first: Int, last: Int } where first <= last
 
 pub Label is Ordered
 
+// Counting up from a pattern's first issue can pass the numbers that can be read.
+pub fn Label.is_readable(self) -> Bool {
+  claim result == (0 <= @volume < 1_000_000_000 and 0 <= @first and @last < 1_000_000_000)
+
+  0 <= min(@volume, @first) and max(@volume, @last) <= max_number
+}
+
 pub Label is Shown {
   fn text(self) -> Text { "{@volume}({@numbers_text()})" }
 }

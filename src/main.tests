@@ -126,6 +126,19 @@ test "a mistake in the holdings is reported with its line" with scenarios {
   })
 }
 
+test "holdings are refused if their coverage couldn't be read back" with scenarios {
+  with_tool(() => {
+    write_file("long", "title J\nfrom 2020 as 1(999999998)\nvolume Jan-Mar\n")
+    write_file("whole", "title,issues\nJ,1\n")
+    expect run_command("coverage long whole")
+      == refuses("whole:2: 1(1000000000) has a number of more than nine digits")
+
+    write_file("part", "title,issues\nJ,1(999999998-999999999)\n")
+    expect run_command("coverage long part --csv")
+      == prints("title,issues,items,dates\nJ,1(999999998-999999999),2,Jan 2020 to Feb 2020")
+  })
+}
+
 test "gaps lists missing and overdue issues" with scenarios {
   with_tool(() => {
     expect run_command("gaps patterns holdings --today 2022-08-15") == prints(
