@@ -57,13 +57,37 @@ pub fn compress(held: [Label], run: Run) -> List<Range> {
   ranges
 }
 
+// The first and last issues of a range, which are all that's printed of it.
+pub data Ends { first: Label, last: Label }
+
+pub fn Range.ends(self, run: Run) -> Ends {
+  match self {
+    :stretch(from, to) => Ends { first: run.issues[from].label, last: run.issues[to].label }
+    :single(label) => Ends { first: label, last: label }
+  }
+}
+
+pub spec fn Ends.are_readable(self) -> Bool { @first.is_readable() and @last.is_readable() }
+
+pub spec fn Ends.spelling(self) -> [u8] {
+  require @are_readable()
+  claim result.size > 0 and every byte in result { byte is '0'..='9' | '/' | '(' | ')' | '-' }
+
+  if @first == @last { return @first.spelling() }
+  if @first.volume != @last.volume { return @first.spelling() + ['-'] + @last.spelling() }
+  decimal(@first.volume)
+    + ['(']
+    + @first.numbers_spelling()
+    + ['-']
+    + @last.numbers_spelling()
+    + [')']
+}
+
 // Writes 12(3), 12(1-6) or 12(1)-14(6).
 pub fn Range.notation(self, run: Run) -> Text {
-  (first, last) = match self {
-    :stretch(from, to) => (run.issues[from].label, run.issues[to].label)
-    :single(label) => (label, label)
-  }
+  claim if @ends(run).are_readable() { result.bytes == @ends(run).spelling() }
 
+  Ends { first, last } = @ends(run)
   if first == last {
     "{first}"
   } else if first.volume == last.volume {

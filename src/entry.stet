@@ -1,6 +1,6 @@
 // Reads lists of issues and ranges, such as "12, 13(1-6), 13(10/11)-14(2)". Staff write their
 // holdings this way, and it's how coverage is printed.
-import ./coverage { Range }
+import ./coverage { Ends, Range }
 import ./label { Label, Reference }
 import ./run { Run }
 
@@ -18,9 +18,41 @@ pub fn Problem.message(self) -> Text {
   }
 }
 
+// Reading a printed range, and expanding it, gives exactly the issues that it was printed for.
+pub proof fn printed_range_expands_exactly(range: Range, run: Run) {
+  require range.is_in(run), range.ends(run).are_readable()
+
+  claim not (read_list(range.notation(run)) fails _)
+  claim if read_list(range.notation(run)) returns entries {
+    entries is [entry] and entry.to_range(run).expand(run) == range.expand(run)
+  }
+}
+
+spec fn Entry.has_ends(self, ends: Ends) -> Bool {
+  @from == :issue(ends.first) and @to == :issue(ends.last)
+}
+
 pub fn read_list(text: Str) -> List<Entry> {
+  claim every ends: Ends {
+    if ends.are_readable() and text.bytes == ends.spelling() {
+      succeeds and result is [entry] and entry.has_ends(ends)
+    }
+  }
+
   var entries = List<Entry>()
-  for part in text.split_in(ascii_set(",;")) {
+  parts = text.split_in(ascii_set(",;"))
+  spec is_plain = text.size > 0
+    and every byte in text.bytes { byte is '0'..='9' | '/' | '(' | ')' | '-' }
+  prove if is_plain { parts.size == 1 and parts[0] == text }
+  prove if is_plain { not text.is_blank() }
+  prove if is_plain { text.bytes.replace("–", "-") == text.bytes }
+  for done, part in parts {
+    invariant every ends: Ends {
+      if ends.are_readable() and text.bytes == ends.spelling() {
+        entries.size == done and every entry in entries { entry.has_ends(ends) }
+      }
+    }
+
     if part.is_blank() { continue }
     entries.push(read_entry(part.replace("–", "-")) else fail Problem.unreadable(part.trim()))
   }
@@ -29,6 +61,12 @@ pub fn read_list(text: Str) -> List<Entry> {
 }
 
 fn read_entry(text: Str) -> Entry? {
+  claim every ends: Ends {
+    if ends.are_readable() and text.bytes == ends.spelling() {
+      result is some(entry) and entry.has_ends(ends)
+    }
+  }
+
   (from, to) = text.cut('-')
   if to is some(rest) and from.has('(') and not from.has(')') {
     first = try Label.read("{from})")

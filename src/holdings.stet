@@ -26,7 +26,7 @@ pub spec fn Holdings.has_no_part_of(self, whole: Label) -> Bool {
 }
 
 // A part of an expected combined issue names the whole of it. Anything else is taken as written.
-fn item_named(label: Label, run: Run) -> Label {
+pub fn item_named(label: Label, run: Run) -> Label {
   claim result.contains(label)
   claim result == label or run.issues.any(issue => issue.label == result)
   claim every issue in run.issues {
@@ -48,6 +48,11 @@ pub fn Holdings.of(listed: [Label], run: Run) -> Holdings {
 
   claim result.has_whole_issues_of(run)
 
+  // Listing the items again, as expanded coverage does, changes nothing.
+  claim every held: Holdings {
+    if listed == held.items and held.has_whole_issues_of(run) { result.items == held.items }
+  }
+
   without_parts(listed.map(label => item_named(label, run)).sorted())
 }
 
@@ -59,6 +64,7 @@ fn without_parts(sorted: [Label]) -> Holdings {
   }
 
   claim every item in result.items { sorted.has(item) }
+  claim if is_tidy(sorted) { result.items == sorted }
 
   var items = List<Label>()
   for done, label in sorted {

@@ -30,6 +30,9 @@ pub data Shelf { expected: Run, held: Holdings }
 // The run goes at least to the end of `year`, and far enough to cover all that's listed.
 pub fn Inventory.shelf(self, title: Title, year: Int) -> Shelf {
   claim if succeeds { result.held.has_whole_issues_of(result.expected) }
+  claim if succeeds {
+    every item in result.held.items { item.is_readable() }
+  }
 
   listings = @by_title.get(title.name) else []
   volume = listings.map(listing => listing.entry.last_volume()).max() else 0
@@ -37,12 +40,18 @@ pub fn Inventory.shelf(self, title: Title, year: Int) -> Shelf {
 
   var listed = List<Label>()
   for listing in listings {
+    invariant every label in listed { holdings.item_named(label, expected).is_readable() }
+
     range = listing.entry.to_range(expected) catch e {
       fail BadLine { line: listing.line, message: e.message() }
     }
 
+    labels: List<Label> = match range {
+      :single(label) => [holdings.item_named(label, expected)]
+      :stretch(_, _) => range.expand(expected)
+    }
+
     // Coverage that had such an issue couldn't be read back.
-    labels = range.expand(expected)
     if labels.first_where(each => not each.is_readable()) is some(issue) {
       fail BadLine { line: listing.line, message: "{issue} has a number of more than nine digits" }
     }

@@ -3,7 +3,15 @@
 // A title's numbers are counted up from one of these, so the limit keeps them from overflowing.
 const max_number = 999_999_999
 
-pub fn read_number(text: Str) -> Int? { text.trim().parse_digits_max(10, max_number) }
+pub fn read_number(text: Str) -> Int? {
+  claim every number in 0..1_000_000_000 {
+    if text.bytes == decimal(number) { result == number }
+  }
+
+  claim if text.has('(') { result is none }
+
+  text.trim().parse_digits_max(10, max_number)
+}
 
 // One issue, which covers the numbers from `first` to `last` of its volume.
 pub data Label { volume: Int, first: Int, last: Int } where first <= last
@@ -18,23 +26,65 @@ pub fn Label.is_readable(self) -> Bool {
 }
 
 pub Label is Shown {
-  fn text(self) -> Text { "{@volume}({@numbers_text()})" }
+  fn text(self) -> Text {
+    claim if @is_readable() { result.bytes == @spelling() }
+
+    "{@volume}({@numbers_text()})"
+  }
 }
 
 pub fn Label.numbers_text(self) -> Text {
+  claim if @is_readable() { result.bytes == @numbers_spelling() }
+
   if @first == @last { "{@first}" } else { "{@first}/{@last}" }
+}
+
+pub spec fn Label.spelling(self) -> [u8] {
+  require @is_readable()
+  claim every byte in result { byte is '0'..='9' | '/' | '(' | ')' }
+
+  decimal(@volume) + ['('] + @numbers_spelling() + [')']
+}
+
+pub spec fn Label.numbers_spelling(self) -> [u8] {
+  require @is_readable()
+  claim every byte in result { byte is '0'..='9' | '/' }
+
+  if @first == @last { decimal(@first) } else { decimal(@first) + ['/'] + decimal(@last) }
 }
 
 // Reads 12(3) or 12(7/8).
 pub fn Label.read(text: Str) -> Label? {
+  claim every label: Label {
+    if label.is_readable() and text.bytes == label.spelling() { result == label }
+  }
+
   (volume, rest) = text.trim().cut('(')
   Label.of_volume(try read_number(volume), try (try rest).strip_suffix(")"))
 }
 
 // Reads an issue's numbers, such as 3, 7/8 or 6/7/8. With just two, it covers those between them.
 pub fn Label.of_volume(volume: Int, text: Str) -> Label? {
+  claim every label: Label {
+    if label.is_readable() and label.volume == volume and text.bytes == label.numbers_spelling() {
+      result == label
+    }
+  } by {
+    parts_join(decimal(label.first), '/', decimal(label.last))
+  }
+
   var numbers = List<Int>()
-  for part in text.split('/') { numbers.push(try read_number(part)) }
+  spec parts = text.bytes.parts('/')
+  for part in text.split('/') {
+    invariant numbers.size <= parts.size and _rest.remaining() == parts[numbers.size..]
+    invariant every at in 0..numbers.size {
+      every number in 0..1_000_000_000 {
+        if parts[at] == decimal(number) { numbers[at] == number }
+      }
+    }
+
+    numbers.push(try read_number(part))
+  }
 
   first = try numbers.first()
   last = try numbers.last()

@@ -136,6 +136,11 @@ test "holdings are refused if their coverage couldn't be read back" with scenari
     write_file("part", "title,issues\nJ,1(999999998-999999999)\n")
     expect run_command("coverage long part --csv")
       == prints("title,issues,items,dates\nJ,1(999999998-999999999),2,Jan 2020 to Feb 2020")
+
+    write_file("long", "title J\nfrom 2020 as 1(999999999)\nvolume Jan+Feb\n")
+    write_file("half", "title,issues\nJ,1(999999999)\n")
+    expect run_command("coverage long half")
+      == refuses("half:2: 1(999999999/1000000000) has a number of more than nine digits")
   })
 }
 
