@@ -17,6 +17,20 @@ type Slot { months: Months, wording: Wording, width: Width, opens_volume: Bool, 
 
 // The publishing year starts with the first slot, in whatever month that is.
 pub type Calendar { slots: List<Slot> = [], months_used: Int = 0 }
+  // The slots go round the year once, in order.
+  claim @months_used <= 12 and every slot in @slots { slot.end(@slots[0]) <= @months_used }
+  claim every j in 0..@slots.size {
+    every i in 0..j { @slots[i].end(@slots[0]) <= @slots[j].start(@slots[0]) }
+  }
+
+// How many months into the publishing year it starts.
+spec fn Slot.start(self, opening: Slot) -> Int {
+  (@months.first - opening.months.first).floor_mod(12)
+}
+
+spec fn Slot.end(self, opening: Slot) -> Int {
+  @start(opening) + (@months.last - @months.first).floor_mod(12) + 1
+}
 
 pub type Problem = no_issues | unknown_issue(Text) | out_of_order(Text) | unknown_days
 
@@ -73,6 +87,13 @@ fn read_days(words: [Str]) -> Days? {
 
 // A day that the month is too short for means its last day.
 fn Days.has(self, date: Date) -> Bool {
+  claim if self is :weekday(weekday) { result == (date.weekday() == weekday) }
+  claim if self is :of_month(days) {
+    result == any day in days {
+      day == date.day or (day > date.day and cover.is_end_of_month(date))
+    }
+  }
+
   match self {
     :weekday(weekday) => date.weekday() == weekday
     :of_month(days) => days.any(day => date.with_day(day) == date)
@@ -146,25 +167,119 @@ fn read_part(text: Str, seasons: Seasons) -> Slot? {
 // The issues of the publishing year that starts in `year`, in order. It leaves out any whose dates
 // fall outside the years 0 to 9999.
 pub fn Calendar.plan(self, year: Int) -> List<Planned> {
+  require -1 <= year <= 9999
+  claim never panics
+  claim every issue: Planned {
+    result.has(issue) == any slot in @slots { slot.calls_for(issue, @slots[0], year) }
+  }
+
+  claim is_in_order(result)
+  claim every issue in result { @is_in_months(issue, year, 0, 12) }
+
   var planned = List<Planned>()
-  for slot in @slots {
+  for done, slot in @slots {
+    invariant planned.size <= done * 4_000_000 and done <= 12
+    invariant every issue: Planned {
+      planned.has(issue) == any at in 0..done { @slots[at].calls_for(issue, @slots[0], year) }
+    }
+
+    invariant is_in_order(planned)
+    invariant done == 0 or done <= @slots[done - 1].end(@slots[0])
+    invariant every issue in planned {
+      done > 0 and @is_in_months(issue, year, 0, @slots[done - 1].end(@slots[0]))
+    }
+
     is_next_year = slot.months.first < @slots[0].months.first
     span = slot.months.starting_in(if is_next_year { year + 1 } else { year }) else continue
-    for at, cover in slot.covers(span) {
-      planned.push(Planned {
-        cover,
-        width: slot.width,
-        opens_volume: slot.opens_volume and at == 0,
-      })
+    issues = slot.issues(span)
+    prove every issue in issues {
+      @is_in_months(issue, year, slot.start(@slots[0]), slot.end(@slots[0]))
     }
+
+    planned.append(issues)
   }
 
   planned
 }
 
-fn Slot.covers(self, span: Span) -> List<Cover> {
-  days = @days else return [Cover { span, wording: @wording }]
-  span.first.through(span.last)
-    .filter(date => days.has(date))
-    .map(date => Cover { span: Span.of_day(date), wording: :days })
+fn Slot.issues(self, span: Span) -> List<Planned> {
+  claim never panics
+  claim result.size <= 4_000_000
+  claim every issue: Planned { result.has(issue) == @has_issue(issue, span) }
+  claim is_in_order(result)
+
+  days = @days else return [
+    Planned {
+      cover: Cover { span, wording: @wording },
+      width: @width,
+      opens_volume: @opens_volume,
+    },
+  ]
+
+  var issues = List<Planned>()
+  dates = span.first.through(span.last)
+  for done, date in dates {
+    invariant issues.size <= done and is_in_order(issues)
+    invariant issues.is_empty() == every at in 0..done { not days.has(dates[at]) }
+    invariant every issue: Planned {
+      issues.has(issue)
+        == (@has_issue(issue, span)
+          and issue.cover.span.first.day_number() < span.first.day_number() + done)
+    }
+
+    if not days.has(date) { continue }
+    issues.push(Planned {
+      cover: Cover { span: Span.of_day(date), wording: :days },
+      width: @width,
+      opens_volume: @opens_volume and issues.is_empty(),
+    })
+  }
+
+  issues
+}
+
+spec fn Slot.calls_for(self, issue: Planned, opening: Slot, year: Int) -> Bool {
+  require -1 <= year <= 9999
+
+  years_on = (opening.months.first - 1 + @start(opening)) / 12
+  @months.starting_in(year + years_on) is some(span) and @has_issue(issue, span)
+}
+
+// Of the issues on a slot's days, only the first may open a volume.
+spec fn Slot.has_issue(self, issue: Planned, span: Span) -> Bool {
+  if issue.width != @width { return false }
+  days = @days
+    else return issue.cover == Cover { span, wording: @wording }
+      and issue.opens_volume == @opens_volume
+
+  date = issue.cover.span.first
+  is_first = every earlier: Date {
+    if span.first.day_number() <= earlier.day_number() < date.day_number() { not days.has(earlier) }
+  }
+
+  issue.cover == Cover { span: Span.of_day(date), wording: :days }
+    and span.first.day_number() <= date.day_number() <= span.last.day_number()
+    and days.has(date)
+    and issue.opens_volume == (@opens_volume and is_first)
+}
+
+pub spec fn is_in_order(issues: [Planned]) -> Bool {
+  every j in 0..issues.size {
+    every i in 0..j { issues[i].cover.span.is_before(issues[j].cover.span) }
+  }
+}
+
+// The months are counted from the start of the publishing year, and `to` is left out.
+pub spec fn Calendar.is_in_months(self, issue: Planned, year: Int, from: Int, to: Int) -> Bool {
+  opening = @slots.first() else return false
+  start = year * 12 + opening.months.first
+  start + from <= month_number(issue.cover.span.first)
+    and month_number(issue.cover.span.last) < start + to
+}
+
+spec fn month_number(date: Date) -> Int { date.year * 12 + date.month }
+
+proof fn months_go_forward(a: Date, b: Date) {
+  about month_number(a), month_number(b)
+  claim if month_number(a) < month_number(b) { a.day_number() < b.day_number() }
 }

@@ -31,8 +31,23 @@ pub const whole_year = Months { first: 1, last: 12 }
 
 pub fn Months.crosses_new_year(self) -> Bool { @last < @first }
 
+pub spec fn is_end_of_month(date: Date) -> Bool {
+  date.day == time.days_in_month(date.year, date.month)
+}
+
 // Returns the days of these months when they start in `year`, or none past the calendar's ends.
 pub fn Months.starting_in(self, year: Int) -> Span? {
+  spec last_year = if @last < @first { year + 1 } else { year }
+  claim (result is not none) == (0 <= year and last_year <= 9999)
+  claim if result is some(Span { first, last }) {
+    first.year == year
+      and first.month == @first
+      and first.day == 1
+      and last.year == last_year
+      and last.month == @last
+      and is_end_of_month(last)
+  }
+
   first = try Date.of(year, @first, 1)
   last = try Date.of(if @crosses_new_year() { first.year + 1 } else { first.year }, @last, 1)
   Span.of(first, last.year_month().last_day())
