@@ -91,7 +91,7 @@ fn problem_with(citation: Citation, title: Title, expected: Run) -> Problem {
   if citation.dates.is_empty() { return :unreadable_date }
   if not citation.numbered(expected).is_empty() { return :disagreement }
 
-  is_suspended = citation.dates.all(date => title.suspensions.any(span => span.contains(date)))
+  is_suspended = citation.dates.all(date => title.is_suspended_throughout(date))
   if is_suspended { :suspended } else { :no_such_issue }
 }
 

@@ -32,6 +32,13 @@ test "a suspension may be one date, or have no end" {
   expect run_of(text) == "1(1) 2018, 3(1) 2020"
 }
 
+test "suspensions that meet count as one" {
+  start = "title Coastal Studies\nfrom Dec 2019 as 1(1)\nvolume Winter\nceased 2020\nsuspended 2020"
+  expect run_of("{start}\nsuspended 2021") == "1(1) Winter 2019/2020"
+  expect run_of("{start}\nsuspended since 2021-01-02")
+    == "1(1) Winter 2019/2020, 2(1) Winter 2020/2021"
+}
+
 // The lines of `text` are separated by semicolons.
 fn mistake(text: Str) -> Text {
   _ = read(text.replace("; ", "\n")) catch e { return "{e.line}: {e.message}" }

@@ -100,7 +100,7 @@ fn Run.add(edit self, issue: Issue, title: Title) {
     fail Conflict { earlier, later: issue }
   }
 
-  if title.suspensions.any(span => span.contains(issue.cover.span)) { return }
+  if title.is_suspended_throughout(issue.cover.span) { return }
 
   if @issues.last() is some(earlier)
       and title.combined.any(both => both.contains(earlier.label) and both.contains(issue.label)) {

@@ -28,3 +28,26 @@ pub data Title {
 pub fn Title.is_suspended(self, spans: [Span]) -> Bool {
   spans.any(span => @suspensions.any(suspension => suspension.overlaps(span)))
 }
+
+// Whether all of these days are suspended, though it may take several suspensions to cover them.
+pub fn Title.is_suspended_throughout(self, span: Span) -> Bool {
+  claim result == @has_no_working_day_in(span)
+
+  first = span.first.day_number()
+  @is_suspended_on(first) and @suspensions.all(suspension => {
+    next = suspension.last.day_number() + 1
+    next <= first or next > span.last.day_number() or @is_suspended_on(next)
+  })
+}
+
+pub spec fn Title.has_no_working_day_in(self, span: Span) -> Bool {
+  every day in span.first.day_number()..=span.last.day_number() { @is_suspended_on(day) }
+}
+
+fn Title.is_suspended_on(self, day: Int) -> Bool {
+  claim result == any span in @suspensions {
+    day >= span.first.day_number() and day <= span.last.day_number()
+  }
+
+  @suspensions.any(span => span.first.day_number() <= day <= span.last.day_number())
+}
