@@ -270,11 +270,16 @@ pub spec fn is_in_order(issues: [Planned]) -> Bool {
 }
 
 // The months are counted from the start of the publishing year, and `to` is left out.
-pub spec fn Calendar.is_in_months(self, issue: Planned, year: Int, from: Int, to: Int) -> Bool {
+spec fn Calendar.is_in_months(self, issue: Planned, year: Int, from: Int, to: Int) -> Bool {
   opening = @slots.first() else return false
   start = year * 12 + opening.months.first
   start + from <= month_number(issue.cover.span.first)
     and month_number(issue.cover.span.last) < start + to
+}
+
+pub spec fn Calendar.ends_before_year(self, issue: Planned, year: Int) -> Bool {
+  opening = @slots.first() else return false
+  month_number(issue.cover.span.last) < year * 12 + opening.months.first
 }
 
 spec fn month_number(date: Date) -> Int { date.year * 12 + date.month }

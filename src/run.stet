@@ -1,8 +1,8 @@
 // The expected run: every issue that a title's patterns predict.
-import time { Date }
 import ./calendar { Planned }
 import ./cover { Cover, Span }
 import ./label { Label }
+import ./schedule { Scheduled }
 import ./title { Pattern, Title }
 
 pub data Issue { label: Label, cover: Cover }
@@ -50,37 +50,136 @@ pub data Horizon { year: Int, volume: Int = 0 }
 const last_year = 9999
 
 pub fn predict(title: Title, horizon: Horizon) -> Run {
+  // Whether it's refused doesn't depend on the horizon, and nor do its issues: the horizon only
+  // says how much of the whole run there is.
+  claim fails == any at in 0..title.patterns.size { schedule.goes_backward(title, at) }
+  claim if succeeds { horizon.cuts(schedule.whole_run(title), result.scheduled()) }
+
   var run = Run {}
-  for at, pattern in title.patterns {
-    run.follow(title, pattern, title.patterns.get(at + 1)?.start, horizon)
+  for at in 0..title.patterns.size {
+    invariant every earlier in 0..at { not schedule.goes_backward(title, earlier) }
+    invariant horizon.cuts(schedule.run_before(title, at), run.scheduled())
+    invariant at == title.patterns.size or run.scheduled() == schedule.run_before(title, at)
+
+    run.follow(title, at, horizon)
   }
 
   run
 }
 
-// Adds a pattern's issues, up to the start of the next pattern if there's one.
-fn Run.follow(edit self, title: Title, pattern: Pattern, next_start: Date?, horizon: Horizon) {
+// `part` is the start of `whole`, and lacks only whole volumes that are past the horizon.
+spec fn Horizon.cuts(self, whole: [Scheduled], part: [Scheduled]) -> Bool {
+  part.is_prefix_of(whole) and every at in part.size..whole.size {
+    @is_passed_by(whole[at]) and every issue in part { issue.volume < whole[at].volume }
+  }
+}
+
+spec fn Horizon.is_passed_by(self, issue: Scheduled) -> Bool {
+  issue.cover.span.first.year > @year and issue.volume > @volume
+}
+
+spec fn Issue.scheduled(self) -> Scheduled {
+  Scheduled { volume: @label.volume, first: @label.first, last: @label.last, cover: @cover }
+}
+
+spec fn Run.scheduled(self) -> [Scheduled] { @issues.map(issue => issue.scheduled()) }
+
+// Adds the issues of the pattern at `at`, up to the start of the next pattern if there's one.
+fn Run.follow(edit self, title: Title, at: Size, horizon: Horizon) {
+  require at < title.patterns.size
+  proved require @scheduled() == schedule.run_before(title, at)
+  claim fails == schedule.goes_backward(title, at)
+  claim if succeeds {
+    @scheduled() == schedule.run_before(title, at + 1)
+      or (at + 1 == title.patterns.size
+        and horizon.cuts(schedule.run_before(title, at + 1), @scheduled()))
+  }
+
+  pattern = title.patterns[at]
+  next_start = title.patterns.get(at + 1)?.start
   var previous: Label? = none
+  spec all = schedule.of_pattern(title, at)
+  spec var seen = 0
 
   // The publishing year that holds the pattern's start may have begun in the year before.
-  for year in pattern.start.year - 1..=last_year {
-    for planned in pattern.calendar.plan(year) {
+  for year in pattern.start.year - 1..last_year + 1 {
+    invariant seen == schedule.planned_before(pattern, year).size
+    invariant seen <= schedule.ever_planned(pattern).size
+    invariant @has_followed(title, at, schedule.count_in_force(title, at, seen), previous)
+
+    proof schedule.year_is_next(pattern, year, 10_000)
+    for done, planned in pattern.calendar.plan(year) {
+      invariant seen == schedule.planned_before(pattern, year).size + done
+      invariant @has_followed(title, at, schedule.count_in_force(title, at, seen), previous)
+
+      prove planned == schedule.ever_planned(pattern)[seen]
+      proof schedule.next_planned(title, at, seen)
+      spec taken = schedule.count_in_force(title, at, seen)
+      spec seen += 1
+
       day = planned.cover.span.first
       if day < pattern.start { continue }
       if next_start is some(end) and day >= end { return }
       if title.ceased is some(end) and day > end { return }
 
       label = next_label(pattern, previous, planned)
+      issue = Issue { label, cover: planned.cover }
+      prove all.get(taken) == issue.scheduled()
 
       // Every pattern gets its first issue, so that a conflict shows whatever the horizon is.
       is_past_horizon =
         planned.opens_volume and day.year > horizon.year and label.volume > horizon.volume
-      if is_past_horizon and next_start is none and previous is not none { return }
+      if is_past_horizon and next_start is none and previous is not none {
+        proof may_stop(self, title, at, taken, previous, horizon)
+        return
+      }
 
-      @add(Issue { label, cover: planned.cover }, title)
+      prove taken == 0 or all[taken - 1].is_before(all[taken]) by {
+        schedule.pattern_goes_forward(title, at)
+      }
+
+      @add(issue, title)
       previous = label
     }
   }
+}
+
+// The run has had the first `taken` of the pattern's issues, of which `previous` was the last.
+spec fn Run.has_followed(self, title: Title, at: Int, taken: Int, previous: Label?) -> Bool {
+  require 0 <= at < title.patterns.size, 0 <= taken <= schedule.of_pattern(title, at).size
+
+  all = schedule.of_pattern(title, at)
+  if @scheduled() != schedule.published(title, schedule.run_before(title, at), all[..taken]) {
+    return false
+  }
+
+  label = previous else return taken == 0
+  taken > 0
+    and not schedule.goes_backward(title, at)
+    and label.volume == all[taken - 1].volume
+    and label.last == all[taken - 1].last
+    and @ends_by(all[taken - 1])
+}
+
+spec fn Run.ends_by(self, issue: Scheduled) -> Bool {
+  last = @issues.last() else return true
+  (last.label.volume < issue.volume
+      or (last.label.volume == issue.volume and last.label.last <= issue.last))
+    and last.cover.span.last.day_number() <= issue.cover.span.last.day_number()
+}
+
+proof fn may_stop(run: Run, title: Title, at: Int, taken: Int, previous: Label?, horizon: Horizon) {
+  require 0 <= at < title.patterns.size
+
+  spec all = schedule.of_pattern(title, at)
+
+  require 0 < taken < all.size, run.has_followed(title, at, taken, previous)
+  require all[taken - 1].volume < all[taken].volume, horizon.is_passed_by(all[taken])
+
+  claim horizon.cuts(schedule.run_before(title, at + 1), run.scheduled())
+
+  schedule.pattern_goes_forward(title, at)
+  schedule.later_volumes_only_add(title, schedule.run_before(title, at), all, taken)
 }
 
 fn next_label(pattern: Pattern, previous: Label?, planned: Planned) -> Label {
@@ -96,6 +195,12 @@ fn next_label(pattern: Pattern, previous: Label?, planned: Planned) -> Label {
 // An issue that's wholly inside a suspension was never published, so a later pattern may use its
 // numbers. One that's only partly inside may have been, so it stays.
 fn Run.add(edit self, issue: Issue, title: Title) {
+  claim fails == ((old @issues).last() is some(earlier) and not earlier.is_before(issue))
+  claim if succeeds {
+    @scheduled() == schedule.with_issue(title, (old self).scheduled(), issue.scheduled())
+      and @ends_by(issue.scheduled())
+  }
+
   if @issues.last() is some(earlier) and not earlier.is_before(issue) {
     fail Conflict { earlier, later: issue }
   }

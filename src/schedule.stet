@@ -1,0 +1,129 @@
+// What a title's patterns mean, from its first issue to the end of the calendar. None of this is
+// built. The claims of `run.predict` compare its answer with it, and it knows of no horizon.
+part schedule_lemmas
+
+import ./calendar { Planned }
+import ./cover { Cover, Span }
+import ./label { Label }
+import ./title { Pattern, Title }
+
+// An issue, with numbers that can't overflow.
+pub spec data Scheduled { volume: Int, first: Int, last: Int, cover: Cover }
+
+pub spec fn Scheduled.is_before(self, later: Scheduled) -> Bool {
+  @is_numbered_before(later) and @cover.span.is_before(later.cover.span)
+}
+
+spec fn Scheduled.is_numbered_before(self, later: Scheduled) -> Bool {
+  @volume < later.volume or (@volume == later.volume and @last < later.first)
+}
+
+spec fn Scheduled.is_part_of(self, label: Label) -> Bool {
+  @volume == label.volume and label.first <= @first and @last <= label.last
+}
+
+// What a pattern's calendar plans in the publishing years before `year`.
+pub spec fn planned_before(pattern: Pattern, year: Int) -> [Planned] {
+  require year <= 10_000
+  decreases year - pattern.start.year + 1
+
+  if year < pattern.start.year { return [] }
+  planned_before(pattern, year - 1) + pattern.calendar.plan(year - 1)
+}
+
+pub spec fn ever_planned(pattern: Pattern) -> [Planned] { planned_before(pattern, 10_000) }
+
+// The pattern at `at` holds from its start, until the next one starts or the title ceases.
+pub spec fn is_in_force(title: Title, at: Int, issue: Planned) -> Bool {
+  require 0 <= at < title.patterns.size
+
+  title.patterns[at].start <= issue.cover.span.first and not is_too_late(title, at, issue)
+}
+
+pub spec fn is_too_late(title: Title, at: Int, issue: Planned) -> Bool {
+  day = issue.cover.span.first
+  (title.patterns.get(at + 1) is some(next) and next.start <= day)
+    or (title.ceased is some(last_day) and last_day < day)
+}
+
+// The issues that the pattern at `at` calls for, with their numbers.
+pub spec fn of_pattern(title: Title, at: Int) -> [Scheduled] {
+  opaque
+
+  require 0 <= at < title.patterns.size
+
+  pattern = title.patterns[at]
+  numbered(pattern, ever_planned(pattern).filter(issue => is_in_force(title, at, issue)))
+}
+
+spec fn numbered(pattern: Pattern, issues: [Planned]) -> [Scheduled] {
+  claim result.size == issues.size
+
+  issue = issues.last() else return []
+  earlier = numbered(pattern, issues[..issues.size - 1])
+  earlier + [numbered_after(earlier.last(), pattern, issue)]
+}
+
+pub spec fn numbered_after(earlier: Scheduled?, pattern: Pattern, issue: Planned) -> Scheduled {
+  var volume = pattern.volume, used = pattern.number - 1
+  if earlier is some(previous) {
+    volume = if issue.opens_volume { previous.volume + 1 } else { previous.volume }
+    used = if issue.opens_volume and not pattern.is_continuous { 0 } else { previous.last }
+  }
+
+  Scheduled { volume, first: used + 1, last: used + issue.width, cover: issue.cover }
+}
+
+// All that's ever expected of the title.
+pub spec fn whole_run(title: Title) -> [Scheduled] { run_before(title, title.patterns.size) }
+
+// What the patterns before the one at `at` publish.
+pub spec fn run_before(title: Title, at: Int) -> [Scheduled] {
+  require 0 <= at <= title.patterns.size
+
+  if at == 0 {
+    []
+  } else {
+    published(title, run_before(title, at - 1), of_pattern(title, at - 1))
+  }
+}
+
+pub spec fn published(title: Title, run: [Scheduled], issues: [Scheduled]) -> [Scheduled] {
+  issue = issues.last() else return run
+  with_issue(title, published(title, run, issues[..issues.size - 1]), issue)
+}
+
+// A suspended issue is left out, and neighbours that a `combined` line names become one.
+pub spec fn with_issue(title: Title, run: [Scheduled], issue: Scheduled) -> [Scheduled] {
+  if title.has_no_working_day_in(issue.cover.span) { return run }
+  if run.last() is some(earlier)
+      and any label in title.combined { earlier.is_part_of(label) and issue.is_part_of(label) } {
+    return run[..run.size - 1] + [joined(earlier, issue)]
+  }
+
+  run + [issue]
+}
+
+spec fn joined(a: Scheduled, b: Scheduled) -> Scheduled {
+  (one, other) = (a.cover.span, b.cover.span)
+  span = Span {
+    first: if one.first.day_number() <= other.first.day_number() { one.first } else { other.first },
+    last: if one.last.day_number() <= other.last.day_number() { other.last } else { one.last },
+  }
+
+  Scheduled {
+    volume: a.volume,
+    first: min(a.first, b.first),
+    last: max(a.last, b.last),
+    cover: Cover { span, wording: a.cover.wording.through(b.cover.wording) },
+  }
+}
+
+// The first issue of the pattern at `at` doesn't come after the last one that was published.
+pub spec fn goes_backward(title: Title, at: Int) -> Bool {
+  require 0 <= at < title.patterns.size
+
+  run_before(title, at).last() is some(earlier)
+    and of_pattern(title, at).first() is some(later)
+    and not earlier.is_before(later)
+}

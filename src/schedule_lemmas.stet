@@ -1,0 +1,129 @@
+// The facts about a schedule that the proof of `run.predict` needs.
+part of schedule
+
+// A year's plan comes right after those of the years before it.
+pub proof fn year_is_next(pattern: Pattern, year: Int, end: Int) {
+  require pattern.start.year - 1 <= year < end <= 10_000
+  decreases end - year
+  claim (planned_before(pattern, year) + pattern.calendar.plan(year)).is_prefix_of(
+    planned_before(pattern, end)
+  )
+
+  if year + 1 < end { year_is_next(pattern, year, end - 1) }
+}
+
+proof fn plans_are_in_order(pattern: Pattern, year: Int) {
+  require year <= 10_000
+  decreases year - pattern.start.year + 1
+  claim calendar.is_in_order(planned_before(pattern, year))
+  claim every issue in planned_before(pattern, year) {
+    pattern.calendar.ends_before_year(issue, year)
+  }
+
+  if year >= pattern.start.year { plans_are_in_order(pattern, year - 1) }
+}
+
+proof fn numbers_count_up(pattern: Pattern, issues: [Planned]) {
+  spec all = numbered(pattern, issues)
+  claim every at in 0..all.size {
+    all[at] == numbered_after(all.get(at - 1), pattern, issues[at])
+  }
+
+  claim every at in 0..all.size {
+    all[at].cover == issues[at].cover and all[at].first <= all[at].last
+  }
+
+  claim every j in 0..all.size {
+    every i in 0..j { all[i].is_numbered_before(all[j]) }
+  }
+
+  if issues.size > 0 { numbers_count_up(pattern, issues[..issues.size - 1]) }
+}
+
+pub spec fn goes_forward(issues: [Scheduled]) -> Bool {
+  every j in 0..issues.size {
+    every i in 0..j { issues[i].is_before(issues[j]) }
+  }
+}
+
+pub proof fn pattern_goes_forward(title: Title, at: Int) {
+  require 0 <= at < title.patterns.size
+  claim goes_forward(of_pattern(title, at))
+
+  pattern = title.patterns[at]
+  plans_are_in_order(pattern, 10_000)
+  filter_keeps_order(title, at, ever_planned(pattern))
+  numbers_count_up(pattern, ever_planned(pattern).filter(issue => is_in_force(title, at, issue)))
+}
+
+proof fn filter_keeps_order(title: Title, at: Int, issues: [Planned]) {
+  require 0 <= at < title.patterns.size, calendar.is_in_order(issues)
+  claim calendar.is_in_order(issues.filter(issue => is_in_force(title, at, issue)))
+
+  if issues.size > 0 { filter_keeps_order(title, at, issues[..issues.size - 1]) }
+}
+
+// How many are in force, of the first `seen` that are planned.
+pub spec fn count_in_force(title: Title, at: Int, seen: Int) -> Int {
+  opaque
+
+  require 0 <= at < title.patterns.size, 0 <= seen <= ever_planned(title.patterns[at]).size
+  claim 0 <= result <= min(seen, of_pattern(title, at).size)
+  claim if seen == ever_planned(title.patterns[at]).size { result == of_pattern(title, at).size }
+
+  ever_planned(title.patterns[at])[..seen].filter(issue => is_in_force(title, at, issue)).size
+}
+
+// What becomes of the next planned issue.
+pub proof fn next_planned(title: Title, at: Int, seen: Int) {
+  require 0 <= at < title.patterns.size, 0 <= seen < ever_planned(title.patterns[at]).size
+
+  spec pattern = title.patterns[at]
+  spec planned = ever_planned(pattern)
+  spec all = of_pattern(title, at)
+  spec taken = count_in_force(title, at, seen)
+  claim if is_in_force(title, at, planned[seen]) {
+    count_in_force(title, at, seen + 1) == taken + 1
+      and all.get(taken) == numbered_after(all.get(taken - 1), pattern, planned[seen])
+  } else {
+    count_in_force(title, at, seen + 1) == taken
+  }
+
+  claim if is_too_late(title, at, planned[seen]) { taken == all.size } by {
+    plans_are_in_order(pattern, 10_000)
+    filter_none(planned[seen..], issue => is_in_force(title, at, issue))
+  }
+
+  filter_join(planned[..seen], planned[seen..], issue => is_in_force(title, at, issue))
+  filter_join(planned[..seen + 1], planned[seen + 1..], issue => is_in_force(title, at, issue))
+  kept = planned.filter(issue => is_in_force(title, at, issue))
+  prove if is_in_force(title, at, planned[seen]) { kept.get(taken) == planned[seen] }
+  numbers_count_up(pattern, kept)
+}
+
+// Once a new volume has opened, nothing that's published changes the run so far.
+pub proof fn later_volumes_only_add(
+  title: Title,
+  run: [Scheduled],
+  issues: [Scheduled],
+  taken: Int,
+) {
+  require 0 <= taken < issues.size, goes_forward(issues)
+  require every issue in published(title, run, issues[..taken]) {
+    issue.volume < issues[taken].volume
+  }
+
+  decreases issues.size
+
+  spec so_far = published(title, run, issues[..taken])
+  spec whole = published(title, run, issues)
+  claim so_far.is_prefix_of(whole)
+  claim every at in so_far.size..whole.size {
+    whole[at].volume >= issues[taken].volume
+      and whole[at].cover.span.first.year >= issues[taken].cover.span.first.year
+  }
+
+  rest = issues[..issues.size - 1]
+  prove rest[..taken] == issues[..taken]
+  if taken < rest.size { later_volumes_only_add(title, run, rest, taken) }
+}
