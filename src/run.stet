@@ -55,6 +55,32 @@ pub fn predict(title: Title, horizon: Horizon) -> Run {
   claim fails == any at in 0..title.patterns.size { schedule.goes_backward(title, at) }
   claim if succeeds { horizon.cuts(schedule.whole_run(title), result.scheduled()) }
 
+  // No planned issue is skipped, unless it's wholly suspended or past the horizon.
+  claim if succeeds {
+    every planned in schedule.called_for(title, title.patterns.size) {
+      title.has_no_working_day_in(planned.cover.span)
+        or horizon.is_passed_by(planned)
+        or any issue in result.issues { issue.scheduled().includes(planned) }
+    }
+  } by {
+    schedule.nothing_is_skipped(title, title.patterns.size)
+  }
+
+  // None is made up, none is wholly suspended, and none starts after the title has ceased.
+  claim if succeeds {
+    every issue in result.issues {
+      issue.scheduled().is_made_of(schedule.called_for(title, title.patterns.size), title)
+    }
+  } by {
+    schedule.nothing_is_made_up(title, title.patterns.size)
+  }
+
+  claim if succeeds {
+    every issue in result.issues { schedule.was_publishing(title, issue.cover.span) }
+  } by {
+    schedule.nothing_is_made_up(title, title.patterns.size)
+  }
+
   var run = Run {}
   for at in 0..title.patterns.size {
     invariant every earlier in 0..at { not schedule.goes_backward(title, earlier) }

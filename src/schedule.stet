@@ -22,6 +22,27 @@ spec fn Scheduled.is_part_of(self, label: Label) -> Bool {
   @volume == label.volume and label.first <= @first and @last <= label.last
 }
 
+// It has all of the other's numbers and days.
+pub spec fn Scheduled.includes(self, other: Scheduled) -> Bool {
+  @volume == other.volume
+    and @first <= other.first
+    and other.last <= @last
+    and @cover.span.contains(other.cover.span)
+}
+
+// It's one of these issues, or a `combined` line names it, and it starts and ends as they do.
+pub spec fn Scheduled.is_made_of(self, issues: [Scheduled], title: Title) -> Bool {
+  issues.has(self)
+    or (title.combined.any(label => @is_part_of(label))
+      and issues.any(part => @includes(part) and part.first == @first)
+      and issues.any(part => @includes(part) and part.last == @last))
+}
+
+pub spec fn was_publishing(title: Title, span: Span) -> Bool {
+  has_ceased = title.ceased is some(last_day) and span.first > last_day
+  not has_ceased and not title.has_no_working_day_in(span)
+}
+
 // What a pattern's calendar plans in the publishing years before `year`.
 pub spec fn planned_before(pattern: Pattern, year: Int) -> [Planned] {
   require year <= 10_000
@@ -54,6 +75,13 @@ pub spec fn of_pattern(title: Title, at: Int) -> [Scheduled] {
 
   pattern = title.patterns[at]
   numbered(pattern, ever_planned(pattern).filter(issue => is_in_force(title, at, issue)))
+}
+
+// All that the patterns before the one at `at` call for, whether or not it was suspended.
+pub spec fn called_for(title: Title, at: Int) -> [Scheduled] {
+  require 0 <= at <= title.patterns.size
+
+  if at == 0 { [] } else { called_for(title, at - 1) + of_pattern(title, at - 1) }
 }
 
 spec fn numbered(pattern: Pattern, issues: [Planned]) -> [Scheduled] {

@@ -127,3 +127,78 @@ pub proof fn later_volumes_only_add(
   prove rest[..taken] == issues[..taken]
   if taken < rest.size { later_volumes_only_add(title, run, rest, taken) }
 }
+
+proof fn published_in_turn(title: Title, some_issues: [Scheduled], more: [Scheduled]) {
+  claim published(title, published(title, [], some_issues), more)
+    == published(title, [], some_issues + more)
+
+  if more.size > 0 { published_in_turn(title, some_issues, more[..more.size - 1]) }
+}
+
+proof fn published_at_once(title: Title, at: Int) {
+  require 0 <= at <= title.patterns.size
+  claim run_before(title, at) == published(title, [], called_for(title, at))
+
+  if at > 0 {
+    published_at_once(title, at - 1)
+    published_in_turn(title, called_for(title, at - 1), of_pattern(title, at - 1))
+  }
+}
+
+pub proof fn nothing_is_skipped(title: Title, at: Int) {
+  require 0 <= at <= title.patterns.size
+  claim skips_none(title, called_for(title, at), run_before(title, at))
+
+  published_at_once(title, at)
+  publishing_skips_none(title, called_for(title, at))
+}
+
+spec fn skips_none(title: Title, issues: [Scheduled], run: [Scheduled]) -> Bool {
+  every planned in issues {
+    title.has_no_working_day_in(planned.cover.span) or any issue in run { issue.includes(planned) }
+  }
+}
+
+proof fn publishing_skips_none(title: Title, issues: [Scheduled]) {
+  claim skips_none(title, issues, published(title, [], issues))
+
+  if issues.size > 0 { publishing_skips_none(title, issues[..issues.size - 1]) }
+}
+
+pub proof fn nothing_is_made_up(title: Title, at: Int) {
+  require 0 <= at <= title.patterns.size
+  claim every issue in run_before(title, at) { issue.is_made_of(called_for(title, at), title) }
+  claim every issue in run_before(title, at) { was_publishing(title, issue.cover.span) }
+
+  published_at_once(title, at)
+  none_is_called_for_after_ceasing(title, at)
+  publishing_makes_none_up(title, called_for(title, at))
+}
+
+spec fn start_before_ceasing(title: Title, issues: [Scheduled]) -> Bool {
+  last_day = title.ceased else return true
+  every issue in issues { issue.cover.span.first <= last_day }
+}
+
+proof fn none_is_called_for_after_ceasing(title: Title, at: Int) {
+  require 0 <= at <= title.patterns.size
+  claim start_before_ceasing(title, called_for(title, at))
+
+  if at > 0 {
+    none_is_called_for_after_ceasing(title, at - 1)
+    pattern = title.patterns[at - 1]
+    numbers_count_up(
+      pattern,
+      ever_planned(pattern).filter(issue => is_in_force(title, at - 1, issue)),
+    )
+    prove start_before_ceasing(title, of_pattern(title, at - 1))
+  }
+}
+
+proof fn publishing_makes_none_up(title: Title, issues: [Scheduled]) {
+  require start_before_ceasing(title, issues)
+  claim every issue in published(title, [], issues) { issue.is_made_of(issues, title) }
+  claim every issue in published(title, [], issues) { was_publishing(title, issue.cover.span) }
+
+  if issues.size > 0 { publishing_makes_none_up(title, issues[..issues.size - 1]) }
+}
