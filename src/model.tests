@@ -1,140 +1,26 @@
-// Makes up a journal's history, walking through it a month at a time, and writes the files that
-// staff would. The commands have to agree with the history. Making it uses none of their code.
-import time { Date }
+// The commands have to agree with the made-up histories of src/history.tests.
+import time { Date, Day }
 import ./audit
 import ./catalog
 import ./commands
 import ./fixtures
+import ./history { Elapsed, History, Lag, Made, Plan, day_text, first_day, last_day, month_text }
 import ./input
 import ./inventory
 
-// What comes out in a month. The last two take up the next month as well.
-type Kind = single | nothing | two_months_one_number | two_months_two_numbers
-
-type Offset = Int where 0 <= it <= 11
-type Elapsed = Int where 0 <= it <= 59  // months since January 2000
-type Lag = Int where 0 <= it <= 70
-
-data Era { volume_month: Offset, kinds: [Kind; 12], least_months: Offset, is_continuous: Bool }
-
-data Plan {
-  eras: [Era; 3],
-  suspended_from: Elapsed,
-  suspended_months: Offset,
-  lag: Lag,
-  is_held: [Bool; 7],  // for each issue in turn, and then over again
-}
-
-data Made { volume: Int, first: Int, last: Int, first_month: Int, last_month: Int }
-
-data History { patterns: Text, issues: List<Made> }
-
-const names = ["Jan", "Feb", "Mar", "Apr", "May", "Jun", "Jul", "Aug", "Sep", "Oct", "Nov", "Dec"]
-
-// What starts this many months into the volume. A volume always starts with an issue.
-fn Era.kind_at(self, offset: Int) -> Kind {
-  if offset > 0 and @kind_at(offset - 1) is :two_months_one_number | :two_months_two_numbers {
-    return :nothing
-  }
-
-  kind = @kinds[offset]
-  if (offset == 0 and kind == :nothing) or (offset == 11 and kind != :nothing) {
-    :single
-  } else {
-    kind
-  }
-}
-
-fn Era.offset_of(self, month: Int) -> Int { (month + 12 - @volume_month) % 12 }
-
-fn Era.lines(self) -> Text {
-  var text = "volume"
-  for offset in 0..12 {
-    name = names[(@volume_month + offset) % 12]
-    next = names[(@volume_month + offset + 1) % 12]
-    match @kind_at(offset) {
-      :single => text.add(" {name}")
-      :nothing => {}
-      :two_months_one_number => text.add(" {name}/{next}")
-      :two_months_two_numbers => text.add(" {name}+{next}")
-    }
-  }
-
-  if @is_continuous { "{text}\ncontinuous\n" } else { "{text}\n" }
-}
-
-fn month_text(month: Int) -> Text { "{names[month % 12]} {2000 + month / 12}" }
-
-fn first_day(month: Int) -> Date {
-  Date { year: 2000 + month / 12, month: month % 12 + 1, day: 1 }
-}
-
-fn Plan.is_suspended(self, month: Int) -> Bool {
-  @suspended_from <= month < @suspended_from + @suspended_months
-}
-
-fn Plan.history(self) -> History {
-  var patterns = "title J\nlag {@lag} days\n", issues = List<Made>()
-  var begun = 0, change_at = 0, free_at = 0, volume = 0, number = 0
-  for month in 0..60 {
-    is_change = begun < 3
-      and month >= max(change_at, free_at)
-      and @eras[begun].kind_at(@eras[begun].offset_of(month)) != :nothing
-    if is_change { begun += 1 }
-    if begun == 0 { continue }
-
-    era = @eras[begun - 1]
-    kind = era.kind_at(era.offset_of(month))
-    if kind == :nothing { continue }
-
-    opens_volume = era.offset_of(month) == 0
-    if opens_volume { volume += 1 }
-    number = if opens_volume and not era.is_continuous { 1 } else { number + 1 }
-    if is_change {
-      patterns.add("from {month_text(month)} as {volume}({number})\n{era.lines()}")
-      change_at = month + 1 + 2 * era.least_months
-    }
-
-    first = number
-    if kind == :two_months_two_numbers { number += 1 }
-    last_month = if kind == :single { month } else { month + 1 }
-    free_at = last_month + 1
-    if not (@is_suspended(month) and @is_suspended(last_month)) {
-      issues.push(Made { volume, first, last: number, first_month: month, last_month })
-    }
-  }
-
-  if @suspended_months > 0 {
-    last = @suspended_from + @suspended_months - 1
-    patterns.add("suspended {month_text(@suspended_from)} to {month_text(last)}\n")
-  }
-
-  History { patterns: "{patterns}ceased 2004\n", issues }
-}
-
-fn Made.label(self) -> Text {
-  if @first == @last { "{@volume}({@first})" } else { "{@volume}({@first}/{@last})" }
-}
-
-fn Made.date(self) -> Text {
-  if @first_month == @last_month { return month_text(@first_month) }
-  opening = if @last_month % 12 == 0 {
-    month_text(@first_month)
-  } else {
-    "{names[@first_month % 12]}"
-  }
-
-  "{opening}/{month_text(@last_month)}"
-}
-
 fn rows_of(issues: [Made]) -> List<List<Text>> {
-  issues.map(issue => ["J", issue.label(), issue.date()])
+  issues.map(issue => ["J", issue.label(), issue.date])
 }
 
-fn Plan.held(self, issues: [Made]) -> List<Made> {
+data Subscription {
+  is_held: [Bool; 7],      // for each issue in turn, and then over again
+  months_unpaid: Elapsed,  // at the end of 2004
+}
+
+fn Subscription.held(self, issues: [Made]) -> List<Made> {
   var held = List<Made>()
   for at, issue in issues {
-    if @is_held[at % 7] { held.push(issue) }
+    if @is_held[at % 7] and issue.start <= last_day(59 - @months_unpaid) { held.push(issue) }
   }
 
   held
@@ -150,22 +36,62 @@ fn holdings_file(held: [Made]) -> Text {
   text
 }
 
-test "the run and both conversions match the history" (plan: Plan, month: Elapsed) {
-  History { patterns, issues } = plan.history()
-  titles = catalog.read(patterns).titles()
-  expect commands.expected_run(titles, none, none, first_day(59)).rows == rows_of(issues)
+// A date on the command line.
+type When = month(Elapsed) | day(Elapsed, Day) | year_of(Elapsed)
 
-  dated = issues.filter(issue => issue.first_month <= month <= issue.last_month)
-  expect commands.numbers_of(titles[0], month_text(month)).rows == rows_of(dated)
-  for issue in dated {
-    expect commands.dates_of(titles[0], "{issue.volume}", "{issue.last}").rows == rows_of([issue])
+data Written { text: Text, start: Date, end: Date }
+
+fn When.written(self) -> Written {
+  match self {
+    :month(month) => Written {
+      text: month_text(month),
+      start: first_day(month),
+      end: last_day(month),
+    }
+    :day(month, number) => {
+      day = first_day(month).with_day(number)
+      Written { text: day_text(day), start: day, end: day }
+    }
+    :year_of(month) => {
+      january = month - month % 12
+      Written {
+        text: "{2000 + month / 12}",
+        start: first_day(january),
+        end: last_day(january + 11),
+      }
+    }
   }
 }
 
-test "the printed coverage expands to the issues held, and is as short as can be" (plan: Plan) {
+test "the run and both conversions match the history" (plan: Plan, when: When, until: When) {
+  History { patterns, issues } = plan.history()
+  titles = catalog.read(patterns).titles()
+  expect commands.expected_run(titles, none, none, first_day(59)).rows
+    == rows_of(issues.filter(issue => issue.start.year <= 2004))
+
+  date = when.written()
+  last = until.written()
+  expect commands.expected_run(titles, date.text, last.text, first_day(0)).rows
+    == rows_of(issues.filter(issue => issue.end >= date.start and issue.start <= last.end))
+
+  dated = issues.filter(issue => issue.end >= date.start and issue.start <= date.end)
+  expect commands.numbers_of(titles[0], date.text).rows == rows_of(dated)
+  for issue in dated {
+    expect commands.dates_of(titles[0], "{issue.volume}", "{issue.last}").rows == rows_of([issue])
+  }
+
+  volume = dated.last()?.volume else 1
+  expect commands.dates_of(titles[0], "{volume}", "").rows
+    == rows_of(issues.filter(issue => issue.volume == volume))
+}
+
+test "the printed coverage expands to the issues held, and is as short as can be" (
+  plan: Plan,
+  taken: Subscription,
+) {
   History { patterns, issues } = plan.history()
   known = catalog.read(patterns)
-  held = plan.held(issues)
+  held = taken.held(issues)
   ranges = commands.coverage_ranges(known.titles(), inventory.read(holdings_file(held), known))
   expect commands.held_issues(known.titles(), inventory.read(ranges.to_csv(), known)).rows
     == rows_of(held)
@@ -177,44 +103,72 @@ test "the printed coverage expands to the issues held, and is as short as can be
   expect ranges.rows.size == starts
 }
 
-test "the gaps match the history" (plan: Plan, month: Elapsed, extra_days: Lag) {
+test "the gaps match the history" (
+  plan: Plan,
+  taken: Subscription,
+  month: Elapsed,
+  extra_days: Lag,
+  when: When,
+) {
   History { patterns, issues } = plan.history()
   known = catalog.read(patterns)
-  held = plan.held(issues)
-  today = first_day(month).plus_days(extra_days) else panic("it's in the calendar")
+  held = taken.held(issues)
+  today = first_day(59 - month).plus_days(extra_days) else panic("it's in the calendar")
+  since = when.written()
 
-  var late = List<(Text, Text)>()
+  var late = List<List<Text>>(), late_since = List<List<Text>>()
   for issue in issues {
-    is_due = time.days_between(first_day(issue.last_month + 1), today) >= plan.lag
-    is_excused = plan.is_suspended(issue.first_month) or plan.is_suspended(issue.last_month)
-    is_missing = today.year > 2004 or held.any(other => other.first_month > issue.first_month)
-    if is_due and not is_excused and not held.has(issue) {
-      late.push((issue.label(), if is_missing { "missing" } else { "overdue" }))
+    due = issue.end.plus_days(plan.lag) else panic("it's in the calendar")
+    if today <= due or plan.days_suspended(issue) > 0 or held.has(issue) { continue }
+
+    has_ceased = plan.ceased() is some(end) and today > end
+    status = if has_ceased or held.any(other => other.start > issue.start) {
+      "missing"
+    } else {
+      "overdue"
     }
+
+    row: List<Text> = ["J", issue.label(), issue.date, "{due}", status]
+    late.push(row)
+    if issue.end >= since.start { late_since.push(row) }
   }
 
   listed = inventory.read(holdings_file(held), known)
-  report = commands.late_issues(known.titles(), listed, none, today)
-  expect report.rows.map(row => (copy row[1], copy row[4])) == late
+  expect commands.late_issues(known.titles(), listed, none, today).rows == late
+  expect commands.late_issues(known.titles(), listed, since.text, today).rows == late_since
 }
 
 test "a citation is flagged just if its issue has another date" (plan: Plan, month: Elapsed) {
   History { patterns, issues } = plan.history()
+  cited = issues.filter(issue => issue.start.year <= 2004)
   var text = "id,title,volume,issue,date\n"
-  for issue in issues {
+  for issue in cited {
     text.add("{issue.label()},J,{issue.volume},{issue.last},{month_text(month)}\n")
   }
 
-  rows = audit.check_citations(text, catalog.read(patterns), first_day(59)).rows
-  for issue in issues {
-    suggested = rows.filter(row => row[0] == issue.label()).map(row => (copy row[5], copy row[6]))
-    if issue.first_month <= month <= issue.last_month {
-      expect suggested.is_empty()
-    } else {
-      expect suggested.has((issue.label(), issue.date()))
-      expect suggested.all(((label, date)) => rows_of(issues).has(["J", label, date]))
+  report = audit.check_citations(text, catalog.read(patterns), first_day(59))
+  by_id = report.rows.group_by(row => copy row[0])
+  dated = issues.filter(issue => issue.is_in_month(month))
+  for issue in cited {
+    rows = by_id.get(issue.label()) else []
+    if issue.is_in_month(month) {
+      expect rows.is_empty()
+      continue
     }
+
+    likely =
+      [issue] + dated.filter(other => dated.size == 1 or is_near(issue.volume, issue.last, other))
+    offered =
+      likely.count(other => rows.any(row => row[5] == other.label() and row[6] == other.date))
+    expect offered == rows.size and offered == min(likely.size, 3)
   }
+}
+
+// The issue has the cited volume or the cited number, or has them the other way round.
+fn is_near(volume: Int, number: Int, issue: Made) -> Bool {
+  issue.volume == volume
+    or issue.first <= number <= issue.last
+    or (issue.volume == number and issue.first <= volume <= issue.last)
 }
 
 // Lines that make sense alone, at the ends of the calendar and of the numbers as well as between.
