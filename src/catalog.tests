@@ -39,6 +39,16 @@ test "suspensions that meet count as one" {
     == "1(1) Winter 2019/2020, 2(1) Winter 2020/2021"
 }
 
+test "a pattern that only renumbers stays continuous" {
+  text = "title Coastal Studies\nfrom 2019 as 1(1)\nvolume Year\ncontinuous\nfrom 2020 as 5(7)"
+  expect run_of(text) == "1(1) 2019, 5(7) 2020, 6(8) 2021"
+}
+
+test "a combined month and a one-month season aren't split into days" {
+  text = "title Coastal Studies\nseason Fall Oct\nfrom 2021 as 1(1)\nvolume Jan Jul*2 Fall on 1 15"
+  expect run_of(text) == "1(1) 1 Jan 2021, 1(2) 15 Jan 2021, 1(3/4) Jul 2021, 1(5) Fall 2021"
+}
+
 // The lines of `text` are separated by semicolons.
 fn mistake(text: Str) -> Text {
   _ = read(text.replace("; ", "\n")) catch e { return "{e.line}: {e.message}" }
@@ -78,6 +88,8 @@ test "a history that contradicts itself is refused" {
   expect mistake("{start}; from Jan 2021 as 5(12)")
     == "1: a change of pattern puts 5(12) Jan 2021 after 5(12) Dec 2020"
   expect mistake("{start}; suspended 2022 to 2021") == "4: the suspension ends before it starts"
+  expect mistake("{start}; volume Jan")
+    == "4: 'Jan' is out of order or overlaps another issue: a pattern goes round the year once"
   expect mistake("{start}; suspended soon") == "4: can't read the date 'soon'"
   expect mistake("{start}; ceased 2019") == "4: it ceased before this pattern began"
   expect mistake("{start}; ceased 2021; from 2022 as 9(1)") == "5: a pattern can't follow 'ceased'"

@@ -1,0 +1,30 @@
+// Gives the problem and the likely issue of each row. Volume 10 is 2010, and it's now 2020.
+fn findings(citations: [Str]) -> List<Text> {
+  known = catalog.read("title J\nfrom 2001 as 1(1)\nvolume Year\nsuspended 2003 to 2005")
+  rows = citations.map(cited => "id,J,{cited}\n").join("")
+  check_citations("id,title,volume,issue,date\n{rows}", known, Date {
+    year: 2020,
+    month: 1,
+    day: 1,
+  }).rows.map(row => "{row[4]}: {row[5]}")
+}
+
+test "the run reaches the end of a cited date" {
+  expect findings(["0,1,2010/11"]) == ["no such issue: 10(1)", "no such issue: 11(1)"]
+}
+
+test "what's found of a citation doesn't depend on the others in the file" {
+  cited: List<Str> = ["15,1,2001", "1,1,2002", "2,,2018", "9,1,n.d.", "4,1,2004", "6,1,2006"]
+  (one, other) = (each(cited), each(cited))
+  expect findings([one, other]) == findings([one]) + findings([other])
+}
+
+test "a suspension is blamed only if it covers every reading of the date" {
+  expect findings(["4,1,Winter 2004"]) == ["title was suspended: "]
+  expect findings(["4,1,Winter 2005"]) == ["no such issue: 6(1)"]
+}
+
+test "next year's issue may be suggested, but not a later one" {
+  expect findings(["0,1,2021"]) == ["no such issue: 21(1)"]
+  expect findings(["0,1,2022"]) == ["no such issue: "]
+}

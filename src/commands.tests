@@ -1,0 +1,25 @@
+import ./catalog
+import ./fixtures { day, title_of }
+
+// Volume 10 is 2010. Each year opens a volume, so a horizon that's a year short loses an issue.
+fn annual() -> Title { title_of("from 2001 as 1(1); volume Year") }
+
+fn issues_in(report: Report) -> Text { report.rows.map(row => copy row[1]).join(" ") }
+
+test "a date takes in all of its years, in both of its readings" {
+  (date, issues) = each(("2010/11", "10(1) 11(1)"), ("Winter 2010", "9(1) 10(1) 11(1)"))
+  expect issues_in(numbers_of(annual(), date)) == issues
+  expect issues_in(expected_run([annual()], date, date, day("2005-01-01"))) == issues
+}
+
+test "coverage reads back, whatever CSV has to do to the title's name" {
+  name =
+    each("Mind, Brain", "The \"Lancet\"", "=Plus", "'=Plus", "'Tis", "@Large", "A\tB", "Études")
+  known = catalog.read("title {name}\nfrom 2001 as 1(1)\nvolume Year")
+  listed = inventory.read(
+    "title,issues\n\"{name.replace("\"", "\"\"").replace("'=", "''=")}\",1-2; 4",
+    known,
+  )
+  ranges = coverage_ranges(known.titles(), listed).to_csv()
+  expect issues_in(held_issues(known.titles(), inventory.read(ranges, known))) == "1(1) 2(1) 4(1)"
+}
