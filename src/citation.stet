@@ -121,8 +121,6 @@ fn Citation.candidates(self, expected: Run) -> List<Correction> {
 
   var found = @numbered(expected).map(issue => Correction { issue, change: :date })
   for done, date in @dates {
-    invariant every correction in found { @is_related(correction.issue, expected) }
-    invariant every correction in found { @may_mean(correction.issue, expected) }
     invariant every issue in expected.issues {
       if @numbers.names(issue.label)
           or any at in 0..done { @is_suggested_by(@dates[at], issue, expected) } {

@@ -41,18 +41,14 @@ pub fn read_list(text: Str) -> List<Entry> {
 
   var entries = List<Entry>()
   parts = text.split_in(ascii_set(",;"))
+
+  // A printed range is a single part, and reaches `read_entry` unchanged.
   spec is_plain = text.size > 0
     and every byte in text.bytes { byte is '0'..='9' | '/' | '(' | ')' | '-' }
   prove if is_plain { parts.size == 1 and parts[0] == text }
   prove if is_plain { not text.is_blank() }
   prove if is_plain { text.bytes.replace("–", "-") == text.bytes }
-  for done, part in parts {
-    invariant every ends: Ends {
-      if ends.are_readable() and text.bytes == ends.spelling() {
-        entries.size == done and every entry in entries { entry.has_ends(ends) }
-      }
-    }
-
+  for part in parts {
     if part.is_blank() { continue }
     entries.push(read_entry(part.replace("–", "-")) else fail Problem.unreadable(part.trim()))
   }

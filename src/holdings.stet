@@ -68,6 +68,7 @@ fn without_parts(sorted: [Label]) -> Holdings {
 
   var items = List<Label>()
   for done, label in sorted {
+    // An item is only ever replaced by one that contains it, so nothing is lost.
     invariant every earlier in sorted[..done] {
       any item in items { item.contains(earlier) }
     }

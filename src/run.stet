@@ -125,12 +125,11 @@ fn Run.follow(edit self, title: Title, at: Size, horizon: Horizon) {
   next_start = title.patterns.get(at + 1)?.start
   var previous: Label? = none
   spec all = schedule.of_pattern(title, at)
-  spec var seen = 0
+  spec var seen = 0  // how many planned issues the loops have come to, in force or not
 
   // The publishing year that holds the pattern's start may have begun in the year before.
   for year in pattern.start.year - 1..last_year + 1 {
     invariant seen == schedule.planned_before(pattern, year).size
-    invariant seen <= schedule.ever_planned(pattern).size
     invariant @has_followed(title, at, schedule.count_in_force(title, at, seen), previous)
 
     proof schedule.year_is_next(pattern, year, 10_000)

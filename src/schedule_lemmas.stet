@@ -94,7 +94,6 @@ pub proof fn next_planned(title: Title, at: Int, seen: Int) {
     filter_none(planned[seen..], issue => is_in_force(title, at, issue))
   }
 
-  filter_join(planned[..seen], planned[seen..], issue => is_in_force(title, at, issue))
   filter_join(planned[..seen + 1], planned[seen + 1..], issue => is_in_force(title, at, issue))
   kept = planned.filter(issue => is_in_force(title, at, issue))
   prove if is_in_force(title, at, planned[seen]) { kept.get(taken) == planned[seen] }
@@ -124,7 +123,6 @@ pub proof fn later_volumes_only_add(
   }
 
   rest = issues[..issues.size - 1]
-  prove rest[..taken] == issues[..taken]
   if taken < rest.size { later_volumes_only_add(title, run, rest, taken) }
 }
 
