@@ -16,11 +16,13 @@
 ## Rules that must always hold
 1. A combined issue satisfies each number that it covers, and counts as one item.
 2. No issue is called missing or overdue during a declared suspension, or before it's due.
-3. Every other expected issue that we don't hold is reported, and none that we hold is.
+3. Every other expected issue that we don't hold is reported once, and none that we hold is.
 4. Expanding the coverage ranges gives exactly the issues held.
 5. A title's numbers and cover dates only go forward, so no number or day belongs to two issues.
 6. A citation that agrees with the pattern is never flagged, and one that doesn't always is.
 7. A suggested correction is always an issue of the expected run.
+8. The run has just the issues that the patterns call for, less any that are wholly suspended or
+   start after `ceased`. They're the same however far ahead it's predicted.
 
 ## Other rules
 - Titles are matched without regard to case or to spaces at either end.
@@ -47,7 +49,7 @@
   reported, and the other rows are still checked.
 - In a citation, issue `7-8` means the combined `7/8`. It only fits if the run has that combination.
 - Corrections are ranked: a swap of volume and issue, then a small slip in one field, then a larger
-  change to one field. Both numbers are changed only if the cited date picks out one issue. No issue
-  that starts after next year is suggested.
+  change to one field. Both numbers are changed only if a reading of the cited date picks out one
+  issue. No issue that starts after next year is suggested.
 - In CSV output, a cell that a spreadsheet would run as a formula gets a leading `'`, which is taken
   off again when the file is read.

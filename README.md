@@ -74,25 +74,54 @@ Both are CSV files with a header, and other columns are ignored.
 
 ## What's proved
 
-These hold for any expected run, once the files have been read:
+The proofs start once the files have been read, and stop before a report is laid out. They're about
+the answers that are given, and don't rule out a crash.
 
-- A run's numbers and dates only go forward. A pattern that would break this is refused.
+**The run.** src/schedule.stet says what a title's patterns mean, and prediction is proved to agree.
+
+- Every issue that a pattern calls for is in the run, with its numbers and days, unless it's wholly
+  suspended or starts after `ceased`. No other issue is, and only a `combined` line makes one of two.
+- How far ahead a command predicts doesn't change the issues, or whether the patterns conflict. It
+  only leaves off whole volumes that are past both the year and the volume that it asked for.
+- Numbers and dates only go forward. A change of pattern is a conflict just if its first issue
+  doesn't come after the last one published.
+
+**Holdings and coverage.**
+
+- A range stands for just the expected issues between its written ends.
 - A combined issue satisfies each number that it covers. Listing an expected one several times, or
   by its separate numbers, gives one item. No listed issue is lost, and none is made up.
-- No issue is reported before it's due, or if its cover date touches a suspension. Every other
-  expected number is reported just if no held issue covers it. Leaving out the issues before
-  `--since` is only tested.
-- Expanding the coverage ranges gives exactly the issues held.
-- A citation fits just if one expected issue has both its numbers and its date. Every correction is
-  an expected issue that has the cited numbers or the cited date.
+- Expanding the coverage ranges gives exactly the issues held. The text that's printed for each range
+  reads back as just its issues, and listing those again gives the same holdings.
+
+**Gaps.**
+
+- No issue is reported before it's due, if its cover date touches a suspension, or if it ends before
+  `--since`. Every other number in the run is reported just if no held issue covers it.
+- Each issue is reported once and in order, with just the numbers that it lacks, its due date, and
+  the status that's described above.
+
+**Citations.**
+
+- A citation fits just if one expected issue has both its numbers and its date.
+- Every correction is an expected issue that starts by next year. It has the cited numbers, or else
+  the cited date, and then either it's the only issue with that reading of the date, or just the
+  volume or the issue differs, or they're swapped. All such issues are offered, up to three, and
+  none twice. For a citation with no issue, that goes for their volumes.
 
 ## What's only tested
 
-Predicting the run, the conversions, reading the files, and printing the reports, including the
-ranges' notation, are tested against examples. They're also tested against generated publishing
-histories, which have no weeklies or seasons. So are the choice between missing and overdue, and
-that the ranges are as few as can be. Which corrections are offered, and in what order, is a rule of
-thumb that's tested on examples.
+- Reading the patterns, dates and CSV, and any range that isn't written as coverage prints it.
+- That each command predicts far enough ahead, and passes every row of a file to the proved code.
+- Choosing the issues for `run`, `date` and `number`, wording cover dates, and printing the reports.
+- That the ranges are as few as can be, when every issue held was expected.
+- The problem and the change that are named for a citation, and the ranking of its corrections. That's
+  a rule of thumb, which also decides which three are offered if there are more.
+
+Besides the examples, every command is compared with generated publishing histories. Those have
+weeklies, days of the month, seasons, annuals, several volumes a year, changes of pattern, one-off
+combined issues, suspensions and titles that have ceased, and their gaps are checked with and without
+`--since`. They don't hold issues that weren't predicted, or cite whole volumes.
 
 With 5,000 titles of 70 years each, `coverage` and `gaps` take about a second, and 200,000 citations
 take two. A report is held in memory, so listing all 4.5 million of those issues takes 1.5 GB.
