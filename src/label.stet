@@ -112,7 +112,7 @@ pub fn Label.overlaps(self, other: Label) -> Bool {
 
 // Whether all of its numbers come before all of the other's.
 pub fn Label.is_before(self, other: Label) -> Bool {
-  claim if result { @volume <= other.volume and not @overlaps(other) }
+  claim result == ((@volume, @first) < (other.volume, other.first) and not @overlaps(other))
 
   @volume < other.volume or (@volume == other.volume and @last < other.first)
 }
