@@ -53,7 +53,17 @@ pub fn Holdings.of(listed: [Label], run: Run) -> Holdings {
     if listed == held.items and held.has_whole_issues_of(run) { result.items == held.items }
   }
 
-  without_parts(listed.map(label => item_named(label, run)).sorted())
+  named = listed.map(label => item_named(label, run))
+
+  // Such items already name themselves, and are already in order.
+  prove every held: Holdings {
+    if listed == held.items and held.has_whole_issues_of(run) { named == listed }
+  }
+
+  spec unsorted = named
+  sorted = named.sorted()
+  prove if is_tidy(unsorted) { sorted == unsorted }
+  without_parts(sorted)
 }
 
 // Leaves out second copies, and any issue that's a part of a combined one.
