@@ -109,3 +109,8 @@ test "only whole expected issues can be combined" {
   expect mistake("{start}; combined {label}")
     == "1: whole expected issues don't make up the combined {label}"
 }
+
+test "a title can't be taken up again while its suspension has no end" {
+  expect mistake("title J; from 2019 as 1(1); volume Year; suspended since 2020; from 2022 as 2(1)")
+    == "5: this pattern starts in a suspension that has no end: write 'suspended DATE to DATE'"
+}
