@@ -114,3 +114,19 @@ test "a title can't be taken up again while its suspension has no end" {
   expect mistake("title J; from 2019 as 1(1); volume Year; suspended since 2020; from 2022 as 2(1)")
     == "5: this pattern starts in a suspension that has no end: write 'suspended DATE to DATE'"
 }
+
+test "each pattern is published in the end, unless the title stopped again after it began" {
+  (resumed, suspended) = (each(2020..=2023), each(2018..=2024))
+  suspension = "suspended {each("since ", "", "2018 to ")}{suspended}"
+  var lines: List<Text> = ["title J", "from 2019 as 1(1)\nvolume Year", "from {resumed} as 9(1)"]
+  lines.insert(each(2, 3), suspension)
+
+  stopped_again = suspension.contains("since") and suspended >= resumed
+  known = read(lines.join("\n")) catch _ {
+    expect suspension.contains("since") and not stopped_again
+    return
+  }
+
+  issues = run.predict(known.titles()[0], Horizon { year: 2030 }).issues
+  expect stopped_again or issues.any(issue => issue.label.volume >= 9)
+}
