@@ -34,6 +34,7 @@
 - Volume numbers never go back, so a new series has to be a title of its own.
 - An issue that's wholly inside a suspension isn't in the expected run. One that's partly inside is,
   but is never reported as late. Suspensions that meet or overlap count as one.
+- A pattern that starts after a `suspended since` date is refused, until that suspension has an end.
 - A `from` date has to be one at which an issue of its pattern starts. It may be a bare year only if
   that year's first issue opens a volume.
 - A day that a month is too short for, as in `on 30`, means its last day.

@@ -75,6 +75,7 @@ fn read_title(lines: [Line]) -> Title {
   }
 
   for part in parts[1..] { read_pattern(edit title, part) }
+  for at, pattern in title.patterns { check_resumption(title, pattern, parts[at + 1][0]) }
 
   check_numbering(title, heading)
   title
@@ -169,9 +170,10 @@ fn read_combined(line: Line) -> Label {
   fail line.mistake("expected a combined issue, as in: combined 14(3/4)")
 }
 
+const end_of_calendar = Date { year: 9999, month: 12, day: 31 }
+
 fn read_suspension(title: Title, line: Line) -> Span {
   if line.rest.strip_prefix("since ") is some(date) {
-    end_of_calendar = Date { year: 9999, month: 12, day: 31 }
     return Span { first: read_date(title, line, date).first, last: end_of_calendar }
   }
 
@@ -185,6 +187,15 @@ fn read_date(title: Title, line: Line, text: Str) -> Span {
     [span] => span
     [] => fail line.mistake("can't read the date '{text}'")
     else => fail line.mistake("'{text}' could mean two dates: write it as in Winter 2020/21")
+  }
+}
+
+// A suspension that was left open would hide every issue of a title that has come back.
+fn check_resumption(title: Title, pattern: Pattern, heading: Line) {
+  if title.suspensions.any(span => span.first < pattern.start and span.last == end_of_calendar) {
+    fail heading.mistake(
+      "this pattern starts in a suspension that has no end: write 'suspended DATE to DATE'"
+    )
   }
 }
 
