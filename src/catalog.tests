@@ -130,3 +130,8 @@ test "each pattern is published in the end, unless the title stopped again after
   issues = run.predict(known.titles()[0], Horizon { year: 2030 }).issues
   expect stopped_again or issues.any(issue => issue.label.volume >= 9)
 }
+
+test "a winter with one year is refused at the end of a dashed suspension too" {
+  expect mistake("title J; from 1939 as 1(1); volume Year; suspended Spring 1940-Winter 1945")
+    == "4: 'Spring 1940-Winter 1945' could mean two dates: write it as in Fall 2019 to Winter 2020/21"
+}
