@@ -135,3 +135,22 @@ test "a winter with one year is refused at the end of a dashed suspension too" {
   expect mistake("title J; from 1939 as 1(1); volume Year; suspended Spring 1940-Winter 1945")
     == "4: 'Spring 1940-Winter 1945' could mean two dates: write it as in Fall 2019 to Winter 2020/21"
 }
+
+fn suspensions_of(season_line: Str, dates: Str) -> List<Span>? {
+  text = "title J\n{season_line}\nfrom 1939 as 1(1)\nvolume Year\nsuspended {dates}"
+  known = read(text) catch _ { return none }
+  copy known.titles()[0].suspensions
+}
+
+test "a suspension means the same with a dash as with 'to', or is refused with both" {
+  season_line = each("", "season Winter Jan/Mar", "season Summer Dec/Feb")
+  from = "{each("Feb", "Summer", "Fall", "Winter")} 1940"
+  to = "{each("Feb", "Summer", "Fall", "Winter")} {each(1940, 1941, 1945)}"
+  expect suspensions_of(season_line, "{from}{each("-", " – ")}{to}")
+    == suspensions_of(season_line, "{from} to {to}")
+}
+
+test "a suspension may be one cover date, as it's printed" {
+  expect suspensions_of("", each("Fall 1940/Winter 1941", "Fall 1940 to Winter 1940-41"))
+    == (suspensions_of("", "Sep 1940 to Feb 1941") else panic("it's a suspension"))
+}
