@@ -39,7 +39,9 @@
   that year's first issue opens a volume.
 - A day that a month is too short for, as in `on 30`, means its last day.
 - `Winter 2021` may mean the winter that starts or ends in 2021. A citation or a conversion takes
-  either, and the patterns file refuses it. `2011-12` is a month, and `2011/12` is two years.
+  either, and the patterns file refuses it. After another date, as in `Fall 2020/Winter 2021`, it's
+  the one that ends in 2021, but a suspension that joins the two with a dash is refused.
+- `2011-12` is a month, and `2011/12` is two years.
 - Second copies count once, and so does an issue that's listed beside a combined one that covers it.
 - A held issue that wasn't predicted stays in the coverage, as a range of its own. If it combines
   expected issues it satisfies their numbers, and if its numbers aren't in the run it's marked "not

@@ -177,6 +177,12 @@ fn read_suspension(title: Title, line: Line) -> Span {
     return Span { first: read_date(title, line, date).first, last: end_of_calendar }
   }
 
+  if dates.has_unclear_end(line.rest, title.seasons) {
+    fail line.mistake(
+      "'{line.rest}' could mean two dates: write it as in Fall 2019 to Winter 2020/21"
+    )
+  }
+
   (from, to) = line.rest.cut_text(" to ")
   Span.of(read_date(title, line, from).first, read_date(title, line, to else from).last)
     else fail line.mistake("the suspension ends before it starts")

@@ -60,6 +60,14 @@ pub fn readings(text: Str, seasons: Seasons) -> List<Span> {
   spans.filter_map(span => span)
 }
 
+// Whether it runs between two dates of which one has two readings, as Spring 1940-Winter 1945 does.
+// With a slash it's a single cover date, such as Fall 2020/Winter 2021, whose meaning is settled.
+pub fn has_unclear_end(text: Str, seasons: Seasons) -> Bool {
+  tokens = tokenize(text) else return false
+  [:period(opening), :year(_), :period(closing), _] = tokens else return false
+  not text.has('/') and [opening, closing].any(end => seasons.months_of(end).crosses_new_year())
+}
+
 type Token = year(Int) | number(Int) | period(Period)
 
 const separators = ascii_set(" \t,./-+")
