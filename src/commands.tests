@@ -23,3 +23,7 @@ test "coverage reads back, whatever CSV has to do to the title's name" {
   ranges = coverage_ranges(known.titles(), listed).to_csv()
   expect issues_in(held_issues(known.titles(), inventory.read(ranges, known))) == "1(1) 2(1) 4(1)"
 }
+
+test "the run since a later year isn't empty" {
+  expect issues_in(expected_run([annual()], "2006", none, day("2005-12-01"))) == "6(1)"
+}
