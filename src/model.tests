@@ -85,6 +85,19 @@ test "the run and both conversions match the history" (plan: Plan, when: When, u
     == rows_of(issues.filter(issue => issue.volume == volume))
 }
 
+test "the run since a date has that date's issues, whatever day it is" (
+  plan: Plan,
+  when: When,
+  now: Elapsed,
+) {
+  History { patterns, issues } = plan.history()
+  since = when.written()
+  today = first_day(now)
+  last_year = max(today.year, since.end.year)
+  expect commands.expected_run(catalog.read(patterns).titles(), since.text, none, today).rows
+    == rows_of(issues.filter(issue => issue.end >= since.start and issue.start.year <= last_year))
+}
+
 test "the printed coverage expands to the issues held, and is as short as can be" (
   plan: Plan,
   taken: Subscription,
