@@ -27,7 +27,7 @@
 ## Other rules
 - Titles are matched without regard to case or to spaces at either end.
 - Today is the date in the machine's time zone, unless `--today` gives it. Without `--until`, `run`
-  stops at the end of this year.
+  stops at the end of this year, or of the year of `--since` if that's later.
 - Volume and issue numbers are whole numbers of up to nine digits, and dates are in English and in
   the years 0 to 9999. Supplements, and issues that are combined across volumes, can't be described.
   Holdings are refused if they take in an issue whose number has counted up past nine digits.

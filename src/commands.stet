@@ -36,8 +36,9 @@ const issue_columns: List<Text> = ["title", "issue", "date"]
 pub fn expected_run(titles: [Title], since: Str?, until: Str?, today: Date) -> Report {
   var report = Report { columns: issue_columns, if_empty: "No issues are expected in that time." }
   for title in titles {
-    end = read_date(title, until else today.year.zero_pad(4))
     start = read_since(title, since)
+    usual_last_year = max(today.year, start?.last.year else today.year)
+    end = read_date(title, until else usual_last_year.zero_pad(4))
     expected = run.predict(title, Horizon { year: end.last.year })
     for issue in expected.issues {
       if issue.ends_before(start) or end.is_before(issue.cover.span) { continue }
