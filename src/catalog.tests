@@ -154,3 +154,13 @@ test "a suspension may be one cover date, as it's printed" {
   expect suspensions_of("", each("Fall 1940/Winter 1941", "Fall 1940 to Winter 1940-41"))
     == (suspensions_of("", "Sep 1940 to Feb 1941") else panic("it's a suspension"))
 }
+
+test "a pattern may start in the winter that holds its January issue" {
+  expect run_of("title Coastal Studies\nfrom Winter 2020/21 as 1(1)\nvolume Jan Jul")
+    == "1(1) Jan 2021, 1(2) Jul 2021"
+}
+
+test "a pattern may start with an issue that was combined just once" {
+  text = "title Coastal Studies\nfrom Oct/Nov 2021 as 1(10/11)\nvolume Jan-Dec\ncombined 1(10/11)"
+  expect run_of(text) == "1(10/11) Oct/Nov 2021, 1(12) Dec 2021"
+}
