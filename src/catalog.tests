@@ -1,3 +1,6 @@
+import ./cover { Cover }
+import ./fixtures { title_of }
+
 fn run_of(text: Str) -> Text {
   catalog = read(text)
   title = catalog.find(" COASTAL studies") else panic("the test describes it")
@@ -163,4 +166,30 @@ test "a pattern may start in the winter that holds its January issue" {
 test "a pattern may start with an issue that was combined just once" {
   text = "title Coastal Studies\nfrom Oct/Nov 2021 as 1(10/11)\nvolume Jan-Dec\ncombined 1(10/11)"
   expect run_of(text) == "1(10/11) Oct/Nov 2021, 1(12) Dec 2021"
+}
+
+test "a title may be described from any of its issues, by any date that picks that one out" {
+  (start, calendar) = each(
+    ("2018", "Jan Jul"),
+    ("Oct 2018", "Oct-Sep"),
+    ("Fall 2018", "Fall Winter Spring+Summer"),
+    ("Dec 2018", "Dec/Jan Jun"),
+    ("2018", "Jan-Feb on 1 15"),
+  )
+
+  is_combined = each(false, true)
+  lines = if is_combined { "volume {calendar}; combined 2(1/2)" } else { "volume {calendar}" }
+  horizon = Horizon { year: 2030 }
+  issues = run.predict(title_of("from {start} as 1(1); {lines}"), horizon).issues
+  for at, issue in issues {
+    // A `combined` line can't name issues from before the title's first.
+    if issue.label.volume != 2 or (is_combined and issue.label.first > 1) { continue }
+
+    day_after = issues[at - 1].cover.span.last.plus_days(1) else panic("it's in the calendar")
+    lead_up = Span { first: day_after, last: issue.cover.span.first }
+    for date in [issue.cover, Cover { span: lead_up, wording: :days }] {
+      title = title_of("from {date} as {issue.label}; {lines}")
+      expect run.predict(title, horizon).issues == issues[at..]
+    }
+  }
 }
