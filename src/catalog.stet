@@ -1,7 +1,7 @@
 // The patterns file, which describes each title. README.md gives its format.
 import time { Date }
 import unicode
-import ./calendar { Calendar }
+import ./calendar { Calendar, Planned }
 import ./cover { Span }
 import ./dates { Period }
 import ./label { Label }
@@ -144,23 +144,27 @@ fn read_pattern(edit title: Title, lines: [Line]) {
     }
   }
 
-  check_opening(pattern, opening, first, heading)
+  check_opening(title, pattern, opening, first, heading)
   title.patterns.push(pattern)
 }
 
 // A date that misses its issue would shift every later number without any sign.
-fn check_opening(pattern: Pattern, opening: Span, first: Label, heading: Line) {
+fn check_opening(title: Title, pattern: Pattern, opening: Span, first: Label, heading: Line) {
   if pattern.calendar.is_empty() { fail heading.mistake("this pattern needs a 'volume' line") }
 
-  planned =
-    pattern.calendar.plan(pattern.start.year - 1) + pattern.calendar.plan(pattern.start.year)
+  var planned = List<Planned>()
+  for year in opening.first.year - 1..=opening.last.year {
+    planned.append(pattern.calendar.plan(year))
+  }
+
   issue = planned.first_where(each => opening.contains(Span.of_day(each.cover.span.first)))
     else fail heading.mistake("no issue of this pattern starts at that date")
   if time.days_between(opening.first, opening.last) >= 364 and not issue.opens_volume {
     fail heading.mistake("give the first issue's month or season too")
   }
 
-  if first.last > first.first and first.last - first.first + 1 != issue.width {
+  width = first.last - first.first + 1
+  if width > 1 and width != issue.width and not title.combined.has(first) {
     fail heading.mistake("the pattern doesn't combine {first} in its issue of {issue.cover}")
   }
 }
