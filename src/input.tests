@@ -13,3 +13,11 @@ test "a missing column or a broken row is refused" {
 
   expect rows("title,issues\nJ,1\nJ,1, 2") fails BadLine { line: 3, .. }
 }
+
+test "other columns are ignored, even if they share a name" {
+  expect rows("title,issues,note,Note\nJ,1,a,b") == [Row { line: 2, cells: ["J", "1"] }]
+}
+
+test "a line of spaces is ignored" {
+  expect rows("title,issues\nJ,1\n  \n") == [Row { line: 2, cells: ["J", "1"] }]
+}
