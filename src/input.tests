@@ -21,3 +21,17 @@ test "other columns are ignored, even if they share a name" {
 test "a line of spaces is ignored" {
   expect rows("title,issues\nJ,1\n  \n") == [Row { line: 2, cells: ["J", "1"] }]
 }
+
+test "neither other columns nor blank rows change what's read" {
+  one = each("note", "NOTE", "", " ")
+  other = each("note", "shelf", "")
+  blank = each("", " ", "\t", ",", " , , , ", ",,,,,,", "\"\"")
+  var lines: List<Text> = ["{one},title,{other},issues", "a,J,b,1", "c,K,d,2"]
+  lines.insert(each(0..=3), blank)
+  expect rows(lines.join("\n")).map(row => row.cells.join(" ")) == ["J 1", "K 2"]
+}
+
+test "a column that's needed can't be given twice, nor a row be short" {
+  expect rows("title,issues,{each("title", " Issues")}\nJ,1,2") fails BadLine { line: 1, .. }
+  expect rows("title,issues,note\nJ,1") fails BadLine { line: 2, .. }
+}
