@@ -15,20 +15,30 @@ pub fn read_rows(text: Str, columns: [Str]) -> List<Row> {
 }
 
 fn read_csv(text: Str, columns: [Str]) -> List<Row> {
-  var reader = csv.named_reader(text, ',')
-  reader.rename_columns(name => name.trim().lower_ascii())
+  var reader = csv.reader(text, ',')
+  names: List<Text> = if next_filled_row(edit reader) {
+    reader.row.map(name => name.trim().lower_ascii())
+  } else {
+    []
+  }
 
   var positions = List<Int>()
   for column in columns {
-    positions.push(reader.names.find_where(name => name == column) else fail BadLine {
+    if names.count(name => name == column) > 1 {
+      fail csv.ParseError { line: reader.line, kind: :duplicate_column }
+    }
+
+    positions.push(names.find_where(name => name == column) else fail BadLine {
       line: 1,
       message: "the header needs these columns: {columns.join(", ")}",
     })
   }
 
   var rows = List<Row>()
-  while reader.next() {
-    if reader.row.all(cell => cell.is_blank()) { continue }
+  while next_filled_row(edit reader) {
+    if reader.row.size != names.size {
+      fail csv.ParseError { line: reader.line, kind: :wrong_cell_count }
+    }
 
     // Our own CSV marks cells that a spreadsheet would run as formulas, and it may be read back.
     cells = positions.map(at => csv.unescape_formula(reader.row[at].trim()))
@@ -36,4 +46,12 @@ fn read_csv(text: Str, columns: [Str]) -> List<Row> {
   }
 
   rows
+}
+
+fn next_filled_row(edit reader: csv.Reader) -> Bool {
+  while reader.next() {
+    if not reader.row.all(cell => cell.is_blank()) { return true }
+  }
+
+  false
 }
