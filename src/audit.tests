@@ -28,3 +28,7 @@ test "next year's issue may be suggested, but not a later one" {
   expect findings(["0,1,2021"]) == ["no such issue: 21(1)"]
   expect findings(["0,1,2022"]) == ["no such issue: "]
 }
+
+test "a citation that was copied with no-break spaces fits" {
+  expect findings(["10\u{a0},1,Oct\u{a0}2010"]) == []
+}
