@@ -27,3 +27,11 @@ test "coverage reads back, whatever CSV has to do to the title's name" {
 test "the run since a later year isn't empty" {
   expect issues_in(expected_run([annual()], "2006", none, day("2005-12-01"))) == "6(1)"
 }
+
+test "any kind of space may stand in holdings and dates" {
+  space = each("\t", "\u{a0}", "\u{2009}", "\u{202f}")
+  known = catalog.read("title J\nfrom 2001 as 1(1)\nvolume Year")
+  listed = inventory.read("title,{space}issues\nJ,1{space}(1);{space}3", known)
+  expect issues_in(held_issues(known.titles(), listed)) == "1(1) 3(1)"
+  expect issues_in(numbers_of(annual(), each("Oct{space}2010", "2010-11{space}"))) == "10(1)"
+}

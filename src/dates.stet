@@ -1,5 +1,6 @@
 // Reads dates as staff and authors write them.
 import time { Date, Month, YearMonth }
+import unicode
 import ./cover { Months, Season, Span, whole_year }
 
 // The months that each season means to a title, in the order of `Season.all`.
@@ -44,8 +45,8 @@ pub fn Seasons.between(self, opening: Period, closing: Period) -> Months {
 // two for a date such as Winter 2021, which may begin or end in that year.
 pub fn readings(text: Str, seasons: Seasons) -> List<Span> {
   // These come first, so that 2011-12 is a month, while 2011/12 is two years.
-  if Date.parse(text.trim()) is some(day) { return [Span.of_day(day)] }
-  if YearMonth.parse(text.trim()) is some(month) {
+  if Date.parse(unicode.trim(text)) is some(day) { return [Span.of_day(day)] }
+  if YearMonth.parse(unicode.trim(text)) is some(month) {
     return [Span { first: month.first_day(), last: month.last_day() }]
   }
 
@@ -70,11 +71,12 @@ pub fn has_unclear_end(text: Str, seasons: Seasons) -> Bool {
 
 type Token = year(Int) | number(Int) | period(Period)
 
-const separators = ascii_set(" \t,./-+")
+const separators = ascii_set(" ,./-+")
 
 fn tokenize(text: Str) -> List<Token>? {
   var tokens = List<Token>()
-  for word in text.replace("–", "-").split_in(separators) {
+  plain = unicode.words(text).join(" ").replace("–", "-")
+  for word in plain.split_in(separators) {
     if word.is_empty() { continue }
     tokens.push(match (word.parse_digits(10), word.size) {
       (some(year), 4) => :year(year)

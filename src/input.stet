@@ -1,5 +1,6 @@
 // What the input files have in common.
 import csv
+import unicode
 
 // A mistake in an input file.
 pub data BadLine { line: Int, message: Text }
@@ -17,7 +18,7 @@ pub fn read_rows(text: Str, columns: [Str]) -> List<Row> {
 fn read_csv(text: Str, columns: [Str]) -> List<Row> {
   var reader = csv.reader(text, ',')
   names: List<Text> = if next_filled_row(edit reader) {
-    reader.row.map(name => name.trim().lower_ascii())
+    reader.row.map(name => unicode.trim(name).lower_ascii())
   } else {
     []
   }
@@ -41,7 +42,7 @@ fn read_csv(text: Str, columns: [Str]) -> List<Row> {
     }
 
     // Our own CSV marks cells that a spreadsheet would run as formulas, and it may be read back.
-    cells = positions.map(at => csv.unescape_formula(reader.row[at].trim()))
+    cells = positions.map(at => csv.unescape_formula(unicode.trim(reader.row[at])))
     rows.push(Row { line: reader.line, cells })
   }
 

@@ -1,4 +1,5 @@
 // The holdings file: what staff say that they hold of each title.
+import unicode
 import ./catalog { Catalog }
 import ./entry { Entry }
 import ./holdings { Holdings }
@@ -17,7 +18,8 @@ pub fn read(text: Str, known: Catalog) -> Inventory {
     line = row.line
     title = known.find(row.cells[0])
       else fail BadLine { line, message: "no pattern is given for '{row.cells[0]}'" }
-    entries = entry.read_list(row.cells[1]) catch e { fail BadLine { line, message: e.message() } }
+    issues = unicode.words(row.cells[1]).join(" ")
+    entries = entry.read_list(issues) catch e { fail BadLine { line, message: e.message() } }
     by_title.get_or_insert(title.name, []).append(entries.map(entry => Listing { line, entry }))
   }
 
