@@ -19,9 +19,13 @@ check() {
 
   code=0
   timeout 15 "$PROGRAM" citations patterns.txt citations.csv --csv --today 2020-10-01 > out || code=$?
-  rows=$(grep -cF ',70(1),' out || true)
+  rows=$(grep -cE ',70\(1\),[0-9 ]*Oct 2019,[a-z]*$' out || true)
   echo "$1: exit code $code and $rows rows"
   [ "$code" = 1 ] && [ "$rows" = 5000 ]
 }
 
 check '104233,1,Oct 2019'
+check '2019,1,Oct 2019'
+check '70,999999999,3 Oct 2019'
+check '70,1,9999'
+check '70,1,Oct 1019'
