@@ -54,5 +54,7 @@
 - Corrections are ranked: a swap of volume and issue, then a small slip in one field, then a larger
   change to one field. Both numbers are changed only if a reading of the cited date picks out one
   issue. No issue that starts after next year is suggested.
+- A citation that doesn't fit, and whose numbers belong to an issue that starts after next year, is
+  "no such issue".
 - In CSV output, a cell that a spreadsheet would run as a formula gets a leading `'`, which is taken
   off again when the file is read.

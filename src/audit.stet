@@ -59,26 +59,22 @@ fn read_cited(text: Str) -> List<Cited> {
 
 fn check_title(title: Title, group: [Cited], today: Date) -> List<Finding> {
   var findings = List<Finding>(), readable = List<(Cited, Citation)>()
-  var horizon = Horizon { year: 0 }
   for cited in group {
     numbers = Reference.read(cited.volume, cited.issue) else {
       findings.push(Finding { cited, problem: :unreadable_numbers })
       continue
     }
 
-    readings = dates.readings(cited.date, title.seasons)
-    horizon.volume = max(horizon.volume, numbers.volume_number())
-    for span in readings { horizon.year = max(horizon.year, span.last.year) }
-    readable.push((cited, Citation { numbers, dates: readings }))
+    readable.push((cited, Citation { numbers, dates: dates.readings(cited.date, title.seasons) }))
   }
 
-  expected = run.predict(title, horizon)
+  expected = run_for(title, readable.map(((_, citation)) => citation), today)
   for (cited, citation) in readable {
     if citation.fits(expected) { continue }
 
     findings.push(Finding {
       cited,
-      problem: problem_with(citation, title, expected),
+      problem: problem_with(citation, title, expected, today),
       suggestions: citation.corrections(expected, today)
         .map(correction => describe(correction, citation.numbers, expected)),
     })
@@ -87,9 +83,27 @@ fn check_title(title: Title, group: [Cited], today: Date) -> List<Finding> {
   findings
 }
 
-fn problem_with(citation: Citation, title: Title, expected: Run) -> Problem {
+// Predicts as far as these citations need, which a wild volume or year alone doesn't add to.
+// Nothing after next year is suggested, so a later date only matters if it comes with a later
+// volume.
+fn run_for(title: Title, citations: [Citation], today: Date) -> Run {
+  next_year = today.year + 1
+  soon = run.predict(title, Horizon { year: next_year })
+
+  var year = next_year
+  for citation in citations {
+    may_be_later = soon.in_volume(citation.numbers.volume_number()).is_empty()
+    for date in citation.dates {
+      if may_be_later or date.first.year <= next_year { year = max(year, date.last.year) }
+    }
+  }
+
+  if year == next_year { soon } else { run.predict(title, Horizon { year }) }
+}
+
+fn problem_with(citation: Citation, title: Title, expected: Run, today: Date) -> Problem {
   if citation.dates.is_empty() { return :unreadable_date }
-  if not citation.numbered(expected).is_empty() { return :disagreement }
+  if citation.numbered(expected).any(issue => issue.may_be_cited(today)) { return :disagreement }
 
   is_suspended = citation.dates.all(date => title.is_suspended_throughout(date))
   if is_suspended { :suspended } else { :no_such_issue }

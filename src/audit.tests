@@ -1,3 +1,5 @@
+import ./fixtures { day, title_of }
+
 // Gives the problem and the likely issue of each row. Volume 10 is 2010, and it's now 2020.
 fn findings(citations: [Str]) -> List<Text> {
   known = catalog.read("title J\nfrom 2001 as 1(1)\nvolume Year\nsuspended 2003 to 2005")
@@ -31,4 +33,30 @@ test "next year's issue may be suggested, but not a later one" {
 
 test "a citation that was copied with no-break spaces fits" {
   expect findings(["10\u{a0},1,Oct\u{a0}2010"]) == []
+}
+
+test "numbers that won't be reached by next year are no issue yet" {
+  expect findings(["21,1,2010"])
+    == ["numbers and date disagree: 21(1)", "numbers and date disagree: 10(1)"]
+  expect findings([each("22,1,2010", "2010,1,2010")]) == ["no such issue: 10(1)"]
+}
+
+// Volume 22 is the last that starts by next year.
+test "a citation is judged as it would be against a longer run" {
+  title = title_of("from Dec 2000 as 1(1); volume {each("Jan-Dec", "Dec Jan Apr", "Winter")}")
+  today = day("2020-06-01")
+  longer = run.predict(title, Horizon { year: 2040 })
+  for volume in ["0", "21", "22", "23", "24", "30"] {
+    for date in ["2021", "2021/22", "Winter 2022", "Jan 2022", "Dec 2022", "2029", "n.d."] {
+      for issue in ["", "1", "2", "40"] {
+        numbers = Reference.read(volume, issue) else panic("they're numbers")
+        citation = Citation { numbers, dates: dates.readings(date, title.seasons) }
+        enough = run_for(title, [citation], today)
+        expect citation.fits(enough) == citation.fits(longer)
+        expect citation.corrections(enough, today) == citation.corrections(longer, today)
+        expect problem_with(citation, title, enough, today)
+          == problem_with(citation, title, longer, today)
+      }
+    }
+  }
 }

@@ -58,9 +58,8 @@ pub fn Citation.corrections(self, expected: Run, today: Date) -> List<Correction
     every i in 0..j { not @is_same_offer(result[i].issue, result[j].issue) }
   }
 
-  // An article may be cited a little ahead of its cover date, but not years ahead.
   ranked = @candidates(expected)
-    .filter(correction => correction.issue.cover.span.first.year <= today.year + 1)
+    .filter(correction => correction.issue.may_be_cited(today))
     .sorted_by(correction => @rank(correction))
 
   var best = List<Correction>()

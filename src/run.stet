@@ -1,4 +1,5 @@
 // The expected run: every issue that a title's patterns predict.
+import time { Date }
 import ./calendar { Planned }
 import ./cover { Cover, Span }
 import ./label { Label }
@@ -20,6 +21,9 @@ pub fn Issue.is_dated(self, readings: [Span]) -> Bool {
 
   readings.any(span => span.overlaps(@cover.span))
 }
+
+// An article may be cited a little ahead of its cover date, but not years ahead.
+pub fn Issue.may_be_cited(self, today: Date) -> Bool { @cover.span.first.year <= today.year + 1 }
 
 pub fn Issue.ends_before(self, since: Span?) -> Bool {
   since is some(start) and @cover.span.is_before(start)
