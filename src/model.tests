@@ -151,6 +151,42 @@ test "the gaps match the history" (
   expect commands.late_issues(known.titles(), listed, since.text, today).rows == late_since
 }
 
+test "held issues that weren't predicted are covered, and satisfy just their numbers" (
+  plan: Plan,
+  odd: List<fixtures.NearLabel>,
+) {
+  History { patterns, issues } = plan.history()
+  known = catalog.read(patterns)
+  titles = known.titles()
+  held = odd.map(near => near.label())
+  listed = inventory.read("title,issues\nJ,{held.map(label => "{label}").join(";")}", known)
+  ranges = commands.coverage_ranges(titles, listed)
+  items = commands.held_issues(titles, listed).rows
+  expect commands.held_issues(titles, inventory.read(ranges.to_csv(), known)).rows == items
+  expect ranges.rows.sum(row => row[2].to_int() else panic("it's a count")) == items.size
+
+  today = first_day(59)
+  var late = List<Text>()
+  for issue in issues {
+    if time.days_between(issue.end, today) <= plan.lag or plan.days_suspended(issue) > 0 {
+      continue
+    }
+
+    // Listing a part of an expected issue lists all of it.
+    in_volume = held.filter(label => label.volume == issue.volume)
+    if in_volume.any(label => issue.first <= label.first and label.last <= issue.last) { continue }
+
+    lacking = List
+      .filled_by(issue.last - issue.first + 1, at => issue.first + at)
+      .filter(number => not in_volume.any(label => label.first <= number <= label.last))
+    if (lacking.first(), lacking.last()) is (some(first), some(last)) {
+      late.push(Made { ..issue, first, last }.label())
+    }
+  }
+
+  expect commands.late_issues(titles, listed, none, today).rows.map(row => copy row[1]) == late
+}
+
 test "a citation is flagged just if its issue has another date" (plan: Plan, month: Elapsed) {
   History { patterns, issues } = plan.history()
   cited = issues.filter(issue => issue.start.year <= 2004)
@@ -174,6 +210,28 @@ test "a citation is flagged just if its issue has another date" (plan: Plan, mon
     offered =
       likely.count(other => rows.any(row => row[5] == other.label() and row[6] == other.date))
     expect offered == rows.size and offered == min(likely.size, 3)
+  }
+}
+
+test "a whole volume is flagged just if none of its issues has the date" (plan: Plan, when: When) {
+  History { patterns, issues } = plan.history()
+  date = when.written()
+  last_volume = issues.last_where(issue => issue.start.year <= 2004)?.volume else 0
+  var text = "id,title,volume,issue,date\n"
+  for volume in 0..=last_volume { text.add("{volume},J,{volume},,{date.text}\n") }
+
+  report = audit.check_citations(text, catalog.read(patterns), first_day(59))
+  dated = issues.filter(issue => issue.end >= date.start and issue.start <= date.end)
+  for volume in 0..=last_volume {
+    rows = report.rows.filter(row => row[0] == "{volume}")
+    expect rows.is_empty() == dated.any(issue => issue.volume == volume)
+    if rows.is_empty() { continue }
+
+    likely = Set.of(
+      (issues.filter(issue => issue.volume == volume) + dated).map(issue => "{issue.volume}")
+    )
+    offered = rows.map(row => copy row[5]).filter(cell => not cell.is_empty())
+    expect likely.has_all(Set.of(offered)) and Set.of(offered).size == min(likely.size, 3)
   }
 }
 
