@@ -7,14 +7,27 @@ pub fn Span.of(first: Date, last: Date) -> Span? {
   if first.day_number() <= last.day_number() { Span { first, last } } else { none }
 }
 
-pub fn Span.of_day(day: Date) -> Span { Span { first: day, last: day } }
+pub fn Span.of_day(day: Date) -> Span {
+  claim every number: Int { result.has_day(number) == (number == day.day_number()) }
+
+  Span { first: day, last: day }
+}
+
+// The claims about the run and about corrections rest on what these comparisons mean in days.
+pub spec fn Span.has_day(self, number: Int) -> Bool {
+  @first.day_number() <= number <= @last.day_number()
+}
 
 // Whether the two have a day in common.
 pub fn Span.overlaps(self, other: Span) -> Bool {
+  claim result == (@has_day(other.first.day_number()) or other.has_day(@first.day_number()))
+
   @first.day_number() <= other.last.day_number() and other.first.day_number() <= @last.day_number()
 }
 
 pub fn Span.contains(self, other: Span) -> Bool {
+  claim result == (@has_day(other.first.day_number()) and @has_day(other.last.day_number()))
+
   @first.day_number() <= other.first.day_number() and other.last.day_number() <= @last.day_number()
 }
 
