@@ -12,6 +12,20 @@
   of 7/8, since the pattern says that no separate 7 exists.
 - **Does numbering pause during a suspension?** We let it follow the calendar, so the suspended
   numbers are skipped. If a journal took up where it left off, staff say so with a new pattern.
+- **Should holdings that reach years ahead be refused?** We take them as written, so `12-140` typed
+  for `12-14` is coverage to 2147 and hides every gap. A stray `150(2)` turns overdue into missing.
+- **Is `2010-11` a month or two years?** We take the month, though `2012-13` is two years. So
+  `suspended 1910-11` leaves 1911 to be called missing, and Winter 2010/11 cited as `2010-11` is
+  flagged. A citation could take either, and a suspension could refuse it.
+- **Which winter is `Winter 2021` in a citation?** We take either, so one that's a year out passes.
+  A title could say which year its covers give.
+- **When does a pattern end, if the next `from` date is wider than its issue?** On that date's first
+  day. So `from Fall 2021`, for an October issue, drops the old pattern's September issue, and it's
+  never reported. The old pattern could run up to the issue, or such a date could be refused.
+- **Should one broken row stop the citations?** A stray comma or quote does, with its line number,
+  since we can't tell which cell is which. It could be reported like an unreadable date.
+- **Are there volumes that last more than a year, or fortnightlies?** A pattern repeats each year, by
+  months or by days, so neither can be described in one.
 
 ## Rules that must always hold
 1. A combined issue satisfies each number that it covers, and counts as one item.
@@ -36,21 +50,25 @@
   but is never reported as late. Suspensions that meet or overlap count as one.
 - A pattern that starts after a `suspended since` date is refused, until that suspension has an end.
 - A `from` date has to be one at which an issue of its pattern starts. It may be a bare year only if
-  that year's first issue opens a volume.
+  that year's first issue opens a volume. If it gives one number for a combined issue, that's the
+  issue's first.
+- If a title gives its `lag` or one `season` twice, the later line counts.
 - A day that a month is too short for, as in `on 30`, means its last day.
 - `Winter 2021` may mean the winter that starts or ends in 2021. A citation or a conversion takes
   either, and the patterns file refuses it. After another date, as in `Fall 2020/Winter 2021`, it's
   the one that ends in 2021, but a suspension that joins the two with a dash is refused.
-- `2011-12` is a month, and `2011/12` is two years.
+- `2011/12` is two years.
 - Second copies count once, and so does an issue that's listed beside a combined one that covers it.
 - A held issue that wasn't predicted stays in the coverage, as a range of its own. If it combines
   expected issues it satisfies their numbers, and if its numbers aren't in the run it's marked "not
   expected". A range's ends have to be expected issues.
 - Listing a whole volume lists all of its expected issues, even those that aren't due yet.
 - A title with no row in the holdings has nothing held, so all of its due issues are reported.
+- Blank rows in CSV are skipped. A row that isn't valid CSV, or has too many or too few cells, stops
+  the command.
 - An unknown title or an unreadable entry in the holdings stops the command. In the citations it's
   reported, and the other rows are still checked.
-- In a citation, issue `7-8` means the combined `7/8`. It only fits if the run has that combination.
+- In a citation, issue `7-8` means the combined `7/8`. It only fits if one issue has both numbers.
 - Corrections are ranked: a swap of volume and issue, then a small slip in one field, then a larger
   change to one field. Both numbers are changed only if a reading of the cited date picks out one
   issue. No issue that starts after next year is suggested.

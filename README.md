@@ -24,7 +24,7 @@ The last one prints:
 A late issue is *missing* if a later one is held or the title has ceased, and otherwise *overdue*.
 If you never took a title's early years, leave them out with `--since`. Every command takes `--csv`
 and `--help`. The exit code is 1 if there are gaps or bad citations or a conversion finds nothing, 2
-for input that can't be used, and 3 if the output couldn't be written.
+for input that can't be used, and 3 if the output couldn't be written (or 141 for a closed pipe).
 
 ## Patterns
 
@@ -43,11 +43,11 @@ Indentation is optional, and a line that starts with `#` is a comment.
 | `title NAME` | Starts a title. |
 | `lag 30 days` | Issues are due this long after their cover dates end. It's 0 by default. |
 | `season Winter Jan/Mar` | Changes a season's months. By default Spring is Mar/May, and so on to Winter, which is Dec/Feb. |
-| `from Oct 2018 as 12(1)` | Starts a pattern at this issue. Patterns go oldest first, after any `lag` and `season`. One with no `volume` line keeps the last one's issues, and only renumbers. |
+| `from Oct 2018 as 12(1)` | Starts a pattern at this issue, and ends the last one as this date begins. Patterns go oldest first, after any `lag` and `season`. One with no `volume` line keeps the last one's issues, and only renumbers. |
 | `volume ISSUES` | A volume's issues, in order. For several volumes a year, write a line for each. |
 | `continuous` | This pattern's issue numbers don't go back to 1 with each volume. |
 | `combined 14(3/4)` | These issues were combined just once. |
-| `suspended DATE to DATE` | Nothing is expected in this time. You can also write `suspended DATE` or `suspended since DATE`. |
+| `suspended DATE to DATE` | Nothing is expected in this time. You can also write `suspended DATE` or, until the title comes back, `suspended since DATE`. |
 | `ceased DATE` | No issue starts after this date. |
 
 | Issues | Meaning |
@@ -121,7 +121,8 @@ the answers that are given, and don't rule out a crash.
 Besides the examples, every command is compared with generated publishing histories. Those have
 weeklies, days of the month, seasons, annuals, several volumes a year, changes of pattern, one-off
 combined issues, suspensions and titles that have ceased, and their gaps are checked with and without
-`--since`. They don't hold issues that weren't predicted, or cite whole volumes.
+`--since`. So are holdings that weren't predicted, and citations of whole volumes.
 
-With 5,000 titles of 70 years each, `coverage` and `gaps` take about a second, and 200,000 citations
-take two. A report is held in memory, so listing all 4.5 million of those issues takes 1.5 GB.
+With 5,000 titles of 70 years each, `coverage` and `gaps` take about a second, and so do 200,000
+citations. A report is held in memory, so listing all 4.5 million of those issues takes
+1.5 GB, and reporting them all as gaps takes 2.3 GB.
