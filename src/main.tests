@@ -219,3 +219,42 @@ test "a citation that agrees with the pattern fits, however far ahead it is" wit
     expect run_command("citations patterns cited") == prints("Every citation fits.")
   })
 }
+
+// In 2022, volume 17 is the last of C's that begins by next year.
+const quarterly_and_ceased = """
+  title C
+  from Oct 2018 as 12(1)
+  volume Oct Jan Apr Jul
+  title D
+  from Jan 1990 as 1(1)
+  volume Jan Jul
+  ceased 1991
+  """
+
+test "holdings that reach years ahead are refused" with scenarios {
+  with_tool(() => {
+    write_file("p", quarterly_and_ceased)
+    command = "{each("gaps", "coverage", "expand")} p h --today 2022-08-15 --csv"
+    write_file("h", "title,issues\nC,12-140\n")
+    expect run_command(command)
+      == refuses("h:2: volume 140 can't be held yet: volumes from 18 on begin after next year")
+
+    write_file("h", "title,issues\nC,12(1)\nC,18(9)\nD,1-2\n")
+    expect run_command(command)
+      == refuses("h:3: volume 18 can't be held yet: volumes from 18 on begin after next year")
+    expect run_command("{command} --title D").exit_code == 0
+  })
+}
+
+test "holdings may name next year's volume, or any of a title that has ceased" with scenarios {
+  with_tool(() => {
+    write_file("p", quarterly_and_ceased)
+    write_file("h", "title,issues\nC,12-17\nD,1\nD,150(2)\n")
+    expect run_command("coverage p h --today 2022-08-15") == prints("""
+      title  issues       items  dates
+      C      12(1)-17(4)  24     Oct 2018 to Jul 2024
+      D      1(1-2)       2      Jan 1990 to Jul 1990
+      D      150(2)       1      not expected
+      """)
+  })
+}
