@@ -78,10 +78,10 @@ fn conversion(title: Title, found: [Issue], if_empty: Str) -> Report {
   Report { columns: issue_columns, rows, if_empty, needs_attention: found.is_empty() }
 }
 
-pub fn coverage_ranges(titles: [Title], listed: Inventory) -> Report {
+pub fn coverage_ranges(titles: [Title], listed: Inventory, today: Date) -> Report {
   var report = Report { columns: ["title", "issues", "items", "dates"], if_empty: nothing_held }
   for title in titles {
-    shelf = listed.shelf(title, 0)
+    shelf = listed.shelf(title, 0, today)
     for range in coverage.compress(shelf.held.items, shelf.expected) {
       report.rows.push([
         title.name,
@@ -95,10 +95,10 @@ pub fn coverage_ranges(titles: [Title], listed: Inventory) -> Report {
   report
 }
 
-pub fn held_issues(titles: [Title], listed: Inventory) -> Report {
+pub fn held_issues(titles: [Title], listed: Inventory, today: Date) -> Report {
   var report = Report { columns: issue_columns, if_empty: nothing_held }
   for title in titles {
-    shelf = listed.shelf(title, 0)
+    shelf = listed.shelf(title, 0, today)
     for item in shelf.held.items {
       report.rows.push([title.name, "{item}", dates_held(:single(item), shelf.expected)])
     }
@@ -128,7 +128,7 @@ fn dates_held(range: Range, expected: Run) -> Text {
 pub fn late_issues(titles: [Title], listed: Inventory, since: Str?, today: Date) -> Report {
   var rows = List<List<Text>>()
   for title in titles {
-    shelf = listed.shelf(title, today.year)
+    shelf = listed.shelf(title, today.year, today)
     for gap in gaps.find(title, shelf.expected, shelf.held, read_since(title, since), today) {
       rows.push([title.name, "{gap.lacking}", "{gap.issue.cover}", "{gap.due}", gap.status.name])
     }

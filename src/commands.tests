@@ -20,8 +20,10 @@ test "coverage reads back, whatever CSV has to do to the title's name" {
     "title,issues\n\"{name.replace("\"", "\"\"").replace("'=", "''=")}\",1-2; 4",
     known,
   )
-  ranges = coverage_ranges(known.titles(), listed).to_csv()
-  expect issues_in(held_issues(known.titles(), inventory.read(ranges, known))) == "1(1) 2(1) 4(1)"
+  today = day("2005-01-01")
+  ranges = coverage_ranges(known.titles(), listed, today).to_csv()
+  expect issues_in(held_issues(known.titles(), inventory.read(ranges, known), today))
+    == "1(1) 2(1) 4(1)"
 }
 
 test "the run since a later year isn't empty" {
@@ -32,6 +34,6 @@ test "any kind of space may stand in holdings and dates" {
   space = each("\t", "\u{a0}", "\u{2009}", "\u{202f}")
   known = catalog.read("title J\nfrom 2001 as 1(1)\nvolume Year")
   listed = inventory.read("title,{space}issues\nJ,1{space}(1);{space}3", known)
-  expect issues_in(held_issues(known.titles(), listed)) == "1(1) 3(1)"
+  expect issues_in(held_issues(known.titles(), listed, day("2005-01-01"))) == "1(1) 3(1)"
   expect issues_in(numbers_of(annual(), each("Oct{space}2010", "2010-11{space}"))) == "10(1)"
 }

@@ -1,4 +1,5 @@
 // The holdings file: what staff say that they hold of each title.
+import time { Date }
 import unicode
 import ./catalog { Catalog }
 import ./entry { Entry }
@@ -6,6 +7,7 @@ import ./holdings { Holdings }
 import ./input { BadLine }
 import ./label { Label }
 import ./run { Horizon, Run }
+import ./schedule
 import ./title { Title }
 
 data Listing { line: Int, entry: Entry }
@@ -30,10 +32,15 @@ pub fn read(text: Str, known: Catalog) -> Inventory {
 pub data Shelf { expected: Run, held: Holdings }
 
 // The run goes at least to the end of `year`, and far enough to cover all that's listed.
-pub fn Inventory.shelf(self, title: Title, year: Int) -> Shelf {
+pub fn Inventory.shelf(self, title: Title, year: Int, today: Date) -> Shelf {
   claim if succeeds { result.held.has_whole_issues_of(result.expected) }
   claim if succeeds {
     every item in result.held.items { item.is_readable() }
+  }
+
+  // Nothing that's held is of a volume that begins after next year, or of a higher one.
+  claim if succeeds {
+    every item in result.held.items { not is_years_ahead(item.volume, title, today) }
   }
 
   listings = @by_title.get(title.name) else []
@@ -63,4 +70,14 @@ pub fn Inventory.shelf(self, title: Title, year: Int) -> Shelf {
 
   held = Holdings.of(listed, expected)
   Shelf { expected, held }
+}
+
+// This volume or a lower one has issues, and all of them start after next year.
+spec fn is_years_ahead(volume: Int, title: Title, today: Date) -> Bool {
+  whole = schedule.whole_run(title)
+  any issue in whole {
+    issue.volume <= volume and every other in whole {
+      if other.volume == issue.volume { other.cover.span.first.year - today.year >= 2 }
+    }
+  }
 }

@@ -99,12 +99,14 @@ fn answer(options: Options) -> Report {
     :coverage(patterns, holdings, only) => {
       known = load_catalog(patterns)
       titles = choose_titles(known, only.title)
-      load(holdings, text => commands.coverage_ranges(titles, inventory.read(text, known)))
+      today = find_today(options)
+      load(holdings, text => commands.coverage_ranges(titles, inventory.read(text, known), today))
     }
     :expand(patterns, holdings, only) => {
       known = load_catalog(patterns)
       titles = choose_titles(known, only.title)
-      load(holdings, text => commands.held_issues(titles, inventory.read(text, known)))
+      today = find_today(options)
+      load(holdings, text => commands.held_issues(titles, inventory.read(text, known), today))
     }
     :gaps(patterns, holdings, only) => {
       known = load_catalog(patterns)

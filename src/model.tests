@@ -105,8 +105,10 @@ test "the printed coverage expands to the issues held, and is as short as can be
   History { patterns, issues } = plan.history()
   known = catalog.read(patterns)
   held = taken.held(issues)
-  ranges = commands.coverage_ranges(known.titles(), inventory.read(holdings_file(held), known))
-  expect commands.held_issues(known.titles(), inventory.read(ranges.to_csv(), known)).rows
+  today = first_day(59)
+  ranges =
+    commands.coverage_ranges(known.titles(), inventory.read(holdings_file(held), known), today)
+  expect commands.held_issues(known.titles(), inventory.read(ranges.to_csv(), known), today).rows
     == rows_of(held)
   expect ranges.rows.sum(row => row[2].to_int() else panic("it's a count")) == held.size
 
@@ -160,12 +162,12 @@ test "held issues that weren't predicted are covered, and satisfy just their num
   titles = known.titles()
   held = odd.map(near => near.label())
   listed = inventory.read("title,issues\nJ,{held.map(label => "{label}").join(";")}", known)
-  ranges = commands.coverage_ranges(titles, listed)
-  items = commands.held_issues(titles, listed).rows
-  expect commands.held_issues(titles, inventory.read(ranges.to_csv(), known)).rows == items
+  today = first_day(59)
+  ranges = commands.coverage_ranges(titles, listed, today)
+  items = commands.held_issues(titles, listed, today).rows
+  expect commands.held_issues(titles, inventory.read(ranges.to_csv(), known), today).rows == items
   expect ranges.rows.sum(row => row[2].to_int() else panic("it's a count")) == items.size
 
-  today = first_day(59)
   var late = List<Text>()
   for issue in issues {
     if time.days_between(issue.end, today) <= plan.lag or plan.days_suspended(issue) > 0 {
@@ -185,6 +187,48 @@ test "held issues that weren't predicted are covered, and satisfy just their num
   }
 
   expect commands.late_issues(titles, listed, none, today).rows.map(row => copy row[1]) == late
+}
+
+// Gives the coverage, having checked that it reads back, or else why the entry was refused.
+fn coverage_of(entry: Str, known: catalog.Catalog, today: Date) -> Text {
+  titles = known.titles()
+  listed = inventory.read("title,issues\nJ,{entry}", known)
+  ranges = commands.coverage_ranges(titles, listed, today).to_csv() catch input.BadLine(e) {
+    return e.message
+  }
+
+  expect commands.held_issues(titles, inventory.read(ranges, known), today).rows
+    == commands.held_issues(titles, listed, today).rows
+  ranges
+}
+
+test "the day only decides whether holdings name a volume that begins after next year" (
+  plan: Plan,
+  now: Elapsed,
+) {
+  History { patterns, issues } = plan.history()
+  known = catalog.read(patterns)
+
+  // It may be years before the title begins.
+  today = first_day(now).plus_months(-24) else panic("it's in the calendar")
+  openings = issues.chunks_by(issue => issue.volume).map(volume => copy volume[0])
+  limit = openings.first_where(issue => issue.start.year > today.year + 1)?.volume
+  near = limit else issues.last()?.volume else 0
+
+  for volume in max(near - 1, 0)..=near + 1 {
+    // The history doesn't say when its next volume would begin.
+    if volume > near and limit is none and plan.ceased() is none { continue }
+
+    for form in ["V", "V(1)", "V(999)", "V(1/2)", "V(1-2)", "0-V", "V-0", "0(1)-V(1)"] {
+      entry = form.replace("V", "{volume}")
+      expect coverage_of(entry, known, today)
+        == if limit is some(first) and volume >= first {
+          "volume {volume} can't be held yet: volumes from {first} on begin after next year"
+        } else {
+          coverage_of(entry, known, fixtures.day("9999-12-31"))
+        }
+    }
+  }
 }
 
 test "a citation is flagged just if its issue has another date" (plan: Plan, month: Elapsed) {
@@ -283,7 +327,7 @@ test "odd input is answered or refused, and never crashes a command" (
 
   for held in ["{label}", "{label}-3", "1(0/999999999)", text] {
     listed = inventory.read("title,issues\nJ,{held}", known) catch _ { continue }
-    _ = commands.coverage_ranges(titles, listed) catch input.BadLine(_) {}
+    _ = commands.coverage_ranges(titles, listed, today) catch input.BadLine(_) {}
     _ = commands.late_issues(titles, listed, none, today) catch input.BadLine(_) {}
   }
 }
