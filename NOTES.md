@@ -12,8 +12,6 @@
   of 7/8, since the pattern says that no separate 7 exists.
 - **Does numbering pause during a suspension?** We let it follow the calendar, so the suspended
   numbers are skipped. If a journal took up where it left off, staff say so with a new pattern.
-- **Should holdings that reach years ahead be refused?** We take them as written, so `12-140` typed
-  for `12-14` is coverage to 2147 and hides every gap. A stray `150(2)` turns overdue into missing.
 - **Is `2010-11` a month or two years?** We take the month, though `2012-13` is two years. So
   `suspended 1910-11` leaves 1911 to be called missing, and Winter 2010/11 cited as `2010-11` is
   flagged. A citation could take either, and a suspension could refuse it.
@@ -31,12 +29,14 @@
 1. A combined issue satisfies each number that it covers, and counts as one item.
 2. No issue is called missing or overdue during a declared suspension, or before it's due.
 3. Every other expected issue that we don't hold is reported once, and none that we hold is.
-4. Expanding the coverage ranges gives exactly the issues held.
+4. Expanding the coverage ranges gives exactly the issues held, and what `coverage` prints reads back
+   as just those on the same day.
 5. A title's numbers and cover dates only go forward, so no number or day belongs to two issues.
 6. A citation that agrees with the pattern is never flagged, and one that doesn't always is.
 7. A suggested correction is always an issue of the expected run.
 8. The run has just the issues that the patterns call for, less any that are wholly suspended or
    start after `ceased`. They're the same however far ahead it's predicted.
+9. No accepted holdings take in a volume that begins after next year.
 
 ## Other rules
 - Titles are matched without regard to case or to spaces at either end.
@@ -63,6 +63,8 @@
   expected issues it satisfies their numbers, and if its numbers aren't in the run it's marked "not
   expected". A range's ends have to be expected issues.
 - Listing a whole volume lists all of its expected issues, even those that aren't due yet.
+- The limit on holdings is the title's first volume whose first expected issue starts after next
+  year. A title with no such volume has no limit. With `--title`, only that title is held to it.
 - A title with no row in the holdings has nothing held, so all of its due issues are reported.
 - Blank rows in CSV are skipped. A row that isn't valid CSV, or has too many or too few cells, stops
   the command.

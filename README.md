@@ -67,7 +67,8 @@ Both are CSV files with a header, and other columns are ignored.
 
 - **Holdings** need `title` and `issues`. A title may have many rows, and a cell may list several of
   `12(3)`, `12(7/8)`, `12(1-6)`, `12(1)-14(6)`, `12` and `12-14`. A range or a whole volume stands
-  for the expected issues in it. What `coverage --csv` prints is itself a holdings file.
+  for the expected issues in it. What `coverage --csv` prints is itself a holdings file. An entry is
+  refused if it names a volume that begins after next year, or a higher one, as `12-140` would.
 - **Citations** need `id`, `title`, `volume`, `issue` and `date`, and `issue` may be blank. One fits
   if an expected issue has its numbers and shares a day with its date. Each of the others gets up to
   three corrections, likeliest first.
@@ -91,6 +92,7 @@ the answers that are given, and don't rule out a crash.
 - A range stands for just the expected issues between its written ends.
 - A combined issue satisfies each number that it covers. Listing an expected one several times, or
   by its separate numbers, gives one item. No listed issue is lost, and none is made up.
+- Nothing that's held is of a volume that begins after next year, or of a higher one.
 - Expanding the coverage ranges gives exactly the issues held. The text that's printed for each range
   reads back as just its issues, and listing those again gives the same holdings.
 
@@ -113,6 +115,7 @@ the answers that are given, and don't rule out a crash.
 
 - Reading the patterns, dates and CSV, and any range that isn't written as coverage prints it.
 - That each command predicts far enough ahead, and passes every row of a file to the proved code.
+- That holdings of lower volumes aren't refused as too far ahead, even when coverage is read back.
 - Choosing the issues for `run`, `date` and `number`, wording cover dates, and printing the reports.
 - That the ranges are as few as can be, when every issue held was expected.
 - The problem and the change that are named for a citation, and the ranking of its corrections. That's

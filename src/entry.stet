@@ -86,6 +86,7 @@ pub fn Entry.last_volume(self) -> Int { max(@from.volume_number(), @to.volume_nu
 
 pub fn Entry.to_range(self, run: Run) -> Range {
   claim if succeeds { result.is_in(run) }
+  claim if succeeds and result is :stretch(_, to) { run.issues[to].label.volume <= @last_volume() }
 
   // A lone issue is taken as it's written.
   spec is_lone = @from is :issue(_) and @from == @to

@@ -46,11 +46,24 @@ pub fn Inventory.shelf(self, title: Title, year: Int, today: Date) -> Shelf {
   listings = @by_title.get(title.name) else []
   volume = listings.map(listing => listing.entry.last_volume()).max() else 0
   expected = run.predict(title, Horizon { year, volume })
+  first_too_far = expected.first_volume_after(today.year + 1)
 
   var listed = List<Label>()
   for listing in listings {
     invariant every label in listed { holdings.item_named(label, expected).is_readable() }
+    invariant every label in listed { not is_years_ahead(label.volume, title, today) }
 
+    // A slip such as 12-140, for 12-14, would hide every gap.
+    named = listing.entry.last_volume()
+    if first_too_far is some(limit) and named >= limit {
+      fail BadLine {
+        line: listing.line,
+        message: "volume {named} can't be held yet: volumes from {limit} on begin after next year",
+      }
+    }
+
+    prove named <= volume
+    prove not is_years_ahead(named, title, today)
     range = listing.entry.to_range(expected) catch e {
       fail BadLine { line: listing.line, message: e.message() }
     }
@@ -65,6 +78,7 @@ pub fn Inventory.shelf(self, title: Title, year: Int, today: Date) -> Shelf {
       fail BadLine { line: listing.line, message: "{issue} has a number of more than nine digits" }
     }
 
+    prove every label in labels { label.volume <= named }
     listed.append(labels)
   }
 

@@ -26,6 +26,12 @@ fn Subscription.held(self, issues: [Made]) -> List<Made> {
   held
 }
 
+// The first volume that begins after next year.
+fn first_too_far(issues: [Made], today: Date) -> Int? {
+  openings = issues.chunks_by(issue => issue.volume).map(volume => copy volume[0])
+  openings.first_where(issue => issue.start.year > today.year + 1)?.volume
+}
+
 // It's in reverse, and has a row for each number of a combined issue.
 fn holdings_file(held: [Made]) -> Text {
   var text = "title,issues\n"
@@ -127,9 +133,14 @@ test "the gaps match the history" (
 ) {
   History { patterns, issues } = plan.history()
   known = catalog.read(patterns)
-  held = taken.held(issues)
+  var held = taken.held(issues)
   today = first_day(59 - month).plus_days(extra_days) else panic("it's in the calendar")
   since = when.written()
+  if first_too_far(issues, today) is some(limit) and held.any(issue => issue.volume >= limit) {
+    too_far = inventory.read(holdings_file(held), known)
+    expect commands.late_issues(known.titles(), too_far, none, today) fails input.BadLine { .. }
+    held.retain(issue => issue.volume < limit)
+  }
 
   var late = List<List<Text>>(), late_since = List<List<Text>>()
   for issue in issues {
@@ -160,9 +171,15 @@ test "held issues that weren't predicted are covered, and satisfy just their num
   History { patterns, issues } = plan.history()
   known = catalog.read(patterns)
   titles = known.titles()
-  held = odd.map(near => near.label())
-  listed = inventory.read("title,issues\nJ,{held.map(label => "{label}").join(";")}", known)
   today = first_day(59)
+  var held = odd.map(near => near.label())
+  if plan.ceased() is none {
+    // A volume that's past the end of the history would begin after next year too.
+    limit = first_too_far(issues, today) else (issues[issues.size - 1].volume + 1)
+    held.retain(label => label.volume < limit)
+  }
+
+  listed = inventory.read("title,issues\nJ,{held.map(label => "{label}").join(";")}", known)
   ranges = commands.coverage_ranges(titles, listed, today)
   items = commands.held_issues(titles, listed, today).rows
   expect commands.held_issues(titles, inventory.read(ranges.to_csv(), known), today).rows == items
@@ -211,8 +228,7 @@ test "the day only decides whether holdings name a volume that begins after next
 
   // It may be years before the title begins.
   today = first_day(now).plus_months(-24) else panic("it's in the calendar")
-  openings = issues.chunks_by(issue => issue.volume).map(volume => copy volume[0])
-  limit = openings.first_where(issue => issue.start.year > today.year + 1)?.volume
+  limit = first_too_far(issues, today)
   near = limit else issues.last()?.volume else 0
 
   for volume in max(near - 1, 0)..=near + 1 {

@@ -273,6 +273,28 @@ pub fn Run.in_volume(self, volume: Int) -> [Issue] {
   @issues[from..@issues.partition_point(issue => issue.label.volume <= volume)]
 }
 
+// The first volume whose first issue starts after `year`.
+pub fn Run.first_volume_after(self, year: Int) -> Int? {
+  claim if result is some(volume) {
+    any issue in @issues { issue.label.volume == volume }
+  }
+
+  claim every issue in @issues {
+    @has_begun(issue.label.volume, year)
+      != (result is some(volume) and volume <= issue.label.volume)
+  }
+
+  latest = @issues.last_where(issue => issue.cover.span.first.year <= year)
+    else return @issues.first()?.label.volume
+  @issues.first_where(issue => issue.label.volume > latest.label.volume)?.label.volume
+}
+
+spec fn Run.has_begun(self, volume: Int, year: Int) -> Bool {
+  any issue in @issues {
+    issue.label.volume == volume and issue.cover.span.first.year <= year
+  }
+}
+
 // The issues whose cover dates share a day with `span`.
 pub fn Run.dated(self, span: Span) -> [Issue] {
   claim every issue in result { @issues.has(issue) }
