@@ -258,3 +258,50 @@ test "holdings may name next year's volume, or any of a title that has ceased" w
       """)
   })
 }
+
+test "an issue just before a change of pattern can be reported" with scenarios {
+  with_tool(() => {
+    write_file(
+      "p",
+      """
+        title F
+        from Jan 2021 as 1(1)
+        volume Jan-Dec
+        from Fall 2021 as 2(1)
+        volume Oct Jan Apr Jul
+        """,
+    )
+    write_file("h", "title,issues\nF,1(1-8)\nF,2(1)\n")
+    expect run_command("gaps p h --today 2021-11-15 --csv")
+      == prints("title,issue,date,due,status\nF,1(9),Sep 2021,2021-09-30,missing", 1)
+  })
+}
+
+test "the old pattern ends at the new one's first number or first day" with scenarios {
+  with_tool(() => {
+    write_file(
+      "p",
+      """
+        title Q
+        from Jan 2020 as 11(1)
+        volume Jan-Dec
+        from 2021 as 12(1)
+        volume Mar Jun Sep Dec
+        title R
+        from Dec 2020 as 5(1)
+        volume Dec Jan Feb/Mar
+        from 2021 as 6(1)
+        volume Mar Sep
+        """,
+    )
+    expect run_command("run p --since 'Dec 2020' --until 'Mar 2021' --today 2022-08-15 --csv")
+      == prints("""
+        title,issue,date
+        Q,11(12),Dec 2020
+        Q,12(1),Mar 2021
+        R,5(1),Dec 2020
+        R,5(2),Jan 2021
+        R,6(1),Mar 2021
+        """)
+  })
+}
