@@ -193,3 +193,38 @@ test "a title may be described from any of its issues, by any date that picks th
     }
   }
 }
+
+fn issues_of(lines: Str) -> List<run.Issue> {
+  copy run.predict(title_of(lines), Horizon { year: 2022 }).issues
+}
+
+test "a change of pattern keeps just the old issues that come before the new one's first" {
+  earlier =
+    "from Jan 2020 as 1(1); volume {each("Jan-Dec", "Jan Feb+Mar Sep/Oct", "Jan-Dec on 1 14 15")}"
+  (date, calendar) = each(
+    ("Fall 2021", "Oct Jan Apr Jul"),
+    ("2021", "Mar Sep"),
+    ("2021/22", "Winter"),
+    ("Oct 2021", "Jan-Dec on 15"),
+    ("Winter 2020/21", "Feb"),
+  )
+
+  start = dates.readings(date, dates.usual_seasons)[0].first
+  carried_on = issues_of(earlier)
+  for numbers in ["1(13)", "2(1)", "2(2)", "2(3)", "2(9)", "2(10)", "2(29)", "3(1)"] {
+    later = "from {date} as {numbers}; volume {calendar}"
+    new_issues = issues_of(later)
+    first = new_issues[0]
+    kept = carried_on.filter(issue => {
+      issue.cover.span.last < first.cover.span.first
+        and (issue.label.volume, issue.label.last) < (first.label.volume, first.label.first)
+    })
+
+    // Only an issue from before the `from` date can conflict.
+    if carried_on[kept.size].cover.span.first < start {
+      expect mistake("title J; {earlier}; {later}").starts_with("1: a change of pattern puts")
+    } else {
+      expect issues_of("{earlier}; {later}") == kept + new_issues
+    }
+  }
+}

@@ -29,6 +29,7 @@ data Era {
   more_volumes: [Offset; 2],  // An issue that starts this many months in opens a volume too.
   days: [Days; 3],            // for each of the year's volumes
   least_months: Offset,
+  lead_months: Offset,  // how early its `from` date may start
   is_continuous: Bool,
   reuses_suspended_numbers: Bool,
 }
@@ -175,7 +176,7 @@ pub fn Plan.days_suspended(self, issue: Made) -> Int {
 
 pub fn Plan.history(self) -> History {
   var patterns = @opening_lines(), issues = List<Made>()
-  var begun = 0, change_at = 0, free_at = 0, volume = 0, number = 0
+  var begun = 0, begun_at = -1, change_at = 0, free_at = 0, volume = 0, number = 0
   years = @eras.map(era => @steps(era))
   for month in 0..84 {
     if @ceased() is some(end) and first_day(month) > end { break }
@@ -198,7 +199,8 @@ pub fn Plan.history(self) -> History {
       first = if opens_volume and not era.is_continuous { 1 } else { number + 1 }
       number = first + step.kind.numbers - 1
       if is_change and at == 0 {
-        patterns.add("from {month_text(month)} as {volume}({first})\n{@lines(era)}")
+        patterns.add("from {@from_date(era, month, begun_at)} as {volume}({first})\n{@lines(era)}")
+        begun_at = month
         change_at = month + 1 + 2 * era.least_months
       }
 
@@ -211,6 +213,18 @@ pub fn Plan.history(self) -> History {
   for join in @joins { join.apply(edit issues) }
   for edit issue in issues { issue.date = @cover_date(issue) }
   History { patterns: patterns + @closing_lines(issues), issues }
+}
+
+// A date of under a year, which starts after the last era did, and whose first issue is in `month`.
+fn Plan.from_date(self, era: Era, month: Int, last_begun_at: Int) -> Text {
+  steps = @steps(era)
+  earliest = max(last_begun_at + 1, month - min(era.lead_months, 10))
+  var from = month
+  while from > earliest and steps[(from + 11 - era.volume_month) % 12].kind == :nothing {
+    from -= 1
+  }
+
+  if from == month { month_text(month) } else { "{month_text(from)}/{month_text(month)}" }
 }
 
 fn Plan.was_published(self, issue: Made) -> Bool {
