@@ -17,9 +17,6 @@
   flagged. A citation could take either, and a suspension could refuse it.
 - **Which winter is `Winter 2021` in a citation?** We take either, so one that's a year out passes.
   A title could say which year its covers give.
-- **When does a pattern end, if the next `from` date is wider than its issue?** On that date's first
-  day. So `from Fall 2021`, for an October issue, drops the old pattern's September issue, and it's
-  never reported. The old pattern could run up to the issue, or such a date could be refused.
 - **Should one broken row stop the citations?** A stray comma or quote does, with its line number,
   since we can't tell which cell is which. It could be reported like an unreadable date.
 - **Are there volumes that last more than a year, or fortnightlies?** A pattern repeats each year, by
@@ -37,6 +34,8 @@
 8. The run has just the issues that the patterns call for, less any that are wholly suspended or
    start after `ceased`. They're the same however far ahead it's predicted.
 9. No accepted holdings take in a volume that begins after next year.
+10. A change of pattern never drops an old issue that comes before the new pattern's first in both
+    date and numbers.
 
 ## Other rules
 - Titles are matched without regard to case or to spaces at either end.
@@ -52,6 +51,9 @@
 - A `from` date has to be one at which an issue of its pattern starts. It may be a bare year only if
   that year's first issue opens a volume. If it gives one number for a combined issue, that's the
   issue's first.
+- At a change, the new pattern's first issue is the one that its `from` line names, even if that's
+  suspended. Where two `from` dates overlap, an old issue that starts in both has to come before both
+  first issues.
 - If a title gives its `lag` or one `season` twice, the later line counts.
 - A day that a month is too short for, as in `on 30`, means its last day.
 - `Winter 2021` may mean the winter that starts or ends in 2021. A citation or a conversion takes

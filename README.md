@@ -43,7 +43,7 @@ Indentation is optional, and a line that starts with `#` is a comment.
 | `title NAME` | Starts a title. |
 | `lag 30 days` | Issues are due this long after their cover dates end. It's 0 by default. |
 | `season Winter Jan/Mar` | Changes a season's months. By default Spring is Mar/May, and so on to Winter, which is Dec/Feb. |
-| `from Oct 2018 as 12(1)` | Starts a pattern at this issue, and ends the last one as this date begins. Patterns go oldest first, after any `lag` and `season`. One with no `volume` line keeps the last one's issues, and only renumbers. |
+| `from Oct 2018 as 12(1)` | Starts a pattern at this issue, and ends the last one. Patterns go oldest first, after any `lag` and `season`. One with no `volume` line keeps the last one's issues, and only renumbers. |
 | `volume ISSUES` | A volume's issues, in order. For several volumes a year, write a line for each. |
 | `continuous` | This pattern's issue numbers don't go back to 1 with each volume. |
 | `combined 14(3/4)` | These issues were combined just once. |
@@ -57,6 +57,10 @@ Indentation is optional, and a line that starts with `#` is a comment.
 | `Jul/Aug` | One issue with one number. |
 | `Jul+Aug`, `Summer*3` | One combined issue, with two numbers or with three. |
 | `Jan-Jun on Thursday`, `Jan-Dec on 1 15` | At the end of a line, `on` gives each plain month an issue on each of those days. |
+
+At a change of pattern, the old one keeps each issue that starts within the `from` date, if all of its
+days and numbers come before the new first issue's. So `from Fall 2021`, for an October issue, keeps
+September's. Its other issues from that date on are dropped.
 
 Dates may be written as `2020`, `2020-07`, `2020-07-15`, `Jul 2020`, `15 July 2020`, `Jul/Aug 2020`,
 `2020 Jul-Aug` or `Winter 2020/21`.

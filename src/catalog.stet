@@ -112,6 +112,7 @@ fn read_pattern(edit title: Title, lines: [Line]) {
 
   var pattern = Pattern {
     start: opening.first,
+    first_day: opening.first,  // until the calendar has been read
     volume: first.volume,
     number: first.first,
     calendar: Calendar.new(),
@@ -144,12 +145,18 @@ fn read_pattern(edit title: Title, lines: [Line]) {
     }
   }
 
-  check_opening(title, pattern, opening, first, heading)
+  pattern.first_day = first_issue(title, pattern, opening, first, heading).cover.span.first
   title.patterns.push(pattern)
 }
 
 // A date that misses its issue would shift every later number without any sign.
-fn check_opening(title: Title, pattern: Pattern, opening: Span, first: Label, heading: Line) {
+fn first_issue(
+  title: Title,
+  pattern: Pattern,
+  opening: Span,
+  first: Label,
+  heading: Line,
+) -> Planned {
   if pattern.calendar.is_empty() { fail heading.mistake("this pattern needs a 'volume' line") }
 
   var planned = List<Planned>()
@@ -167,6 +174,8 @@ fn check_opening(title: Title, pattern: Pattern, opening: Span, first: Label, he
   if width > 1 and width != issue.width and not title.combined.has(first) {
     fail heading.mistake("the pattern doesn't combine {first} in its issue of {issue.cover}")
   }
+
+  issue
 }
 
 fn read_combined(line: Line) -> Label {

@@ -228,3 +228,25 @@ test "a change of pattern keeps just the old issues that come before the new one
     }
   }
 }
+
+fn late_2021(lines: Str) -> Text {
+  issues_of("from Aug 2021 as 1(8); volume Jan-Dec; {lines}; ceased 2021")
+    .map(issue => "{issue}")
+    .join(", ")
+}
+
+test "an issue that's kept at a change may be suspended or combined" {
+  change = "from Fall 2021 as 2(1); volume Oct"
+  expect late_2021("suspended Sep 2021; {change}") == "1(8) Aug 2021, 2(1) Oct 2021"
+  expect late_2021("combined 1(8/9); {change}") == "1(8/9) Aug/Sep 2021, 2(1) Oct 2021"
+}
+
+test "the old pattern ends at the new one's first issue, even if that's suspended" {
+  expect late_2021("from Fall 2021 as 2(1); volume Oct Dec; suspended Oct 2021")
+    == "1(8) Aug 2021, 1(9) Sep 2021, 2(2) Dec 2021"
+}
+
+test "a pattern that's replaced before its first issue makes no conflict" {
+  expect late_2021("from Fall 2021 as 2(1); volume Nov; from Oct 2021 as 3(1); volume Oct")
+    == "1(8) Aug 2021, 1(9) Sep 2021, 3(1) Oct 2021"
+}

@@ -151,6 +151,23 @@ fn Step.covers(self, month: Int) -> List<(Date, Date)> {
   days.map(day => (day, day))
 }
 
+// Numbers this month's issues, given the volume and the number that were last used.
+fn Step.issues(self, era: Era, month: Int, last_volume: Int, last_number: Int) -> List<Made> {
+  if @kind == :nothing { return [] }
+
+  var issues = List<Made>(), volume = last_volume, number = last_number
+  for at, (start, end) in @covers(month) {
+    opens_volume = @opens_volume and at == 0
+    if opens_volume { volume += 1 }
+    first = if opens_volume and not era.is_continuous { 1 } else { number + 1 }
+    number = first + @kind.numbers - 1
+    style: Style = if start == end { :day } else { @kind.style }
+    issues.push(Made { volume, first, last: number, start, end, style })
+  }
+
+  issues
+}
+
 pub fn Plan.ceased(self) -> Date? {
   (month, day) = try @ceased_in_2004
   first_day(48 + month).with_day(day)
@@ -189,23 +206,32 @@ pub fn Plan.history(self) -> History {
     era = @eras[begun - 1]
     step = steps[begun - 1]
     free_at = month + step.kind.months
+    var of_old_era = List<Made>()
+    if is_change and begun > 1 {
+      of_old_era = steps[begun - 2].issues(@eras[begun - 2], month, volume, number)
+    }
+
     if is_change and era.reuses_suspended_numbers and issues.last() is some(latest) {
       (volume, number) = (latest.volume, latest.last)
     }
 
-    for at, (start, end) in step.covers(month) {
-      opens_volume = step.opens_volume and at == 0
-      if opens_volume { volume += 1 }
-      first = if opens_volume and not era.is_continuous { 1 } else { number + 1 }
-      number = first + step.kind.numbers - 1
-      if is_change and at == 0 {
-        patterns.add("from {@from_date(era, month, begun_at)} as {volume}({first})\n{@lines(era)}")
-        begun_at = month
-        change_at = month + 1 + 2 * era.least_months
-      }
+    of_era = step.issues(era, month, volume, number)
+    if is_change {
+      first = of_era[0]
+      date = @from_date(era, month, begun_at)
+      patterns.add("from {date} as {first.volume}({first.first})\n{@lines(era)}")
+      begun_at = month
+      change_at = month + 1 + 2 * era.least_months
 
-      style: Style = if start == end { :day } else { step.kind.style }
-      issue = Made { volume, first, last: number, start, end, style }
+      // In the month of the change, the old era goes on up to the new one's first issue.
+      of_old_era.retain(
+        issue => issue.end < first.start
+          and (issue.volume, issue.last) < (first.volume, first.first)
+      )
+    }
+
+    for issue in of_old_era + of_era {
+      (volume, number) = (issue.volume, issue.last)
       if @was_published(issue) { issues.push(issue) }
     }
   }

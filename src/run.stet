@@ -114,7 +114,7 @@ spec fn Issue.scheduled(self) -> Scheduled {
 
 spec fn Run.scheduled(self) -> [Scheduled] { @issues.map(issue => issue.scheduled()) }
 
-// Adds the issues of the pattern at `at`, up to the start of the next pattern if there's one.
+// Adds the issues of the pattern at `at`, until a later pattern replaces them.
 fn Run.follow(edit self, title: Title, at: Size, horizon: Horizon) {
   require at < title.patterns.size
   proved require @scheduled() == schedule.run_before(title, at)
@@ -126,7 +126,7 @@ fn Run.follow(edit self, title: Title, at: Size, horizon: Horizon) {
   }
 
   pattern = title.patterns[at]
-  next_start = title.patterns.get(at + 1)?.start
+  is_last_pattern = at + 1 == title.patterns.size
   var previous: Label? = none
   spec all = schedule.of_pattern(title, at)
   spec var seen = 0  // how many planned issues the loops have come to, in force or not
@@ -148,17 +148,19 @@ fn Run.follow(edit self, title: Title, at: Size, horizon: Horizon) {
 
       day = planned.cover.span.first
       if day < pattern.start { continue }
-      if next_start is some(end) and day >= end { return }
       if title.ceased is some(end) and day > end { return }
 
       label = next_label(pattern, previous, planned)
       issue = Issue { label, cover: planned.cover }
+      proof schedule.next_numbered(title, at, taken)
+      prove schedule.carried_on(title, at).get(taken) == issue.scheduled()
+      if issue.is_replaced(title, at) { return }
       prove all.get(taken) == issue.scheduled()
 
       // Every pattern gets its first issue, so that a conflict shows whatever the horizon is.
       is_past_horizon =
         planned.opens_volume and day.year > horizon.year and label.volume > horizon.volume
-      if is_past_horizon and next_start is none and previous is not none {
+      if is_past_horizon and is_last_pattern and previous is not none {
         proof may_stop(self, title, at, taken, previous, horizon)
         return
       }
@@ -171,6 +173,23 @@ fn Run.follow(edit self, title: Title, at: Size, horizon: Horizon) {
       previous = label
     }
   }
+}
+
+// Whether this issue of the pattern at `at` gives way to a later pattern. That needn't be the next
+// one, which may itself be replaced before its first issue.
+fn Issue.is_replaced(self, title: Title, at: Size) -> Bool {
+  require at < title.patterns.size
+  claim result == schedule.is_replaced(title, at, @scheduled())
+
+  day = @cover.span.first
+  next = title.patterns.get(at + 1) else return false
+  next.start <= day
+    and title.patterns[at + 1..].any(later => later.start <= day and not @precedes(later))
+}
+
+fn Issue.precedes(self, pattern: Pattern) -> Bool {
+  @cover.span.last < pattern.first_day
+    and (@label.volume, @label.last) < (pattern.volume, pattern.number)
 }
 
 // The run has had the first `taken` of the pattern's issues, of which `previous` was the last.

@@ -6,7 +6,7 @@ fn month(text: Str) -> Span { dates.readings(text, dates.usual_seasons)[0] }
 fn pattern(start: Str, volume: Int, number: Int, issues: Str) -> Pattern {
   var calendar = Calendar.new()
   calendar.add_volume(issues.words().list(), dates.usual_seasons)
-  Pattern { start: month(start).first, volume, number, calendar }
+  Pattern { start: month(start).first, first_day: month(start).first, volume, number, calendar }
 }
 
 fn listed(title: Title, horizon: Horizon = Horizon { year: 2021 }) -> Text {

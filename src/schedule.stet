@@ -54,27 +54,56 @@ pub spec fn planned_before(pattern: Pattern, year: Int) -> [Planned] {
 
 pub spec fn ever_planned(pattern: Pattern) -> [Planned] { planned_before(pattern, 10_000) }
 
-// The pattern at `at` holds from its start, until the next one starts or the title ceases.
+// The pattern at `at` could hold from its start until the title ceases.
 pub spec fn is_in_force(title: Title, at: Int, issue: Planned) -> Bool {
   require 0 <= at < title.patterns.size
 
-  title.patterns[at].start <= issue.cover.span.first and not is_too_late(title, at, issue)
+  title.patterns[at].start <= issue.cover.span.first and not is_too_late(title, issue)
 }
 
-pub spec fn is_too_late(title: Title, at: Int, issue: Planned) -> Bool {
-  day = issue.cover.span.first
-  (title.patterns.get(at + 1) is some(next) and next.start <= day)
-    or (title.ceased is some(last_day) and last_day < day)
+pub spec fn is_too_late(title: Title, issue: Planned) -> Bool {
+  title.ceased is some(last_day) and last_day < issue.cover.span.first
 }
 
-// The issues that the pattern at `at` calls for, with their numbers.
-pub spec fn of_pattern(title: Title, at: Int) -> [Scheduled] {
+// The issues that the pattern at `at` would call for if it never changed, with their numbers.
+pub spec fn carried_on(title: Title, at: Int) -> [Scheduled] {
   opaque
 
   require 0 <= at < title.patterns.size
 
   pattern = title.patterns[at]
   numbered(pattern, ever_planned(pattern).filter(issue => is_in_force(title, at, issue)))
+}
+
+// All of its days and all of its numbers come before the pattern's first issue.
+pub spec fn Scheduled.precedes(self, pattern: Pattern) -> Bool {
+  @cover.span.last.day_number() < pattern.first_day.day_number()
+    and (@volume < pattern.volume or (@volume == pattern.volume and @last < pattern.number))
+}
+
+pub spec fn Scheduled.starts_before(self, pattern: Pattern) -> Bool {
+  @cover.span.first.day_number() < pattern.start.day_number()
+}
+
+// From the next pattern's start, an issue has to precede each later pattern that has started.
+pub spec fn is_replaced(title: Title, at: Int, issue: Scheduled) -> Bool {
+  require 0 <= at < title.patterns.size
+
+  next = title.patterns.get(at + 1) else return false
+  not issue.starts_before(next) and any later in title.patterns[at + 1..] {
+    not issue.starts_before(later) and not issue.precedes(later)
+  }
+}
+
+// The issues that the pattern at `at` calls for. They stop at the first that's replaced.
+pub spec fn of_pattern(title: Title, at: Int) -> [Scheduled] {
+  opaque
+
+  require 0 <= at < title.patterns.size
+  claim result.size <= carried_on(title, at).size
+
+  issues = carried_on(title, at)
+  issues[..issues.find_where(issue => is_replaced(title, at, issue)) else issues.size]
 }
 
 // All that the patterns before the one at `at` call for, whether or not it was suspended.

@@ -50,6 +50,13 @@ pub proof fn pattern_goes_forward(title: Title, at: Int) {
   require 0 <= at < title.patterns.size
   claim goes_forward(of_pattern(title, at))
 
+  carried_on_goes_forward(title, at)
+}
+
+proof fn carried_on_goes_forward(title: Title, at: Int) {
+  require 0 <= at < title.patterns.size
+  claim goes_forward(carried_on(title, at))
+
   pattern = title.patterns[at]
   plans_are_in_order(pattern, 10_000)
   filter_keeps_order(title, at, ever_planned(pattern))
@@ -68,8 +75,8 @@ pub spec fn count_in_force(title: Title, at: Int, seen: Int) -> Int {
   opaque
 
   require 0 <= at < title.patterns.size, 0 <= seen <= ever_planned(title.patterns[at]).size
-  claim 0 <= result <= min(seen, of_pattern(title, at).size)
-  claim if seen == ever_planned(title.patterns[at]).size { result == of_pattern(title, at).size }
+  claim 0 <= result <= min(seen, carried_on(title, at).size)
+  claim if seen == ever_planned(title.patterns[at]).size { result == carried_on(title, at).size }
 
   ever_planned(title.patterns[at])[..seen].filter(issue => is_in_force(title, at, issue)).size
 }
@@ -80,7 +87,7 @@ pub proof fn next_planned(title: Title, at: Int, seen: Int) {
 
   spec pattern = title.patterns[at]
   spec planned = ever_planned(pattern)
-  spec all = of_pattern(title, at)
+  spec all = carried_on(title, at)
   spec taken = count_in_force(title, at, seen)
   claim if is_in_force(title, at, planned[seen]) {
     count_in_force(title, at, seen + 1) == taken + 1
@@ -89,7 +96,7 @@ pub proof fn next_planned(title: Title, at: Int, seen: Int) {
     count_in_force(title, at, seen + 1) == taken
   }
 
-  claim if is_too_late(title, at, planned[seen]) { taken == all.size } by {
+  claim if is_too_late(title, planned[seen]) { taken == all.size } by {
     plans_are_in_order(pattern, 10_000)
     filter_none(planned[seen..], issue => is_in_force(title, at, issue))
   }
@@ -98,6 +105,19 @@ pub proof fn next_planned(title: Title, at: Int, seen: Int) {
   kept = planned.filter(issue => is_in_force(title, at, issue))
   prove if is_in_force(title, at, planned[seen]) { kept.get(taken) == planned[seen] }
   numbers_count_up(pattern, kept)
+}
+
+// The pattern either has the next issue that it would carry on with, or ends there.
+pub proof fn next_numbered(title: Title, at: Int, taken: Int) {
+  require 0 <= at < title.patterns.size
+
+  spec all = of_pattern(title, at)
+
+  require 0 <= taken <= all.size, taken < carried_on(title, at).size
+
+  spec issue = carried_on(title, at)[taken]
+  claim all.get(taken - 1) == carried_on(title, at).get(taken - 1)
+  claim if is_replaced(title, at, issue) { taken == all.size } else { all.get(taken) == issue }
 }
 
 // Once a new volume has opened, nothing that's published changes the run so far.
@@ -189,6 +209,7 @@ proof fn none_is_called_for_after_ceasing(title: Title, at: Int) {
       pattern,
       ever_planned(pattern).filter(issue => is_in_force(title, at - 1, issue)),
     )
+    prove start_before_ceasing(title, carried_on(title, at - 1))
     prove start_before_ceasing(title, of_pattern(title, at - 1))
   }
 }

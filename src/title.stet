@@ -5,11 +5,12 @@ import ./cover { Span }
 import ./dates { Seasons }
 import ./label { Label }
 
-// A pattern applies from `start` until the next one starts.
+// A pattern applies from `start` until a later one replaces its issues.
 pub data Pattern {
-  start: Date,
-  volume: Int,  // of its first issue
-  number: Int,  // likewise
+  start: Date,      // the first day of its `from` date
+  first_day: Date,  // of its first issue, which may be later
+  volume: Int,      // of that issue
+  number: Int,      // likewise
   calendar: Calendar,
   is_continuous: Bool = false,  // Issue numbers don't go back to 1 with each volume.
 }
