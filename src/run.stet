@@ -62,11 +62,23 @@ pub fn predict(title: Title, horizon: Horizon) -> Run {
   // No planned issue is skipped, unless it's wholly suspended or past the horizon.
   claim if succeeds {
     every planned in schedule.called_for(title, title.patterns.size) {
-      title.has_no_working_day_in(planned.cover.span)
-        or horizon.is_passed_by(planned)
-        or any issue in result.issues { issue.scheduled().includes(planned) }
+      result.accounts_for(planned, title, horizon)
     }
   } by {
+    schedule.nothing_is_skipped(title, title.patterns.size)
+  }
+
+  // A change of pattern never drops an old issue that comes before the new pattern's first.
+  claim if succeeds {
+    every at in 0..title.patterns.size {
+      every planned in schedule.carried_on(title, at) {
+        if planned.is_ahead_of(title.patterns[at + 1..]) {
+          result.accounts_for(planned, title, horizon)
+        }
+      }
+    }
+  } by {
+    schedule.nothing_earlier_is_dropped(title)
     schedule.nothing_is_skipped(title, title.patterns.size)
   }
 
@@ -95,6 +107,12 @@ pub fn predict(title: Title, horizon: Horizon) -> Run {
   }
 
   run
+}
+
+spec fn Run.accounts_for(self, planned: Scheduled, title: Title, horizon: Horizon) -> Bool {
+  title.has_no_working_day_in(planned.cover.span)
+    or horizon.is_passed_by(planned)
+    or any issue in @issues { issue.scheduled().includes(planned) }
 }
 
 // `part` is the start of `whole`, and lacks only whole volumes that are past the horizon.

@@ -76,13 +76,18 @@ pub spec fn carried_on(title: Title, at: Int) -> [Scheduled] {
 }
 
 // All of its days and all of its numbers come before the pattern's first issue.
-pub spec fn Scheduled.precedes(self, pattern: Pattern) -> Bool {
+spec fn Scheduled.precedes(self, pattern: Pattern) -> Bool {
   @cover.span.last.day_number() < pattern.first_day.day_number()
     and (@volume < pattern.volume or (@volume == pattern.volume and @last < pattern.number))
 }
 
-pub spec fn Scheduled.starts_before(self, pattern: Pattern) -> Bool {
+spec fn Scheduled.starts_before(self, pattern: Pattern) -> Bool {
   @cover.span.first.day_number() < pattern.start.day_number()
+}
+
+// It comes before the first issue of each of these patterns that has started.
+pub spec fn Scheduled.is_ahead_of(self, patterns: [Pattern]) -> Bool {
+  every pattern in patterns { @precedes(pattern) or @starts_before(pattern) }
 }
 
 // From the next pattern's start, an issue has to precede each later pattern that has started.

@@ -56,6 +56,7 @@ pub proof fn pattern_goes_forward(title: Title, at: Int) {
 proof fn carried_on_goes_forward(title: Title, at: Int) {
   require 0 <= at < title.patterns.size
   claim goes_forward(carried_on(title, at))
+  claim every issue in carried_on(title, at) { issue.first <= issue.last }
 
   pattern = title.patterns[at]
   plans_are_in_order(pattern, 10_000)
@@ -181,6 +182,59 @@ proof fn publishing_skips_none(title: Title, issues: [Scheduled]) {
   claim skips_none(title, issues, published(title, [], issues))
 
   if issues.size > 0 { publishing_skips_none(title, issues[..issues.size - 1]) }
+}
+
+pub proof fn nothing_earlier_is_dropped(title: Title) {
+  claim every at in 0..title.patterns.size { drops_nothing_earlier(title, at) } by {
+    pattern_drops_nothing_earlier(title, at)
+  }
+}
+
+spec fn drops_nothing_earlier(title: Title, at: Int) -> Bool {
+  require 0 <= at < title.patterns.size
+
+  every issue in carried_on(title, at) {
+    if issue.is_ahead_of(title.patterns[at + 1..]) {
+      called_for(title, title.patterns.size).has(issue)
+    }
+  }
+}
+
+proof fn pattern_drops_nothing_earlier(title: Title, at: Int) {
+  require 0 <= at < title.patterns.size
+  claim drops_nothing_earlier(title, at)
+
+  issues = carried_on(title, at)
+  prove every i in 0..issues.size {
+    is_replaced(title, at, issues[i]) or of_pattern(title, at).get(i) == issues[i]
+  } by {
+    only_replaced_are_dropped(title, at, i)
+  }
+
+  pattern_is_called_for(title, at, title.patterns.size)
+}
+
+// Once an issue is replaced, so are all that follow it.
+proof fn only_replaced_are_dropped(title: Title, at: Int, i: Int) {
+  require 0 <= at < title.patterns.size, 0 <= i < carried_on(title, at).size
+
+  spec issues = carried_on(title, at)
+  claim is_replaced(title, at, issues[i]) or of_pattern(title, at).get(i) == issues[i]
+
+  carried_on_goes_forward(title, at)
+  end = of_pattern(title, at).size
+  next_numbered(title, at, min(i, end))
+  prove if end < i {
+    is_replaced(title, at, issues[end]) and issues[end].is_before(issues[i])
+  }
+}
+
+proof fn pattern_is_called_for(title: Title, at: Int, end: Int) {
+  require 0 <= at < end <= title.patterns.size
+  decreases end
+  claim every issue in of_pattern(title, at) { called_for(title, end).has(issue) }
+
+  if at + 1 < end { pattern_is_called_for(title, at, end - 1) }
 }
 
 pub proof fn nothing_is_made_up(title: Title, at: Int) {
