@@ -305,3 +305,39 @@ test "the old pattern ends at the new one's first number or first day" with scen
         """)
   })
 }
+
+test "the patterns can't have a date that's both a month and two years" with scenarios {
+  with_tool(() => {
+    write_file(
+      "p",
+      "title S\nfrom Jan 1909 as 1(1)\nvolume Jan Jul\nsuspended 1910-11\nceased 1912",
+    )
+    write_file("h", "title,issues\nS,1\nS,4\n")
+    expect run_command("gaps p h --today 2022-08-15 --csv")
+      == refuses("p:4: '1910-11' could mean two dates: write Nov 1910 or 1910/11")
+  })
+}
+
+test "2010-11 is either date in a citation, and the month on the command line" with scenarios {
+  with_tool(() => {
+    write_file(
+      "p",
+      """
+        title M
+        from Jan 2010 as 1(1)
+        volume Jan-Dec
+        title W
+        from Spring 2009 as 1(1)
+        volume Spring Summer Fall Winter
+        """,
+    )
+    command = each("number p M 2010-11", "run p --title M --since 2010-11 --until 2010-11")
+    expect run_command("{command} --csv") == prints("title,issue,date\nM,1(11),Nov 2010")
+
+    write_file(
+      "c",
+      "id,title,volume,issue,date\na,W,2,4,2010-11\nb,M,1,11,2010-11\nc,W,4,4,2012-13",
+    )
+    expect run_command("citations p c --today 2022-08-15 --csv") == prints(citation_header)
+  })
+}
