@@ -60,3 +60,15 @@ test "a citation is judged as it would be against a longer run" {
     }
   }
 }
+
+test "a citation with a hyphenated date fits just if it fits as a month or as two years" {
+  year = each(2000, 2001, 2009, 2010, 2011, 2012)
+  for digits in 0..=13 {
+    for volume in [1, 2, 9, 10, 11, 12, 13, 14] {
+      fits_month = 1 <= digits <= 12 and 2000 + volume == year
+      fits_years = 2000 + digits == year + 1 and year <= 2000 + volume <= year + 1
+      expect findings(["{volume},1,{year}-{digits.zero_pad(2)}"]).is_empty()
+        == (fits_month or fits_years)
+    }
+  }
+}

@@ -250,3 +250,36 @@ test "a pattern that's replaced before its first issue makes no conflict" {
   expect late_2021("from Fall 2021 as 2(1); volume Nov; from Oct 2021 as 3(1); volume Oct")
     == "1(8) Aug 2021, 1(9) Sep 2021, 3(1) Oct 2021"
 }
+
+test "a hyphenated date on any line has its one meaning, or is refused if it has two" {
+  form = each(
+    "from DATE as 900(1)",
+    "suspended DATE",
+    "suspended since DATE",
+    "suspended DATE to 2200",
+    "suspended 1899 to DATE",
+    "ceased DATE",
+  )
+
+  start = "from 1899 as 1(1); volume Jan-Dec"
+  for year in [1900, 1901, 1909, 1910, 1911, 1912, 1999, 2000, 2011] {
+    for digits in 0..=13 {
+      date = "{year}-{digits.zero_pad(2)}"
+      month: Text? = time.month_names.get(digits - 1).map(name => "{name.first_bytes(3)} {year}")
+      years: Text? = if digits == (year + 1) % 100 { "{year}/{digits.zero_pad(2)}" } else { none }
+      lines = "{start}; {form.replace("DATE", date)}"
+      match (month, years) {
+        (some(one), some(other)) => {
+          expect mistake("title J; {lines}")
+            == "4: '{date}' could mean two dates: write {one} or {other}"
+        }
+        (some(meant), none) | (none, some(meant)) => {
+          expect title_of(lines) == title_of("{start}; {form.replace("DATE", meant)}")
+        }
+        (none, none) => {
+          expect mistake("title J; {lines}") == "4: can't read the date '{date}'"
+        }
+      }
+    }
+  }
+}
