@@ -12,9 +12,6 @@
   of 7/8, since the pattern says that no separate 7 exists.
 - **Does numbering pause during a suspension?** We let it follow the calendar, so the suspended
   numbers are skipped. If a journal took up where it left off, staff say so with a new pattern.
-- **Is `2010-11` a month or two years?** We take the month, though `2012-13` is two years. So
-  `suspended 1910-11` leaves 1911 to be called missing, and Winter 2010/11 cited as `2010-11` is
-  flagged. A citation could take either, and a suspension could refuse it.
 - **Which winter is `Winter 2021` in a citation?** We take either, so one that's a year out passes.
   A title could say which year its covers give.
 - **Should one broken row stop the citations?** A stray comma or quote does, with its line number,
@@ -59,7 +56,7 @@
 - `Winter 2021` may mean the winter that starts or ends in 2021. A citation or a conversion takes
   either, and the patterns file refuses it. After another date, as in `Fall 2020/Winter 2021`, it's
   the one that ends in 2021, but a suspension that joins the two with a dash is refused.
-- `2011/12` is two years.
+- `2011/12` is two years, and so is `2012-13`, since there's no such month.
 - Second copies count once, and so does an issue that's listed beside a combined one that covers it.
 - A held issue that wasn't predicted stays in the coverage, as a range of its own. If it combines
   expected issues it satisfies their numbers, and if its numbers aren't in the run it's marked "not

@@ -63,7 +63,8 @@ days and numbers come before the new first issue's. So `from Fall 2021`, for an 
 September's. Its other issues from that date on are dropped.
 
 Dates may be written as `2020`, `2020-07`, `2020-07-15`, `Jul 2020`, `15 July 2020`, `Jul/Aug 2020`,
-`2020 Jul-Aug` or `Winter 2020/21`.
+`2020 Jul-Aug` or `Winter 2020/21`. One like `2010-11`, whose last two digits are both a month and the
+next year, is refused here, so write `Nov 2010` or `2010/11`. On the command line it's the month.
 
 ## Holdings and citations
 
@@ -75,7 +76,8 @@ Both are CSV files with a header, and other columns are ignored.
   refused if it names a volume that begins after next year, or a higher one, as `12-140` would.
 - **Citations** need `id`, `title`, `volume`, `issue` and `date`, and `issue` may be blank. One fits
   if an expected issue has its numbers and shares a day with its date. Each of the others gets up to
-  three corrections, likeliest first.
+  three corrections, likeliest first. A date with two readings, such as `Winter 2021` or `2010-11`,
+  may fit by either, so a wrong citation can pass when it has one.
 
 ## What's proved
 

@@ -2,7 +2,7 @@
 import time { Date }
 import unicode
 import ./calendar { Calendar, Planned }
-import ./cover { Span }
+import ./cover { Cover, Span }
 import ./dates { Period }
 import ./label { Label }
 import ./run { Horizon }
@@ -205,6 +205,11 @@ fn read_date(title: Title, line: Line, text: Str) -> Span {
   match dates.readings(text, title.seasons) {
     [span] => span
     [] => fail line.mistake("can't read the date '{text}'")
+    [month, _] if dates.numeric_month(text) == month => {
+      as_month = Cover { span: month, wording: :months }
+      as_years = unicode.trim(text).replace("-", "/")
+      fail line.mistake("'{text}' could mean two dates: write {as_month} or {as_years}")
+    }
     else => fail line.mistake("'{text}' could mean two dates: write it as in Winter 2020/21")
   }
 }

@@ -14,6 +14,9 @@ import ./title { Title }
 pub data BadArgument { message: Text }
 
 fn read_dates(title: Title, text: Str) -> List<Span> {
+  // On the command line, 2010-11 is never two years.
+  if dates.numeric_month(text) is some(month) { return [month] }
+
   readings = dates.readings(text, title.seasons)
   if readings.is_empty() { fail BadArgument { message: "can't read the date '{text}'" } }
   readings

@@ -41,14 +41,11 @@ pub fn Seasons.between(self, opening: Period, closing: Period) -> Months {
   Months { first: @months_of(opening).first, last: @months_of(closing).last }
 }
 
-// Returns each span that `text` could mean, earliest first, and none if it isn't a date. There are
-// two for a date such as Winter 2021, which may begin or end in that year.
+// Returns each span that `text` could mean, and none if it isn't a date. Winter 2021 may end or
+// begin in that year, and those come earliest first. 2011-12 is a month or two years, in that
+// order.
 pub fn readings(text: Str, seasons: Seasons) -> List<Span> {
-  // These come first, so that 2011-12 is a month, while 2011/12 is two years.
   if Date.parse(unicode.trim(text)) is some(day) { return [Span.of_day(day)] }
-  if YearMonth.parse(unicode.trim(text)) is some(month) {
-    return [Span { first: month.first_day(), last: month.last_day() }]
-  }
 
   tokens = tokenize(text) else return []
   spans: List<Span?> = match tokens {
@@ -58,7 +55,13 @@ pub fn readings(text: Str, seasons: Seasons) -> List<Span> {
     else => named_readings(tokens, seasons)
   }
 
-  spans.filter_map(span => span)
+  ([numeric_month(text)] + spans).filter_map(span => span)
+}
+
+// Reads a month that's written as 2011-12.
+pub fn numeric_month(text: Str) -> Span? {
+  month = try YearMonth.parse(unicode.trim(text))
+  Span { first: month.first_day(), last: month.last_day() }
 }
 
 // Whether it runs between two dates of which one has two readings, as Spring 1940-Winter 1945 does.

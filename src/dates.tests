@@ -14,8 +14,8 @@ test "days, months and years are read in their usual spellings" {
   expect read(each("1999/00", "1999-2000")) == "1999-01-01..2000-12-31"
 }
 
-test "2011-12 is a month, and 2011/12 is two years" {
-  expect read("2011-12") == "2011-12-01..2011-12-31"
+test "2011-12 is a month or two years, and 2011/12 is two years" {
+  expect read("2011-12") == "2011-12-01..2011-12-31 or 2011-01-01..2012-12-31"
   expect read("2011/12") == "2011-01-01..2012-12-31"
 }
 
