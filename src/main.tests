@@ -341,3 +341,46 @@ test "2010-11 is either date in a citation, and the month on the command line" w
     expect run_command("citations p c --today 2022-08-15 --csv") == prints(citation_header)
   })
 }
+
+test "a citations row with too many or too few cells is reported in its place" with scenarios {
+  with_tool(() => {
+    write_file("p", "title M\nfrom Jan 2010 as 1(1)\nvolume Jan-Dec\n")
+    write_file(
+      "c",
+      """
+        id,title,volume,issue,date
+        a,M,1,1,Jan 2010
+        b,M,1,1,January 15, 2010
+        c,M,1,2,Mar 2010
+
+        d,M,1
+        e,Z,1,1,2010
+        """,
+    )
+    expect run_command("citations p c --today 2022-08-15 --csv") == prints(
+      """
+        {citation_header}
+        line 3,,,,unreadable row,,,
+        c,M,1(2),Mar 2010,numbers and date disagree,1(2),Feb 2010,date
+        c,M,1(2),Mar 2010,numbers and date disagree,1(3),Mar 2010,issue
+        line 6,,,,unreadable row,,,
+        e,Z,1(1),2010,unknown title,,,
+        """,
+      1,
+    )
+  })
+}
+
+test "broken quoting, a bad header and a broken row of holdings stop the command" with scenarios {
+  with_tool(() => {
+    (command, text, line) = each(
+      ("citations", "id,title,volume,issue,date\na,J\nb,\"J,1,1,2010\n", 3),
+      ("citations", "id,title,volume,issue\na,J\n", 1),
+      ("gaps", "title,issues\nCoastal Studies,12,13\n\"\n", 2),
+    )
+    write_file("bad", text)
+    result = run_command("{command} patterns bad")
+    expect result.exit_code == 2 and result.stdout == ""
+    expect result.stderr.starts_with("gapfinder: bad:{line}: ")
+  })
+}
