@@ -72,3 +72,42 @@ test "a citation with a hyphenated date fits just if it fits as a month or as tw
     }
   }
 }
+
+const any_rows: List<Text> = [
+  "a,J,10,1,2010",
+  "b,j,10,1,2011",
+  "\"c\nd\",J,90,1,2091",
+  "line 2,,1,1,2001",
+  "e,K,x,1,n.d.",
+  ", ,,,",
+]
+
+type AnyRow = Int where 0 <= it < 6
+type CellCount = Int where 1 <= it <= 8
+
+fn report_of(rows: Str) -> Report {
+  known = catalog.read("title J\nfrom 2001 as 1(1)\nvolume Year")
+  check_citations("id,title,volume,issue,date\n{rows}", known, day("2020-01-01"))
+}
+
+test "a row of the wrong size is reported, and changes nothing that's said of another" (
+  drawn: List<(AnyRow, CellCount?)>,
+  has_crlf: Bool,
+) {
+  var text = "", expected = List<List<Text>>()
+  for (at, count) in drawn {
+    cells = "{any_rows[at]},,2010,".split(',').map(cell => "{cell}")
+    row = cells[..count else 5].join(",")
+    if (count else 5) == 5 {
+      expected.append(report_of(row).rows)
+    } else if not row.replace(",", "").is_blank() {
+      expected.push(["line {text.count("\n") + 2}", "", "", "", "unreadable row", "", "", ""])
+    }
+
+    text.add(if has_crlf { "{row}\r\n" } else { "{row}\n" })
+  }
+
+  report = report_of(text)
+  expect report.rows == expected
+  expect report.needs_attention == not expected.is_empty()
+}
