@@ -14,8 +14,6 @@
   numbers are skipped. If a journal took up where it left off, staff say so with a new pattern.
 - **Which winter is `Winter 2021` in a citation?** We take either, so one that's a year out passes.
   A title could say which year its covers give.
-- **Should one broken row stop the citations?** A stray comma or quote does, with its line number,
-  since we can't tell which cell is which. It could be reported like an unreadable date.
 - **Are there volumes that last more than a year, or fortnightlies?** A pattern repeats each year, by
   months or by days, so neither can be described in one.
 
@@ -33,6 +31,8 @@
 9. No accepted holdings take in a volume that begins after next year.
 10. A change of pattern never drops an old issue that comes before the new pattern's first in both
     date and numbers.
+11. A citations row with the wrong number of cells is always reported, and never changes what's said
+    of another row.
 
 ## Other rules
 - Titles are matched without regard to case or to spaces at either end.
@@ -65,8 +65,8 @@
 - The limit on holdings is the title's first volume whose first expected issue starts after next
   year. A title with no such volume has no limit. With `--title`, only that title is held to it.
 - A title with no row in the holdings has nothing held, so all of its due issues are reported.
-- Blank rows in CSV are skipped. A row that isn't valid CSV, or has too many or too few cells, stops
-  the command.
+- Blank rows in CSV are skipped, however many cells they have. Broken quoting or a bad header stops
+  the command, and so does a row of the holdings that has too many or too few cells.
 - An unknown title or an unreadable entry in the holdings stops the command. In the citations it's
   reported, and the other rows are still checked.
 - In a citation, issue `7-8` means the combined `7/8`. It only fits if one issue has both numbers.

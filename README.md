@@ -77,7 +77,8 @@ Both are CSV files with a header, and other columns are ignored.
 - **Citations** need `id`, `title`, `volume`, `issue` and `date`, and `issue` may be blank. One fits
   if an expected issue has its numbers and shares a day with its date. Each of the others gets up to
   three corrections, likeliest first. A date with two readings, such as `Winter 2021` or `2010-11`,
-  may fit by either, so a wrong citation can pass when it has one.
+  may fit by either, so a wrong citation can pass when it has one. A row with too many or too few
+  cells is reported as an `unreadable row`, with the line that it starts on for its id, as in `line 3`.
 
 ## What's proved
 
@@ -122,6 +123,7 @@ the answers that are given, and don't rule out a crash.
 ## What's only tested
 
 - Reading the patterns, dates and CSV, and any range that isn't written as coverage prints it.
+- That a citations row with the wrong number of cells is reported, and leaves the others as they were.
 - That each command predicts far enough ahead, and passes every row of a file to the proved code.
 - That holdings of lower volumes aren't refused as too far ahead, even when coverage is read back.
 - Choosing the issues for `run`, `date` and `number`, wording cover dates, and printing the reports.

@@ -12,9 +12,10 @@ import ./input
 import ./dates
 
 // A row of the file, as it was written.
-data Cited { position: Size, id: Text, title: Text, volume: Text, issue: Text, date: Text }
+data Cited { line: Int, id: Text, title: Text, volume: Text, issue: Text, date: Text }
 
 table Problem        | description: Str {
+  unreadable_row     | "unreadable row"
   unknown_title      | "unknown title"
   unreadable_numbers | "unreadable numbers"
   unreadable_date    | "unreadable date"
@@ -31,14 +32,14 @@ data Finding { cited: Cited, problem: Problem, suggestions: List<Suggestion> = [
 pub fn check_citations(text: Str, known: Catalog, today: Date) -> Report {
   // Going title by title, each run is predicted once and only one is in memory.
   var findings = List<Finding>()
-  for _, group in read_cited(text).group_by(cited => unicode.name_key(cited.title)) {
+  for _, group in read_cited(text, edit findings).group_by(cited => unicode.name_key(cited.title)) {
     findings.append(match known.find(group[0].title) {
       some(title) => check_title(title, group, today)
       none => group.map(cited => Finding { cited, problem: :unknown_title })
     })
   }
 
-  findings.sort_by(finding => finding.cited.position)
+  findings.sort_by(finding => finding.cited.line)
   Report {
     columns: ["id", "title", "cited", "cited date", "problem", "likely", "likely date", "change"],
     rows: findings.flat_map(finding => finding.rows()),
@@ -47,14 +48,17 @@ pub fn check_citations(text: Str, known: Catalog, today: Date) -> Report {
   }
 }
 
-fn read_cited(text: Str) -> List<Cited> {
-  var all = List<Cited>()
-  for position, row in input.read_rows(text, ["id", "title", "volume", "issue", "date"]) {
-    [id, title, volume, issue, date] = row.cells else panic("five columns were asked for")
-    all.push(Cited { position, id, title, volume, issue, date })
-  }
+// A row with too many or too few cells is a finding already, since we can't tell which is which.
+fn read_cited(text: Str, edit findings: List<Finding>) -> List<Cited> {
+  rows = input.read_whole_rows(text, ["id", "title", "volume", "issue", "date"], line => {
+    cited = Cited { line, id: "line {line}", title: "", volume: "", issue: "", date: "" }
+    findings.push(Finding { cited, problem: :unreadable_row })
+  })
 
-  all
+  rows.map(row => {
+    [id, title, volume, issue, date] = row.cells else panic("five columns were asked for")
+    Cited { line: row.line, id, title, volume, issue, date }
+  })
 }
 
 fn check_title(title: Title, group: [Cited], today: Date) -> List<Finding> {

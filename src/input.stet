@@ -10,12 +10,19 @@ pub data Row { line: Int, cells: List<Text> }
 // Reads CSV, and returns each row's cells in these columns, trimmed. Other columns are ignored, and
 // so are rows in which every cell is blank.
 pub fn read_rows(text: Str, columns: [Str]) -> List<Row> {
-  read_csv(text, columns) catch csv.ParseError(e) {
+  read_whole_rows(text, columns, line => {
+    fail BadLine { line, message: "{csv.ErrorKind.wrong_cell_count.message()}" }
+  })
+}
+
+// Like `read_rows`, but a row with too many or too few cells has its line passed to `on_broken`.
+pub fn read_whole_rows(text: Str, columns: [Str], on_broken: fn(Int) fails BadLine) -> List<Row> {
+  read_csv(text, columns, on_broken) catch csv.ParseError(e) {
     fail BadLine { line: e.line, message: "{e.kind.message()}" }
   }
 }
 
-fn read_csv(text: Str, columns: [Str]) -> List<Row> {
+fn read_csv(text: Str, columns: [Str], on_broken: fn(Int) fails BadLine) -> List<Row> {
   var reader = csv.reader(text, ',')
   names: List<Text> = if next_filled_row(edit reader) {
     reader.row.map(name => unicode.trim(name).lower_ascii())
@@ -38,7 +45,8 @@ fn read_csv(text: Str, columns: [Str]) -> List<Row> {
   var rows = List<Row>()
   while next_filled_row(edit reader) {
     if reader.row.size != names.size {
-      fail csv.ParseError { line: reader.line, kind: :wrong_cell_count }
+      on_broken(reader.line)
+      continue
     }
 
     // Our own CSV marks cells that a spreadsheet would run as formulas, and it may be read back.
