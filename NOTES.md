@@ -1,21 +1,9 @@
 # Notes
 
 ## Open questions about the spec
-- **Does "during a declared suspension" mean the issue's date or the day of the report?** We take
-  the issue's. One whose cover date shares even a day with a suspension is never reported. Gaps from
-  before a suspension are still reported while it lasts.
-- **When is an issue due?** On the last day of its cover date, plus the title's `lag`, which is 0
-  unless staff give one. It's reported from the next day.
-- **How does overdue differ from missing?** A late issue is missing if a later issue is held or the
-  title has ceased, and is otherwise overdue.
-- **If the pattern combines 7/8 and staff list only 7, what do they hold?** We take it as the whole
-  of 7/8, since the pattern says that no separate 7 exists.
-- **Does numbering pause during a suspension?** We let it follow the calendar, so the suspended
-  numbers are skipped. If a journal took up where it left off, staff say so with a new pattern.
-- **Which winter is `Winter 2021` in a citation?** We take either, so one that's a year out passes.
-  A title could say which year its covers give.
-- **Are there volumes that last more than a year, or fortnightlies?** A pattern repeats each year, by
-  months or by days, so neither can be described in one.
+- **Should `suspended since` be refused when it falls in a later `from` date, ahead of that pattern's
+  first issue?** We only refuse one that's before the date. So `suspended since Sep 2021`, and then
+  `from Fall 2021` for an October issue, is accepted, and nothing is expected from September on.
 
 ## Rules that must always hold
 1. A combined issue satisfies each number that it covers, and counts as one item.
@@ -24,7 +12,8 @@
 4. Expanding the coverage ranges gives exactly the issues held, and what `coverage` prints reads back
    as just those on the same day.
 5. A title's numbers and cover dates only go forward, so no number or day belongs to two issues.
-6. A citation that agrees with the pattern is never flagged, and one that doesn't always is.
+6. A citation that agrees with the pattern is never flagged, and one that doesn't always is. If its
+   date has two readings, it only has to agree by one.
 7. A suggested correction is always an issue of the expected run.
 8. The run has just the issues that the patterns call for, less any that are wholly suspended or
    start after `ceased`. They're the same however far ahead it's predicted.
@@ -35,6 +24,15 @@
     of another row.
 
 ## Other rules
+- "During a suspension" goes by the issue's cover date, and not by the day of the report. Gaps from
+  before a suspension are still reported while it lasts.
+- An issue is due on the last day of its cover date, plus the title's `lag`, and is reported from the
+  next day.
+- A late issue is missing if a later issue is held or the title has ceased, and is otherwise overdue.
+- If the pattern combines 7/8, listing just 7 lists the whole of 7/8.
+- Numbering follows the calendar through a suspension, so the suspended numbers are skipped. If a
+  journal took up where it left off, staff say so with a new pattern.
+- A pattern repeats each year, so fortnightlies and volumes longer than a year can't be described.
 - Titles are matched without regard to case or to spaces at either end.
 - Today is the date in the machine's time zone, unless `--today` gives it. Without `--until`, `run`
   stops at the end of this year, or of the year of `--since` if that's later.

@@ -58,6 +58,8 @@ Indentation is optional, and a line that starts with `#` is a comment.
 | `Jul+Aug`, `Summer*3` | One combined issue, with two numbers or with three. |
 | `Jan-Jun on Thursday`, `Jan-Dec on 1 15` | At the end of a line, `on` gives each plain month an issue on each of those days. |
 
+A pattern repeats each year, so it can't describe a fortnightly, or a volume longer than a year.
+
 At a change of pattern, the old one keeps each issue that starts within the `from` date, if all of its
 days and numbers come before the new first issue's. So `from Fall 2021`, for an October issue, keeps
 September's. Its other issues from that date on are dropped.
