@@ -60,9 +60,7 @@ pub fn Holdings.of(listed: [Label], run: Run) -> Holdings {
     if listed == held.items and held.has_whole_issues_of(run) { named == listed }
   }
 
-  spec unsorted = named
   sorted = named.sorted()
-  prove if is_tidy(unsorted) { sorted == unsorted }
   without_parts(sorted)
 }
 

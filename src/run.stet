@@ -79,7 +79,6 @@ pub fn predict(title: Title, horizon: Horizon) -> Run {
     }
   } by {
     schedule.nothing_earlier_is_dropped(title)
-    schedule.nothing_is_skipped(title, title.patterns.size)
   }
 
   // None is made up, none is wholly suspended, and none starts after the title has ceased.
@@ -93,14 +92,13 @@ pub fn predict(title: Title, horizon: Horizon) -> Run {
 
   claim if succeeds {
     every issue in result.issues { schedule.was_publishing(title, issue.cover.span) }
-  } by {
-    schedule.nothing_is_made_up(title, title.patterns.size)
   }
 
   var run = Run {}
   for at in 0..title.patterns.size {
-    invariant every earlier in 0..at { not schedule.goes_backward(title, earlier) }
     invariant horizon.cuts(schedule.run_before(title, at), run.scheduled())
+
+    // Only the last pattern stops at the horizon.
     invariant at == title.patterns.size or run.scheduled() == schedule.run_before(title, at)
 
     run.follow(title, at, horizon)

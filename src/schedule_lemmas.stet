@@ -223,7 +223,6 @@ proof fn only_replaced_are_dropped(title: Title, at: Int, i: Int) {
 
   carried_on_goes_forward(title, at)
   end = of_pattern(title, at).size
-  next_numbered(title, at, min(i, end))
   prove if end < i {
     is_replaced(title, at, issues[end]) and issues[end].is_before(issues[i])
   }
