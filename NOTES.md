@@ -73,5 +73,6 @@
   issue. No issue that starts after next year is suggested.
 - A citation that doesn't fit, and whose numbers belong to an issue that starts after next year, is
   "no such issue".
+- A citation's problem is "title was suspended" only if every reading of its date is wholly suspended.
 - In CSV output, a cell that a spreadsheet would run as a formula gets a leading `'`, which is taken
   off again when the file is read.

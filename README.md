@@ -92,7 +92,8 @@ the answers that are given, and don't rule out a crash.
 - Every issue that a pattern calls for is in the run, with its numbers and days, unless it's wholly
   suspended or starts after `ceased`. No other issue is, and only a `combined` line makes one of two.
 - A change of pattern never drops an old issue that comes before the new pattern's first in both date
-  and numbers. Finding that first issue's day from the `from` line is only tested.
+  and numbers. If several later patterns have started by then, it has to come before each one's first.
+  Finding a first issue's day from its `from` line is only tested.
 - How far ahead a command predicts doesn't change the issues, or whether the patterns conflict. It
   only leaves off whole volumes that are past both the year and the volume that it asked for.
 - Numbers and dates only go forward. A change of pattern is a conflict just if its first issue
