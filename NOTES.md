@@ -1,9 +1,9 @@
 # Notes
 
 ## Open questions about the spec
-- **Should `suspended since` be refused when it falls in a later `from` date, ahead of that pattern's
-  first issue?** We only refuse one that's before the date. So `suspended since Sep 2021`, and then
-  `from Fall 2021` for an October issue, is accepted, and nothing is expected from September on.
+- **Should a claim that's dated after today hold back a new one?** It doesn't count, as the ticket
+  says. So rule 13 needs the days to come in order: a run with an earlier `--today` can claim an issue
+  just before a claim that's already in the file, and its output shouldn't be appended.
 
 ## Rules that must always hold
 1. A combined issue satisfies each number that it covers, and counts as one item.
@@ -22,6 +22,10 @@
     date and numbers.
 11. A citations row with the wrong number of cells is always reported, and never changes what's said
     of another row.
+12. `claims --all` lists exactly the gaps that belong to a subscription, each once. Nothing is claimed
+    that's held, suspended, not yet due or not subscribed to.
+13. If each day's output is appended to the sent file, no issue is claimed again in under 30 days, or
+    more than three times.
 
 ## Other rules
 - "During a suspension" goes by the issue's cover date, and not by the day of the report. Gaps from
@@ -42,7 +46,8 @@
 - Volume numbers never go back, so a new series has to be a title of its own.
 - An issue that's wholly inside a suspension isn't in the expected run. One that's partly inside is,
   but is never reported as late. Suspensions that meet or overlap count as one.
-- A pattern that starts after a `suspended since` date is refused, until that suspension has an end.
+- A pattern whose first issue starts after a `suspended since` date is refused, until that suspension
+  has an end, even if the date is inside the pattern's `from` date. The end of 9999 counts as no end.
 - A `from` date has to be one at which an issue of its pattern starts. It may be a bare year only if
   that year's first issue opens a volume. If it gives one number for a combined issue, that's the
   issue's first.
@@ -64,9 +69,20 @@
   year. A title with no such volume has no limit. With `--title`, only that title is held to it.
 - A title with no row in the holdings has nothing held, so all of its due issues are reported.
 - Blank rows in CSV are skipped, however many cells they have. Broken quoting or a bad header stops
-  the command, and so does a row of the holdings that has too many or too few cells.
-- An unknown title or an unreadable entry in the holdings stops the command. In the citations it's
-  reported, and the other rows are still checked.
+  the command, and so does a row with too many or too few cells, except in the citations.
+- An unknown title or an unreadable cell in the holdings, the subscriptions or the sent file stops the
+  command. In the citations it's reported, and the other rows are still checked.
+- A subscription is refused if one of its dates has two readings, if it ends before it starts, or if
+  it shares a day with a row of its title above it. Its seasons are its title's.
+- The whole subscriptions file is checked, and sets the suppliers' order and spelling, whatever
+  `--title` says. Suppliers are matched as titles are, and a blank one is like any other.
+- A title's holdings and sent claims are checked even if it has no subscription. With `--title`, only
+  that title's ranges and volumes are checked against its run.
+- A row of the sent file is skipped unread if its `sent` is blank, or if its `title`, `issues` and
+  `sent` are those three words, in any case. A claim that's dated after today is still checked.
+- A claim for one number of a combined issue counts for the whole issue, even if that number is now
+  held. A claim for a lone issue that isn't expected counts for nothing, and isn't refused.
+- A claim counts whoever supplied the title then, and even if it was sent before the issue was due.
 - In a citation, issue `7-8` means the combined `7/8`. It only fits if one issue has both numbers.
 - Corrections are ranked: a swap of volume and issue, then a small slip in one field, then a larger
   change to one field. Both numbers are changed only if a reading of the cited date picks out one
