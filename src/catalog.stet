@@ -216,7 +216,8 @@ fn read_date(title: Title, line: Line, text: Str) -> Span {
 
 // A suspension that was left open would hide every issue of a title that has come back.
 fn check_resumption(title: Title, pattern: Pattern, heading: Line) {
-  if title.suspensions.any(span => span.first < pattern.start and span.last == end_of_calendar) {
+  first_day = pattern.first_day
+  if title.suspensions.any(span => span.first < first_day and span.last == end_of_calendar) {
     fail heading.mistake(
       "this pattern starts in a suspension that has no end: write 'suspended DATE to DATE'"
     )

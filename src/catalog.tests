@@ -118,6 +118,25 @@ test "a title can't be taken up again while its suspension has no end" {
     == "5: this pattern starts in a suspension that has no end: write 'suspended DATE to DATE'"
 }
 
+test "a suspension with no end is refused just if it starts before a pattern's first issue" {
+  (date, is_refused) = each(
+    ("Aug 2021", true),
+    ("Sep 2021", true),
+    ("Fall 2021", true),
+    ("30 Sep 2021", true),
+    ("1 Oct 2021", false),
+    ("Nov 2021", false),
+  )
+
+  earlier = each("# It has only one pattern.; #", "from Jan 2021 as 1(1); volume Jan-Dec")
+  expect mistake("title J; {earlier}; from Fall 2021 as 2(1); volume Oct; suspended since {date}")
+    == if is_refused {
+      "4: this pattern starts in a suspension that has no end: write 'suspended DATE to DATE'"
+    } else {
+      "accepted"
+    }
+}
+
 test "each pattern is published in the end, unless the title stopped again after it began" {
   (resumed, suspended) = (each(2020..=2023), each(2018..=2024))
   suspension = "suspended {each("since ", "", "2018 to ")}{suspended}"

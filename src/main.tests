@@ -277,6 +277,26 @@ test "an issue just before a change of pattern can be reported" with scenarios {
   })
 }
 
+test "a suspension with no end can't hide a pattern's first issue" with scenarios {
+  with_tool(() => {
+    write_file(
+      "p",
+      """
+        title F
+        from Jan 2021 as 1(1)
+        volume Jan-Dec
+        suspended since Sep 2021
+        from Fall 2021 as 2(1)
+        volume Oct Jan Apr Jul
+        """,
+    )
+    write_file("h", "title,issues\nF,1(1-8)\n")
+    expect run_command("gaps p h --today 2024-01-01") == refuses(
+      "p:5: this pattern starts in a suspension that has no end: write 'suspended DATE to DATE'"
+    )
+  })
+}
+
 test "the old pattern ends at the new one's first number or first day" with scenarios {
   with_tool(() => {
     write_file(
