@@ -1,8 +1,8 @@
 // The patterns file, which describes each title. README.md gives its format.
-import time { Date }
+import time
 import unicode
 import ./calendar { Calendar, Planned }
-import ./cover { Cover, Span }
+import ./cover { Cover, Span, end_of_calendar }
 import ./dates { Period }
 import ./label { Label }
 import ./run { Horizon }
@@ -13,6 +13,11 @@ pub type Catalog { by_name: Map<Text, Title> }
 
 // Case doesn't matter in a title's name.
 pub fn Catalog.find(self, name: Str) -> read Title? { @by_name.get(unicode.name_key(name)) }
+
+// Finds the title that a line of another file names.
+pub fn Catalog.named_at(self, line: Int, name: Str) -> read Title {
+  @find(name) else fail input.BadLine { line, message: "no pattern is given for '{name}'" }
+}
 
 pub fn Catalog.titles(self) -> List<Title> { @by_name.values() }
 
@@ -107,7 +112,7 @@ fn read_pattern(edit title: Title, lines: [Line]) {
   (date, numbers) = heading.rest.cut_text(" as ")
   first = Label.read(numbers else "")
     else fail heading.mistake("expected the first issue, as in: from Oct 2018 as 12(1)")
-  opening = read_date(title, heading, date)
+  opening = read_date(title, heading.number, date)
   if title.ceased is not none { fail heading.mistake("a pattern can't follow 'ceased'") }
 
   var pattern = Pattern {
@@ -127,7 +132,7 @@ fn read_pattern(edit title: Title, lines: [Line]) {
       "suspended" => title.suspensions.push(read_suspension(title, line))
       "combined" => title.combined.push(read_combined(line))
       "ceased" if title.ceased is none => {
-        last_day = read_date(title, line, line.rest).last
+        last_day = read_date(title, line.number, line.rest).last
         if last_day < pattern.start { fail line.mistake("it ceased before this pattern began") }
         title.ceased = last_day
       }
@@ -183,11 +188,9 @@ fn read_combined(line: Line) -> Label {
   fail line.mistake("expected a combined issue, as in: combined 14(3/4)")
 }
 
-const end_of_calendar = Date { year: 9999, month: 12, day: 31 }
-
 fn read_suspension(title: Title, line: Line) -> Span {
   if line.rest.strip_prefix("since ") is some(date) {
-    return Span { first: read_date(title, line, date).first, last: end_of_calendar }
+    return Span { first: read_date(title, line.number, date).first, last: end_of_calendar }
   }
 
   if dates.has_unclear_end(line.rest, title.seasons) {
@@ -197,21 +200,26 @@ fn read_suspension(title: Title, line: Line) -> Span {
   }
 
   (from, to) = line.rest.cut_text(" to ")
-  Span.of(read_date(title, line, from).first, read_date(title, line, to else from).last)
-    else fail line.mistake("the suspension ends before it starts")
+  Span.of(
+    read_date(title, line.number, from).first,
+    read_date(title, line.number, to else from).last,
+  ) else fail line.mistake("the suspension ends before it starts")
 }
 
-fn read_date(title: Title, line: Line, text: Str) -> Span {
-  match dates.readings(text, title.seasons) {
-    [span] => span
-    [] => fail line.mistake("can't read the date '{text}'")
+// Reads a cover date that has just one meaning. The subscriptions write theirs the same way.
+pub fn read_date(title: Title, line: Int, text: Str) -> Span {
+  message = match dates.readings(text, title.seasons) {
+    [span] => return span
+    [] => "can't read the date '{text}'"
     [month, _] if dates.numeric_month(text) == month => {
       as_month = Cover { span: month, wording: :months }
       as_years = unicode.trim(text).replace("-", "/")
-      fail line.mistake("'{text}' could mean two dates: write {as_month} or {as_years}")
+      "'{text}' could mean two dates: write {as_month} or {as_years}"
     }
-    else => fail line.mistake("'{text}' could mean two dates: write it as in Winter 2020/21")
+    else => "'{text}' could mean two dates: write it as in Winter 2020/21"
   }
+
+  fail input.BadLine { line, message }
 }
 
 // A suspension that was left open would hide every issue of a title that has come back.

@@ -1,6 +1,9 @@
 // Cover dates. Each one is a span of days, however it's worded, so any two can be compared.
 import time { Date, Month }
 
+pub const start_of_calendar = Date { year: 0, month: 1, day: 1 }
+pub const end_of_calendar = Date { year: 9999, month: 12, day: 31 }
+
 pub data Span { first: Date, last: Date } where first.day_number() <= last.day_number()
 
 pub fn Span.of(first: Date, last: Date) -> Span? {

@@ -18,8 +18,7 @@ pub fn read(text: Str, known: Catalog) -> Inventory {
   var by_title = Map<Text, List<Listing>>()
   for row in input.read_rows(text, ["title", "issues"]) {
     line = row.line
-    title = known.find(row.cells[0])
-      else fail BadLine { line, message: "no pattern is given for '{row.cells[0]}'" }
+    title = known.named_at(line, row.cells[0])
     issues = unicode.words(row.cells[1]).join(" ")
     entries = entry.read_list(issues) catch e { fail BadLine { line, message: e.message() } }
     by_title.get_or_insert(title.name, []).append(entries.map(entry => Listing { line, entry }))

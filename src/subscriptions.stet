@@ -1,0 +1,86 @@
+// The subscriptions file: when each title was taken, and from whom.
+import unicode
+import ./catalog { Catalog }
+import ./cover { Span, end_of_calendar, start_of_calendar }
+import ./input { BadLine, Row }
+import ./title { Title }
+
+pub data Subscription {
+  line: Int,
+  span: Span,      // of cover dates
+  supplier: Size,  // its position among the suppliers
+  window: Int?,    // for how many days after an issue is due it may first be claimed
+}
+
+// One title's subscriptions, earliest first.
+type Timeline { taken: List<Subscription> = [] }
+
+// The earliest subscription that shares a day with `span`.
+fn Timeline.first_meeting(self, span: Span) -> Subscription? {
+  next = try @taken.get(@count_before(span))
+  if next.span.overlaps(span) { next } else { none }
+}
+
+fn Timeline.count_before(self, span: Span) -> Int {
+  @taken.partition_point(each => each.span.is_before(span))
+}
+
+fn Timeline.add(edit self, subscription: Subscription) {
+  if @first_meeting(subscription.span) is some(other) {
+    fail BadLine {
+      line: subscription.line,
+      message: "this subscription shares a day with the one on line {other.line}",
+    }
+  }
+
+  @taken.insert(@count_before(subscription.span), subscription)
+}
+
+pub type Subscriptions {
+  by_title: Map<Text, Timeline>,
+  pub readonly suppliers: List<Text>,  // as they're first written, and in that order
+}
+
+pub fn read(text: Str, known: Catalog) -> Subscriptions {
+  var by_title = Map<Text, Timeline>(), suppliers = List<Text>(), positions = Map<Text, Size>()
+  for Row { line, cells } in input.read_rows(text, ["title", "from", "to", "supplier", "window"]) {
+    [name, from, to, written, window] = cells else panic("five columns were asked for")
+    title = known.named_at(line, name)
+    supplier = positions.get_or_insert(unicode.name_key(written), suppliers.size)
+    if supplier == suppliers.size { suppliers.push(written) }
+
+    span = read_span(title, line, from, to)
+    subscription = Subscription { line, span, supplier, window: read_window(line, window) }
+    by_title.get_or_insert(title.name, Timeline {}).add(subscription)
+  }
+
+  Subscriptions { by_title, suppliers }
+}
+
+fn read_span(title: Title, line: Int, from: Str, to: Str) -> Span {
+  first = if from.is_empty() {
+    start_of_calendar
+  } else {
+    catalog.read_date(title, line, from).first
+  }
+
+  last = if to.is_empty() { end_of_calendar } else { catalog.read_date(title, line, to).last }
+  Span.of(first, last) else fail BadLine { line, message: "the subscription ends before it starts" }
+}
+
+fn read_window(line: Int, text: Str) -> Int? {
+  if not text.bytes.all(byte => byte.is_digit()) {
+    fail BadLine {
+      line,
+      message: "can't read the window '{text}': write a number of days, as in 90",
+    }
+  }
+
+  // A blank sets no limit, and nor does a number that's too large for an Int.
+  text.parse_digits(10)
+}
+
+// The subscription that an issue with this cover date belongs to.
+pub fn Subscriptions.covering(self, title: Title, cover_date: Span) -> Subscription? {
+  (try @by_title.get(title.name)).first_meeting(cover_date)
+}
