@@ -8,6 +8,7 @@ import ./inventory { Inventory }
 import ./label { Label, Reference }
 import ./report { Report }
 import ./run { Horizon, Issue, Run }
+import ./subscriptions { Subscriptions }
 import ./title { Title }
 
 // Something on the command line can't be used.
@@ -128,11 +129,23 @@ fn dates_held(range: Range, expected: Run) -> Text {
   expected.issues[first].cover.text_through(expected.issues[last].cover)
 }
 
-pub fn late_issues(titles: [Title], listed: Inventory, since: Str?, today: Date) -> Report {
+fn gaps_of(title: Title, listed: Inventory, since: Str?, today: Date) -> List<Gap> {
+  shelf = listed.shelf(title, today.year, today)
+  gaps.find(title, shelf.expected, shelf.held, read_since(title, since), today)
+}
+
+// With `taken`, it leaves out the gaps that belong to no subscription.
+pub fn late_issues(
+  titles: [Title],
+  listed: Inventory,
+  since: Str?,
+  today: Date,
+  taken: Subscriptions? = none,
+) -> Report {
   var rows = List<List<Text>>()
   for title in titles {
-    shelf = listed.shelf(title, today.year, today)
-    for gap in gaps.find(title, shelf.expected, shelf.held, read_since(title, since), today) {
+    for gap in gaps_of(title, listed, since, today) {
+      if taken is some(only) and only.covering(title, gap.issue.cover.span) is none { continue }
       rows.push([title.name, "{gap.lacking}", "{gap.issue.cover}", "{gap.due}", gap.status.name])
     }
   }

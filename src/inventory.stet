@@ -10,18 +10,50 @@ import ./run { Horizon, Run }
 import ./schedule
 import ./title { Title }
 
-data Listing { line: Int, entry: Entry }
+// An entry of an `issues` cell, here or in the claims that were sent.
+pub type Listing { line: Int, entry: Entry }
+
+pub fn read_listings(line: Int, cell: Str) -> List<Listing> {
+  issues = unicode.words(cell).join(" ")
+  entries = entry.read_list(issues) catch e { fail BadLine { line, message: e.message() } }
+  entries.map(entry => Listing { line, entry })
+}
+
+pub fn Listing.last_volume(self) -> Int { @entry.last_volume() }
+
+// The issues that it stands for, in a run that reaches its last volume. `first_too_far` is the
+// first volume that begins after next year.
+pub fn Listing.labels(self, expected: Run, first_too_far: Int?) -> List<Label> {
+  // A slip such as 12-140, for 12-14, would hide every gap.
+  named = @last_volume()
+  if first_too_far is some(limit) and named >= limit {
+    fail BadLine {
+      line: @line,
+      message: "volume {named} can't be held yet: volumes from {limit} on begin after next year",
+    }
+  }
+
+  range = @entry.to_range(expected) catch e { fail BadLine { line: @line, message: e.message() } }
+  labels: List<Label> = match range {
+    :single(label) => [holdings.item_named(label, expected)]
+    :stretch(_, _) => range.expand(expected)
+  }
+
+  // Coverage that had such an issue couldn't be read back.
+  if labels.first_where(each => not each.is_readable()) is some(issue) {
+    fail BadLine { line: @line, message: "{issue} has a number of more than nine digits" }
+  }
+
+  labels
+}
 
 pub type Inventory { by_title: Map<Text, List<Listing>> }
 
 pub fn read(text: Str, known: Catalog) -> Inventory {
   var by_title = Map<Text, List<Listing>>()
   for row in input.read_rows(text, ["title", "issues"]) {
-    line = row.line
-    title = known.named_at(line, row.cells[0])
-    issues = unicode.words(row.cells[1]).join(" ")
-    entries = entry.read_list(issues) catch e { fail BadLine { line, message: e.message() } }
-    by_title.get_or_insert(title.name, []).append(entries.map(entry => Listing { line, entry }))
+    title = known.named_at(row.line, row.cells[0])
+    by_title.get_or_insert(title.name, []).append(read_listings(row.line, row.cells[1]))
   }
 
   Inventory { by_title }
@@ -43,7 +75,7 @@ pub fn Inventory.shelf(self, title: Title, year: Int, today: Date) -> Shelf {
   }
 
   listings = @by_title.get(title.name) else []
-  volume = listings.map(listing => listing.entry.last_volume()).max() else 0
+  volume = listings.map(listing => listing.last_volume()).max() else 0
   expected = run.predict(title, Horizon { year, volume })
   first_too_far = expected.first_volume_after(today.year + 1)
 
@@ -52,31 +84,10 @@ pub fn Inventory.shelf(self, title: Title, year: Int, today: Date) -> Shelf {
     invariant every label in listed { holdings.item_named(label, expected).is_readable() }
     invariant every label in listed { not is_years_ahead(label.volume, title, today) }
 
-    // A slip such as 12-140, for 12-14, would hide every gap.
-    named = listing.entry.last_volume()
-    if first_too_far is some(limit) and named >= limit {
-      fail BadLine {
-        line: listing.line,
-        message: "volume {named} can't be held yet: volumes from {limit} on begin after next year",
-      }
-    }
-
+    labels = listing.labels(expected, first_too_far)
+    spec named = listing.last_volume()
     prove named <= volume
     prove not is_years_ahead(named, title, today)
-    range = listing.entry.to_range(expected) catch e {
-      fail BadLine { line: listing.line, message: e.message() }
-    }
-
-    labels: List<Label> = match range {
-      :single(label) => [holdings.item_named(label, expected)]
-      :stretch(_, _) => range.expand(expected)
-    }
-
-    // Coverage that had such an issue couldn't be read back.
-    if labels.first_where(each => not each.is_readable()) is some(issue) {
-      fail BadLine { line: listing.line, message: "{issue} has a number of more than nine digits" }
-    }
-
     prove every label in labels { label.volume <= named }
     listed.append(labels)
   }

@@ -11,6 +11,7 @@ import ./input { BadLine }
 import ./inventory
 import ./report { Report }
 import ./run
+import ./subscriptions { Subscriptions }
 import ./title { Title }
 
 // Predicts journals' issues, and finds missing issues and citations that don't fit.
@@ -40,8 +41,9 @@ data HeldOptions {
 }
 
 data GapOptions {
-  title: Text?,  // only this title
-  since: Text?,  // start at this cover date
+  title: Text?,              // only this title
+  since: Text?,              // start at this cover date
+  subscriptions: cli.File?,  // only the gaps that belong to one of these
 }
 
 Options is cli.Cli { today as "--today DAY", command as "COMMAND" }
@@ -51,7 +53,10 @@ RunOptions is cli.Cli {
 }
 
 HeldOptions is cli.Cli { title as "--title TITLE" }
-GapOptions is cli.Cli { title as "--title TITLE", since as "--since DATE" }
+
+GapOptions is cli.Cli {
+  title as "--title TITLE", since as "--since DATE", subscriptions as "--subscriptions FILE"
+}
 
 data BadFile { message: Text }
 
@@ -67,6 +72,10 @@ fn load<T: Owned>(
 }
 
 fn load_catalog(file: cli.File) -> Catalog { load(file, text => catalog.read(text)) }
+
+fn load_subscriptions(file: cli.File, known: Catalog) -> Subscriptions {
+  load(file, text => subscriptions.read(text, known))
+}
 
 fn find_title(known: Catalog, name: Str) -> Title {
   known.find(name) else fail BadArgument { message: "no pattern is given for '{name}'" }
@@ -112,8 +121,9 @@ fn answer(options: Options) -> Report {
       known = load_catalog(patterns)
       titles = choose_titles(known, only.title)
       today = find_today(options)
+      taken = only.subscriptions.map(file => load_subscriptions(file, known))
       load(holdings, text => {
-        commands.late_issues(titles, inventory.read(text, known), only.since, today)
+        commands.late_issues(titles, inventory.read(text, known), only.since, today, taken)
       })
     }
     :citations(patterns, citations) => {

@@ -404,3 +404,55 @@ test "broken quoting, a bad header and a broken row of holdings stop the command
     expect result.stderr.starts_with("gapfinder: bad:{line}: ")
   })
 }
+
+// Writes the patterns `p` and holdings `h` of three titles, and these rows as subscriptions `s`.
+fn write_three_titles(rows: Str) {
+  write_file(
+    "p",
+    """
+      title Coast
+      lag 30 days
+      from Jan 2019 as 1(1)
+      volume Jan Apr Jul Oct
+      title Alp
+      from Spring 2019 as 1(1)
+      volume Spring Summer Fall Winter
+      title Old
+      from 2019 as 1(1)
+      volume Year
+      """,
+  )
+  write_file("h", "title,issues\nCoast,2(1-2)\nCoast,2(4)\nCoast,4(3)\nAlp,3(1-3)\n")
+  write_file("s", "title,from,to,supplier,window\n{rows}\n")
+}
+
+test "gaps can keep to those that belong to a subscription" with scenarios {
+  with_tool(() => {
+    write_three_titles("Coast,Jul 2022,,,\ncoast,2020,2020,North,90\nAlp,2021,2021,West,")
+    command = "gaps p h --subscriptions s --today 2023-01-15"
+    expect run_command("{command} --csv") == prints(
+      """
+        title,issue,date,due,status
+        Coast,2(3),Jul 2020,2020-08-30,missing
+        Coast,4(4),Oct 2022,2022-11-30,overdue
+        Alp,2(4),Winter 2020/2021,2021-02-28,missing
+        Alp,3(4),Winter 2021/2022,2022-02-28,overdue
+        """,
+      1,
+    )
+    expect run_command("{command} --title Old") == prints("No issues are missing or overdue.")
+  })
+}
+
+test "a mistake is blamed on the subscriptions or the holdings, whichever has it" with scenarios {
+  with_tool(() => {
+    command = "gaps p h --subscriptions s --today 2023-01-15"
+    write_three_titles("Coast,Dec 2020,,West,\nAlp,2020,,West,\ncoast,2019,2020,North,")
+    expect run_command("{command} {each("", "--title Alp")}")
+      == refuses("s:4: this subscription shares a day with the one on line 2")
+
+    write_three_titles("Coast,,,,")
+    write_file("h", "title,issues\nOld,2-1\n")
+    expect run_command(command) == refuses("h:2: a range ends before it starts")
+  })
+}
