@@ -15,6 +15,30 @@ pub fn read_rows(text: Str, columns: [Str]) -> List<Row> {
   })
 }
 
+// Like `read_rows`, for a file that reports are appended to. It may be empty, and may repeat its
+// header.
+pub fn read_appended_rows(text: Str, columns: [Str]) -> List<Row> {
+  if has_no_rows(text) { return [] }
+
+  var rows = read_rows(text, columns)
+  rows.retain(row => not repeats_header(row, columns))
+  rows
+}
+
+fn repeats_header(row: Row, columns: [Str]) -> Bool {
+  for at, column in columns {
+    if row.cells[at].lower_ascii() != column { return false }
+  }
+
+  true
+}
+
+fn has_no_rows(text: Str) -> Bool {
+  var reader = csv.reader(text, ',')
+  has_row = next_filled_row(edit reader) catch _ { true }  // It's a broken one.
+  not has_row
+}
+
 // Like `read_rows`, but a row with too many or too few cells has its line passed to `on_broken`.
 pub fn read_whole_rows(text: Str, columns: [Str], on_broken: fn(Int) fails BadLine) -> List<Row> {
   read_csv(text, columns, on_broken) catch csv.ParseError(e) {

@@ -35,3 +35,16 @@ test "a column that's needed can't be given twice, nor a row be short" {
   expect rows("title,issues,{each("title", " Issues")}\nJ,1,2") fails BadLine { line: 1, .. }
   expect rows("title,issues,note\nJ,1") fails BadLine { line: 2, .. }
 }
+
+fn appended(text: Str) -> List<Row> { read_appended_rows(text, ["title", "issues"]) }
+
+test "a file that's appended to may be empty, or repeat its header" {
+  expect appended(each("", "\u{feff}", "\r\n , \n", "title,issues\ntitle,issues\n")) == []
+  expect appended("\nn,title,issues\n1,J,1\nN, Title ,ISSUES\n2,title,2\n")
+    == [Row { line: 3, cells: ["J", "1"] }, Row { line: 5, cells: ["title", "2"] }]
+}
+
+test "a file that's appended to still needs a header and whole rows" {
+  expect appended(each("J,1", "title", "\"")) fails BadLine { line: 1, .. }
+  expect appended("title,issues\nn,title,issues") fails BadLine { line: 2, .. }
+}

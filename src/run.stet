@@ -308,6 +308,12 @@ pub fn Run.in_volume(self, volume: Int) -> [Issue] {
   @issues[from..@issues.partition_point(issue => issue.label.volume <= volume)]
 }
 
+// The issues that have any of these numbers.
+pub fn Run.overlapping(self, label: Label) -> [Issue] {
+  from = @issues.partition_point(issue => issue.label.is_before(label))
+  @issues[from..@issues.partition_point(issue => not label.is_before(issue.label))]
+}
+
 // The first volume whose first issue starts after `year`.
 pub fn Run.first_volume_after(self, year: Int) -> Int? {
   claim if result is some(volume) {

@@ -1,0 +1,72 @@
+// The sent file: the claims that have already been made.
+import time { Date }
+import ./catalog { Catalog }
+import ./dates
+import ./input { BadLine, Row }
+import ./inventory { Listing }
+import ./label { Label }
+import ./run { Horizon, Run }
+import ./title { Title }
+
+// The days up to today on which each of a title's expected issues was claimed.
+type Claimed { days: Map<Label, Set<Date>> = Map() }
+
+fn Claimed.days_for(self, issue: Label) -> Set<Date> { @days.get(issue) else Set() }
+
+// Records a claim that was made on `day`, for these numbers.
+fn Claimed.add(edit self, named: Label, day: Date, expected: Run, today: Date) {
+  if day > today { return }
+  for issue in expected.overlapping(named) { @days.get_or_insert(issue.label, Set()).add(day) }
+}
+
+pub type Sent { by_title: Map<Text, Claimed> }
+
+pub fn Sent.nothing() -> Sent { Sent { by_title: Map() } }
+
+pub fn Sent.days_for(self, title: Title, issue: Label) -> Set<Date> {
+  claimed = @by_title.get(title.name) else return Set()
+  claimed.days_for(issue)
+}
+
+// As in the holdings, every row is read, but only those of `titles` are looked up in their runs.
+pub fn read(text: Str, known: Catalog, titles: [Title], today: Date) -> Sent {
+  var listed = Map<Text, List<(Listing, Date)>>()
+  for Row { line, cells } in input.read_appended_rows(text, ["title", "issues", "sent"]) {
+    [name, issues, date] = cells else panic("three columns were asked for")
+    if date.is_empty() { continue }
+
+    title = known.named_at(line, name)
+    listings = inventory.read_listings(line, issues)
+    day = read_day(title, line, date)
+    listed.get_or_insert(title.name, []).append(listings.map(listing => (listing, day)))
+  }
+
+  var by_title = Map<Text, Claimed>()
+  for title in titles {
+    if listed.get(title.name) is some(claims) {
+      by_title[title.name] = look_up(title, claims, today)
+    }
+  }
+
+  Sent { by_title }
+}
+
+fn read_day(title: Title, line: Int, text: Str) -> Date {
+  if dates.readings(text, title.seasons) is [span] and span.first == span.last { return span.first }
+  fail BadLine { line, message: "can't read '{text}' as one day: write it as in 2022-06-01" }
+}
+
+fn look_up(title: Title, claims: [(Listing, Date)], today: Date) -> Claimed {
+  volume = claims.map(((listing, _)) => listing.last_volume()).max() else 0
+  expected = run.predict(title, Horizon { year: today.year, volume })
+  first_too_far = expected.first_volume_after(today.year + 1)
+
+  var claimed = Claimed {}
+  for (listing, day) in claims {
+    for named in listing.labels(expected, first_too_far) {
+      claimed.add(named, day, expected, today)
+    }
+  }
+
+  claimed
+}
