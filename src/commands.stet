@@ -1,5 +1,6 @@
 // Each command's report, worked out from input that has already been read.
 import time { Date }
+import ./chase
 import ./cover { Span }
 import ./coverage { Range }
 import ./dates
@@ -8,6 +9,7 @@ import ./inventory { Inventory }
 import ./label { Label, Reference }
 import ./report { Report }
 import ./run { Horizon, Issue, Run }
+import ./sent { Sent }
 import ./subscriptions { Subscriptions }
 import ./title { Title }
 
@@ -156,4 +158,45 @@ pub fn late_issues(
     rows,
     if_empty: "No issues are missing or overdue.",
   }
+}
+
+// What's printed as CSV can be appended to the sent file, since only a new claim's row has a date.
+pub fn claims_due(
+  titles: [Title],
+  listed: Inventory,
+  taken: Subscriptions,
+  made: Sent,
+  since: Str?,
+  today: Date,
+  lists_all: Bool,
+) -> Report {
+  var by_supplier = List.filled(taken.suppliers.size, List<List<Text>>()), has_claim = false
+  for title in titles {
+    for decision in chase.decide(title, gaps_of(title, listed, since, today), taken, made, today) {
+      is_claim = decision.action == :send_claim
+      has_claim = has_claim or is_claim
+      if not is_claim and not lists_all { continue }
+
+      gap = decision.gap
+      by_supplier[decision.supplier].push([
+        taken.suppliers[decision.supplier],
+        title.name,
+        "{gap.lacking}",
+        "{gap.issue.cover}",
+        "{gap.due}",
+        "{decision.claims_made}",
+        decision.action.word,
+        if is_claim { "{today}" } else { "" },
+      ])
+    }
+  }
+
+  var report = Report {
+    columns: ["supplier", "title", "issues", "date", "due", "claims", "action", "sent"],
+    if_empty: "Nothing to claim.",
+    needs_attention: has_claim,
+  }
+
+  for rows in take by_supplier { report.rows.append(rows) }
+  report
 }

@@ -11,6 +11,7 @@ import ./input { BadLine }
 import ./inventory
 import ./report { Report }
 import ./run
+import ./sent { Sent }
 import ./subscriptions { Subscriptions }
 import ./title { Title }
 
@@ -28,6 +29,8 @@ type Command =
   | coverage(patterns: cli.File, holdings: cli.File, HeldOptions)  // print the ranges held
   | expand(patterns: cli.File, holdings: cli.File, HeldOptions)  // list each issue held
   | gaps(patterns: cli.File, holdings: cli.File, GapOptions)  // list missing and overdue issues
+  // list what to claim from each supplier
+  | claims(patterns: cli.File, holdings: cli.File, subscriptions: cli.File, ClaimOptions)
   | citations(patterns: cli.File, citations: cli.File)  // correct citations that don't fit
 
 data RunOptions {
@@ -46,6 +49,13 @@ data GapOptions {
   subscriptions: cli.File?,  // only the gaps that belong to one of these
 }
 
+data ClaimOptions {
+  title: Text?,     // only this title
+  since: Text?,     // start at this cover date
+  sent: cli.File?,  // the claims that have already been made
+  all: Bool,        // also list the gaps that aren't to be claimed today
+}
+
 Options is cli.Cli { today as "--today DAY", command as "COMMAND" }
 
 RunOptions is cli.Cli {
@@ -56,6 +66,10 @@ HeldOptions is cli.Cli { title as "--title TITLE" }
 
 GapOptions is cli.Cli {
   title as "--title TITLE", since as "--since DATE", subscriptions as "--subscriptions FILE"
+}
+
+ClaimOptions is cli.Cli {
+  title as "--title TITLE", since as "--since DATE", sent as "--sent FILE"
 }
 
 data BadFile { message: Text }
@@ -124,6 +138,21 @@ fn answer(options: Options) -> Report {
       taken = only.subscriptions.map(file => load_subscriptions(file, known))
       load(holdings, text => {
         commands.late_issues(titles, inventory.read(text, known), only.since, today, taken)
+      })
+    }
+    :claims(patterns, holdings, subscribed, only) => {
+      known = load_catalog(patterns)
+      titles = choose_titles(known, only.title)
+      today = find_today(options)
+      taken = load_subscriptions(subscribed, known)
+      made = match only.sent {
+        some(file) => load(file, text => sent.read(text, known, titles, today))
+        none => Sent.nothing()
+      }
+
+      load(holdings, text => {
+        listed = inventory.read(text, known)
+        commands.claims_due(titles, listed, taken, made, only.since, today, only.all)
       })
     }
     :citations(patterns, citations) => {

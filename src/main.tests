@@ -446,7 +446,7 @@ test "gaps can keep to those that belong to a subscription" with scenarios {
 
 test "a mistake is blamed on the subscriptions or the holdings, whichever has it" with scenarios {
   with_tool(() => {
-    command = "gaps p h --subscriptions s --today 2023-01-15"
+    command = "{each("gaps p h --subscriptions", "claims p h")} s --today 2023-01-15"
     write_three_titles("Coast,Dec 2020,,West,\nAlp,2020,,West,\ncoast,2019,2020,North,")
     expect run_command("{command} {each("", "--title Alp")}")
       == refuses("s:4: this subscription shares a day with the one on line 2")
@@ -454,5 +454,154 @@ test "a mistake is blamed on the subscriptions or the holdings, whichever has it
     write_three_titles("Coast,,,,")
     write_file("h", "title,issues\nOld,2-1\n")
     expect run_command(command) == refuses("h:2: a range ends before it starts")
+  })
+}
+
+const claims_header = "supplier,title,issues,date,due,claims,action,sent"
+
+test "claims go by supplier, as the subscriptions first name them" with scenarios {
+  with_tool(() => {
+    write_three_titles("""
+      Alp,2022,May 2022,West,
+      Alp,Mar 2021,2021,North,
+      Coast,2020,2020,NORTH,
+      Coast,Jul 2022,,west,46
+      """)
+    expect run_command("claims p h s --today 2023-01-15 --csv") == prints(
+      """
+        {claims_header}
+        West,Coast,4(4),Oct 2022,2022-11-30,0,claim,2023-01-15
+        West,Alp,4(1),Spring 2022,2022-05-31,0,claim,2023-01-15
+        North,Coast,2(3),Jul 2020,2020-08-30,0,claim,2023-01-15
+        North,Alp,3(4),Winter 2021/2022,2022-02-28,0,claim,2023-01-15
+        """,
+      1,
+    )
+
+    // The other titles' rows still give the suppliers their order and their spelling.
+    expect run_command("claims p h s --today 2023-01-16 --title coast --all") == prints(
+      """
+        supplier  title  issues  date      due         claims  action    sent
+        West      Coast  4(4)    Oct 2022  2022-11-30  0       too late
+        North     Coast  2(3)    Jul 2020  2020-08-30  0       claim     2023-01-16
+        """,
+      1,
+    )
+  })
+}
+
+// Writes a monthly of 2022 as `p`, `h` and `s`, and the claims that were sent as `c`.
+fn write_monthly(window: Int, claims: Str) {
+  write_file("p", "title M\nfrom Jan 2022 as 1(1)\nvolume Jan-Dec\n")
+  write_file("h", "title,issues\nM,1(10-11)\n")
+  write_file("s", "title,from,to,supplier,window\nM,,,North,{window}\n")
+  write_file("c", claims)
+}
+
+test "each gap gets the first action that applies" with scenarios {
+  with_tool(() => {
+    write_monthly(91, """
+      title,issues,sent
+      M,1(1-3),2022-05-01
+      M,1(1-3),2022-07-01
+      M,1(1),2022-11-30
+      M,1(2),2022-12-01
+      M,1(4),2022-12-01
+      M,1(5),30 Nov 2022
+      M,1(6),2022-12-31
+      M,1(10),2022-11-05
+      """)
+    expect run_command("claims p h s --sent c --all --today 2022-12-30 --csv") == prints(
+      """
+        {claims_header}
+        North,M,1(1),Jan 2022,2022-01-31,3,give up,
+        North,M,1(2),Feb 2022,2022-02-28,3,wait,
+        North,M,1(3),Mar 2022,2022-03-31,2,claim,2022-12-30
+        North,M,1(4),Apr 2022,2022-04-30,1,wait,
+        North,M,1(5),May 2022,2022-05-31,1,claim,2022-12-30
+        North,M,1(6),Jun 2022,2022-06-30,0,too late,
+        North,M,1(7),Jul 2022,2022-07-31,0,too late,
+        North,M,1(8),Aug 2022,2022-08-31,0,too late,
+        North,M,1(9),Sep 2022,2022-09-30,0,claim,2022-12-30
+        """,
+      1,
+    )
+  })
+}
+
+test "the sent file may be empty, or be several days' output" with scenarios {
+  with_tool(() => {
+    write_monthly(92, "")
+    expect run_command("claims p h s --sent c --today 2023-01-01 --csv")
+      == prints("{claims_header}\nNorth,M,1(12),Dec 2022,2022-12-31,0,claim,2023-01-01", 1)
+
+    write_monthly(91, """
+      {claims_header}
+      North,M,1(8),Aug 2022,2022-08-31,0,too late,
+      North,M,1(9),Sep 2022,2022-09-30,0,claim,2022-12-30
+      {claims_header}
+      North,M,1(12),Dec 2022,2022-12-31,0,claim,2023-01-01
+      """)
+    command = "claims p h s --sent c --today 2023-01-28"
+    expect run_command(command) == prints("Nothing to claim.")
+    expect run_command("{command} --csv") == prints(claims_header)
+    expect run_command("{command} --csv --all --since 2022-12")
+      == prints("{claims_header}\nNorth,M,1(12),Dec 2022,2022-12-31,1,wait,")
+  })
+}
+
+test "a combined issue is claimed as one, and a suspended one isn't claimed" with scenarios {
+  with_tool(() => {
+    write_file(
+      "p",
+      """
+        title K
+        from Jan 2022 as 1(1)
+        volume Jan-Jun Jul+Aug Sep-Dec
+        suspended Apr 2022 to 15 Jun 2022
+        """,
+    )
+    write_file("h", "title,issues\nK,1(2)\nK,1(9/10)\n")
+    write_file("s", "title,from,to,supplier,window\nK,2022,2022,North,\n")
+    write_file(
+      "c",
+      "title,issues,sent\nK,1(7),2022-09-10\nK,1(8),2022-09-10\nK,1(3-8),2022-10-20\n",
+    )
+    command = "claims p h s --sent c --since 'Feb 2022' --today 2022-12-15 --csv"
+    expect run_command(command) == prints(
+      """
+        {claims_header}
+        North,K,1(3),Mar 2022,2022-03-31,1,claim,2022-12-15
+        North,K,1(7/8),Jul/Aug 2022,2022-08-31,2,claim,2022-12-15
+        North,K,1(11),Nov 2022,2022-11-30,0,claim,2022-12-15
+        """,
+      1,
+    )
+
+    // A claim for the number that has come since still counts for the rest of its issue.
+    write_file("h", "title,issues\nK,1(1-3)\nK,1(6/7)\nK,1(9-11)\n")
+    write_file("c", "title,issues,sent\nK,1(7),2022-09-10\n")
+    expect run_command(command)
+      == prints("{claims_header}\nNorth,K,1(8),Jul/Aug 2022,2022-08-31,1,claim,2022-12-15", 1)
+  })
+}
+
+test "a mistake in the sent file is blamed on it, even with no subscription" with scenarios {
+  with_tool(() => {
+    write_three_titles("Coast,,,,")
+    (row, message) = each(
+      ("New,1,2022-01-01", "no pattern is given for 'New'"),
+      ("Old,1,2022", "can't read '2022' as one day: write it as in 2022-06-01"),
+      ("Old,1(1-2),2022-01-01", "1(2) isn't an expected issue, so a range can't end at it"),
+      (
+        "Old,1-40,2022-01-01",
+        "volume 40 can't be held yet: volumes from 7 on begin after next year",
+      ),
+    )
+    write_file("c", "title,issues,sent\nCoast,1,2022-01-01\n{row}\n")
+    expect run_command("claims p h s --sent c --today 2023-01-15") == refuses("c:3: {message}")
+    expect run_command("claims p h s --sent none") == refuses("none: no such file or folder")
+    expect run_command("claims p h s --sent h")
+      == refuses("h:1: the header needs these columns: title, issues, sent")
   })
 }
