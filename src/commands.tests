@@ -37,3 +37,22 @@ test "any kind of space may stand in holdings and dates" {
   expect issues_in(held_issues(known.titles(), listed, day("2005-01-01"))) == "1(1) 3(1)"
   expect issues_in(numbers_of(annual(), each("Oct{space}2010", "2010-11{space}"))) == "10(1)"
 }
+
+test "run every day, it claims a gap every 30 days until the third, whatever the title's name" {
+  name = each("J", "title", "Mind, Brain", "The \"Lancet\"", "=Plus", "'=Plus", "A\tB", "Études")
+  known = catalog.read("title {name}\nfrom 2001 as 1(1)\nvolume Year")
+  titles = known.titles()
+  cell = "\"{name.replace("\"", "\"\"").replace("'=", "''=")}\""
+  taken = subscriptions.read("title,from,to,supplier,window\n{cell},,,,1", known)
+  listed = inventory.read("title,issues", known)
+
+  var file = "", claimed = List<Text>()
+  for today in day("2001-12-30").through(day("2002-04-15")) {
+    made = sent.read(file, known, titles, today)
+    report = claims_due(titles, listed, taken, made, none, today, false)
+    file.add(report.to_csv())
+    if report.needs_attention { claimed.push("{today}") }
+  }
+
+  expect claimed == ["2002-01-01", "2002-01-31", "2002-03-02"]
+}

@@ -7,6 +7,8 @@ import ./fixtures
 import ./history { Elapsed, History, Lag, Made, Plan, day_text, first_day, last_day, month_text }
 import ./input
 import ./inventory
+import ./sent
+import ./subscriptions
 
 fn rows_of(issues: [Made]) -> List<List<Text>> {
   issues.map(issue => ["J", issue.label(), issue.date])
@@ -162,6 +164,175 @@ test "the gaps match the history" (
   listed = inventory.read(holdings_file(held), known)
   expect commands.late_issues(known.titles(), listed, none, today).rows == late
   expect commands.late_issues(known.titles(), listed, since.text, today).rows == late_since
+}
+
+type Supplier = north | north_in_capitals | west | blank
+
+table Supplier.text(self) -> Str {
+  :north             => "North"
+  :north_in_capitals => "NORTH"
+  :west              => "=West, Ltd"
+  :blank             => ""
+}
+
+type Wait = Int where 0 <= it <= 2
+type Length = Int where 0 <= it <= 700
+
+// A subscription. It starts `wait` days after the last one, so an issue often meets two.
+data Term { wait: Wait, days: Length, supplier: Supplier, window: Length?, row: Wait }
+
+data Terms { from: Elapsed, terms: [Term; 3], has_no_start: Bool, has_no_end: Bool }
+
+data Taken { start: Date?, end: Date?, term: Term }
+
+fn after(day: Date, days: Int) -> Date { day.plus_days(days) else panic("it's in the calendar") }
+
+// Earliest first.
+fn Terms.taken(self) -> List<Taken> {
+  var taken = List<Taken>(), free_from = first_day(@from)
+  for term in @terms {
+    start = after(free_from, term.wait)
+    taken.push(Taken { start, end: after(start, term.days), term })
+    free_from = after(start, term.days + 1)
+  }
+
+  if @has_no_start { taken[0].start = none }
+  if @has_no_end { taken[2].end = none }
+  taken
+}
+
+fn Terms.in_file_order(self) -> List<Taken> { @taken().sorted_by(each => each.term.row) }
+
+fn Terms.file(self) -> Text {
+  var text = "title,from,to,supplier,window\n"
+  for Taken { start, end, term } in @in_file_order() {
+    from = start.map(day => day_text(day)) else ""
+    to = end.map(day => "{day}") else ""
+    text.add("j,{from},{to},\"{term.supplier.text()}\",{term.window.map(n => "{n}") else ""}\n")
+  }
+
+  text
+}
+
+fn Terms.term_of(self, issue: Made) -> Term? {
+  @taken()
+    .first_where(
+      each => (each.start else issue.end) <= issue.end
+        and (each.end else issue.start) >= issue.start
+    )?.term
+}
+
+type DaysAgo = Int where -2 <= it <= 62
+
+// A claim for the first issue from a month on, by its last number, and for `more` after it.
+data Letter { month: Elapsed, more: Elapsed, days_ago: DaysAgo }
+
+fn Letter.issues(self, issues: [Made]) -> [Made] {
+  at = issues.find_where(issue => issue.start >= first_day(@month)) else issues.size
+  issues[at..].first_items(@more + 1)
+}
+
+fn sent_file(letters: [Letter], issues: [Made], today: Date) -> Text {
+  var text = "title,issues,sent\n"
+  for letter in letters {
+    named = letter.issues(issues)
+    (some(first), some(last)) = (named.first(), named.last()) else continue
+    entry = "{first.volume}({first.last})-{last.volume}({last.last})"
+    text.add("J,{entry},{after(today, -letter.days_ago)}\n")
+  }
+
+  text
+}
+
+test "the subscribed gaps and the claims match the history" (
+  plan: Plan,
+  shelf: Subscription,
+  terms: Terms,
+  letters: [Letter; 6],
+  when: When,
+) {
+  History { patterns, issues } = plan.history()
+  known = catalog.read(patterns)
+  titles = known.titles()
+  today = last_day(59)
+  since = when.written()
+  held = shelf.held(issues)
+  claimable = issues.filter(issue => issue.start <= today)
+
+  listed = inventory.read(holdings_file(held), known)
+  all_gaps = commands.late_issues(titles, listed, since.text, today).rows
+  suppliers = terms.in_file_order().map(each => "{each.term.supplier.text()}")
+  var gaps = List<List<Text>>(), rows = List<List<Text>>()
+  for issue in claimable {
+    gap = all_gaps.first_where(row => row[1] == issue.label()) else continue
+    term = terms.term_of(issue) else continue
+    gaps.push(gap)
+
+    due = after(issue.end, plan.lag)
+    ages = Set.of(
+      letters
+        .filter(letter => letter.days_ago >= 0 and letter.issues(claimable).has(issue))
+        .map(letter => letter.days_ago)
+    ).keys()
+    action = match (ages.min(), term.window) {
+      (some(latest), _) if latest < 30 => "wait"
+      (some(_), _) if ages.size >= 3 => "give up"
+      (none, some(window)) if today > after(due, window) => "too late"
+      else => "claim"
+    }
+
+    supplier = suppliers.first_where(name => name.equals_no_case_ascii(term.supplier.text()))
+      else panic("it's in the file")
+    date = if action == "claim" { "2004-12-31" } else { "" }
+    rows.push([supplier, "J", issue.label(), issue.date, "{due}", "{ages.size}", action, date])
+  }
+
+  rows.sort_by(row => suppliers.find(row[0]) else panic("it's in the file"))
+  to_claim = rows.filter(row => row[6] == "claim")
+
+  taken = subscriptions.read(terms.file(), known)
+  made = sent.read(sent_file(letters, claimable, today), known, titles, today)
+  expect commands.late_issues(titles, listed, since.text, today, taken).rows == gaps
+  for lists_all in [false, true] {
+    report = commands.claims_due(titles, listed, taken, made, since.text, today, lists_all)
+    expect report.rows == if lists_all { rows } else { to_claim }
+    expect report.needs_attention == not to_claim.is_empty()
+  }
+}
+
+// A run of the daily routine, some days after the last. What's held may be quite different.
+data Visit { days_later: Lag, lists_all: Bool, held: [fixtures.NearLabel; 3] }
+
+test "if the output is appended, an issue is claimed 30 days apart, and three times at most" (
+  plan: Plan,
+  terms: Terms,
+  visits: [Visit; 7],
+) {
+  History { patterns, issues } = plan.history()
+  known = catalog.read(patterns)
+  titles = known.titles()
+  taken = subscriptions.read(terms.file(), known)
+  var today = first_day(48), file = "", claimed = Map<Text, List<Date>>()
+  for visit in visits {
+    today = after(today, visit.days_later)
+    held = visit.held
+      .map(near => near.label())
+      .filter(label => issues.any(issue => issue.volume == label.volume and issue.start <= today))
+    listed = inventory.read("title,issues\nJ,{held.map(label => "{label}").join(";")}", known)
+    made = sent.read(file, known, titles, today)
+    report = commands.claims_due(titles, listed, taken, made, none, today, visit.lists_all)
+    file.add(report.to_csv())
+
+    // An issue keeps its cover date, whichever of its numbers are lacking.
+    for row in report.rows {
+      edit days = claimed.get_or_insert(row[3], [])
+      expect row[5] == "{days.size}"
+      if row[6] != "claim" { continue }
+
+      expect days.size < 3 and days.all(day => after(day, 30) <= today)
+      days.push(today)
+    }
+  }
 }
 
 test "held issues that weren't predicted are covered, and satisfy just their numbers" (
