@@ -26,6 +26,28 @@ pub fn decide(
   made: Sent,
   today: Date,
 ) -> List<Decision> {
+  // Just the gaps that belong to a subscription are listed, each once and in order.
+  claim result.map(decision => decision.gap)
+    == found.filter(gap => taken.takes_in(title, gap.issue.cover.span))
+
+  // Each goes by the earliest subscription that it meets, and by all the claims for its issue.
+  claim every decision in result {
+    spec issue = decision.gap.issue
+    spec claimed = made.days_for(title, issue.label)
+    taken.covering(title, issue.cover.span) is some(subscription)
+      and decision.supplier == subscription.supplier
+      and decision.claims_made == claimed.size
+      and decision.action == action_for(decision.gap.due, claimed, subscription.window, today)
+  }
+
+  // No issue is claimed again in under 30 days, or a fourth time.
+  claim every decision in result {
+    spec claimed = made.days_for(title, decision.gap.issue.label)
+    if decision.action == :send_claim {
+      claimed.size <= 2 and every day in claimed { day.day_number() + 30 <= today.day_number() }
+    }
+  }
+
   found.filter_map(gap => {
     subscription = try taken.covering(title, gap.issue.cover.span)
     claimed = made.days_for(title, gap.issue.label)
@@ -36,6 +58,12 @@ pub fn decide(
 
 // `claimed` has the days on which the issue has been claimed so far.
 fn action_for(due: Date, claimed: Set<Date>, window: Int?, today: Date) -> Action {
+  spec is_recent = any day in claimed { today.day_number() - day.day_number() < 30 }
+  spec is_closed = window is some(days) and today.day_number() > due.day_number() + days
+  claim (result == :wait) == is_recent
+  claim (result == :give_up) == (not is_recent and claimed.size >= 3)
+  claim (result == :too_late) == (claimed.size == 0 and is_closed)
+
   if claimed.any(day => time.days_between(day, today) < days_between_claims) {
     :wait
   } else if claimed.size >= max_claims {

@@ -310,6 +310,9 @@ pub fn Run.in_volume(self, volume: Int) -> [Issue] {
 
 // The issues that have any of these numbers.
 pub fn Run.overlapping(self, label: Label) -> [Issue] {
+  claim every issue in result { @issues.has(issue) }
+  claim every issue in @issues { result.has(issue) == label.overlaps(issue.label) }
+
   from = @issues.partition_point(issue => issue.label.is_before(label))
   @issues[from..@issues.partition_point(issue => not label.is_before(issue.label))]
 }

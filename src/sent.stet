@@ -5,7 +5,7 @@ import ./dates
 import ./input { BadLine, Row }
 import ./inventory { Listing }
 import ./label { Label }
-import ./run { Horizon, Run }
+import ./run { Horizon, Issue, Run }
 import ./title { Title }
 
 // The days up to today on which each of a title's expected issues was claimed.
@@ -13,10 +13,57 @@ type Claimed { days: Map<Label, Set<Date>> = Map() }
 
 fn Claimed.days_for(self, issue: Label) -> Set<Date> { @days.get(issue) else Set() }
 
-// Records a claim that was made on `day`, for these numbers.
-fn Claimed.add(edit self, named: Label, day: Date, expected: Run, today: Date) {
-  if day > today { return }
-  for issue in expected.overlapping(named) { @days.get_or_insert(issue.label, Set()).add(day) }
+// Some numbers that a claim named, and the day that it was sent.
+data Mention { numbers: Label, day: Date }
+
+// A claim counts for each expected issue of which it names any number, unless it's after today.
+spec fn Mention.counts_for(self, issue: Label, today: Date) -> Bool {
+  @day.day_number() <= today.day_number() and @numbers.overlaps(issue)
+}
+
+fn Claimed.of(mentions: [Mention], expected: Run, today: Date) -> Claimed {
+  claim result.has_just(mentions, expected, today)
+
+  var claimed = Claimed {}
+  for done, mention in mentions {
+    invariant claimed.has_just(mentions[..done], expected, today)
+
+    if mention.day <= today {
+      claimed.add(expected.overlapping(mention.numbers), mention.day)
+    }
+  }
+
+  claimed
+}
+
+spec fn Claimed.has_just(self, mentions: [Mention], expected: Run, today: Date) -> Bool {
+  every issue in expected.issues {
+    every day: Date {
+      @days_for(issue.label).has(day) == any mention in mentions {
+        mention.day == day and mention.counts_for(issue.label, today)
+      }
+    }
+  }
+}
+
+fn Claimed.add(edit self, issues: [Issue], day: Date) {
+  claim @is_after_adding(old self, issues, day)
+
+  for done, issue in issues {
+    invariant @is_after_adding(old self, issues[..done], day)
+
+    @days.get_or_insert(issue.label, Set()).add(day)
+  }
+}
+
+spec fn Claimed.is_after_adding(self, before: Claimed, issues: [Issue], added: Date) -> Bool {
+  every label: Label {
+    every day: Date {
+      @days_for(label).has(day)
+        == (before.days_for(label).has(day)
+          or (day == added and issues.any(each => each.label == label)))
+    }
+  }
 }
 
 pub type Sent { by_title: Map<Text, Claimed> }
@@ -61,12 +108,12 @@ fn look_up(title: Title, claims: [(Listing, Date)], today: Date) -> Claimed {
   expected = run.predict(title, Horizon { year: today.year, volume })
   first_too_far = expected.first_volume_after(today.year + 1)
 
-  var claimed = Claimed {}
+  var mentions = List<Mention>()
   for (listing, day) in claims {
-    for named in listing.labels(expected, first_too_far) {
-      claimed.add(named, day, expected, today)
+    for numbers in listing.labels(expected, first_too_far) {
+      mentions.push(Mention { numbers, day })
     }
   }
 
-  claimed
+  Claimed.of(mentions, expected, today)
 }

@@ -12,8 +12,12 @@ pub data Subscription {
   window: Int?,    // for how many days after an issue is due it may first be claimed
 }
 
-// One title's subscriptions, earliest first.
+// One title's subscriptions.
 type Timeline { taken: List<Subscription> = [] }
+  // They go earliest first, and no day belongs to two.
+  claim every j in 0..@taken.size {
+    every i in 0..j { @taken[i].span.is_before(@taken[j].span) }
+  }
 
 // The earliest subscription that shares a day with `span`.
 fn Timeline.first_meeting(self, span: Span) -> Subscription? {
@@ -26,6 +30,14 @@ fn Timeline.count_before(self, span: Span) -> Int {
 }
 
 fn Timeline.add(edit self, subscription: Subscription) {
+  // It's refused just if it shares a day with another. Otherwise it's kept, and so are the others.
+  claim fails == any other in old @taken { other.span.overlaps(subscription.span) }
+  claim if succeeds {
+    every each: Subscription {
+      @taken.has(each) == (each == subscription or (old @taken).has(each))
+    }
+  }
+
   if @first_meeting(subscription.span) is some(other) {
     fail BadLine {
       line: subscription.line,
@@ -82,5 +94,30 @@ fn read_window(line: Int, text: Str) -> Int? {
 
 // The subscription that an issue with this cover date belongs to.
 pub fn Subscriptions.covering(self, title: Title, cover_date: Span) -> Subscription? {
+  claim (result is not none) == @takes_in(title, cover_date)
+  claim if result is some(found) { @is_earliest(found, title, cover_date) }
+
   (try @by_title.get(title.name)).first_meeting(cover_date)
+}
+
+spec fn Subscriptions.of(self, title: Title) -> [Subscription] {
+  timeline = @by_title.get(title.name) else return []
+  timeline.taken
+}
+
+// One of the title's subscriptions shares a day with this cover date.
+pub spec fn Subscriptions.takes_in(self, title: Title, cover_date: Span) -> Bool {
+  any each in @of(title) { each.span.overlaps(cover_date) }
+}
+
+// Of the title's subscriptions that share a day with this cover date, `found` starts first.
+pub spec fn Subscriptions.is_earliest(
+  self,
+  found: Subscription,
+  title: Title,
+  cover_date: Span,
+) -> Bool {
+  @of(title).has(found) and found.span.overlaps(cover_date) and every other in @of(title) {
+    other == found or not other.span.overlaps(cover_date) or found.span.is_before(other.span)
+  }
 }
