@@ -222,14 +222,22 @@ fn Terms.term_of(self, issue: Made) -> Term? {
     )?.term
 }
 
-type DaysAgo = Int where -2 <= it <= 62
+table Age       | days: Int {
+  long_ago      | 400
+  two_months    | 60
+  month_and_day | 31
+  month         | 30
+  under_a_month | 29
+  today         | 0
+  tomorrow      | -1
+}
 
-// A claim for the first issue from a month on, by its last number, and for `more` after it.
-data Letter { month: Elapsed, more: Elapsed, days_ago: DaysAgo }
+// A claim for all the issues but a few at each end, so that claims often meet gaps and each other.
+data Letter { left_off_start: Elapsed, left_off_end: Elapsed, age: Age }
 
 fn Letter.issues(self, issues: [Made]) -> [Made] {
-  at = issues.find_where(issue => issue.start >= first_day(@month)) else issues.size
-  issues[at..].first_items(@more + 1)
+  rest = issues[min(@left_off_start, issues.size)..]
+  rest[..max(rest.size - @left_off_end, 0)]
 }
 
 fn sent_file(letters: [Letter], issues: [Made], today: Date) -> Text {
@@ -238,7 +246,7 @@ fn sent_file(letters: [Letter], issues: [Made], today: Date) -> Text {
     named = letter.issues(issues)
     (some(first), some(last)) = (named.first(), named.last()) else continue
     entry = "{first.volume}({first.last})-{last.volume}({last.last})"
-    text.add("J,{entry},{after(today, -letter.days_ago)}\n")
+    text.add("J,{entry},{after(today, -letter.age.days)}\n")
   }
 
   text
@@ -271,8 +279,8 @@ test "the subscribed gaps and the claims match the history" (
     due = after(issue.end, plan.lag)
     ages = Set.of(
       letters
-        .filter(letter => letter.days_ago >= 0 and letter.issues(claimable).has(issue))
-        .map(letter => letter.days_ago)
+        .filter(letter => letter.age.days >= 0 and letter.issues(claimable).has(issue))
+        .map(letter => letter.age.days)
     ).keys()
     action = match (ages.min(), term.window) {
       (some(latest), _) if latest < 30 => "wait"
