@@ -1,6 +1,6 @@
 #!/bin/sh
 # Runs the built program on a large database: 5,000 titles since 1950, of which one in 50 is a
-# weekly, and 200,000 citations.
+# weekly, with a subscription for each year, 100,000 claims sent and 200,000 citations.
 set -eu
 
 awk 'BEGIN {
@@ -9,6 +9,18 @@ awk 'BEGIN {
     print "title Journal " n "\nfrom Oct 1950 as 1(1)" > "patterns.txt"
     print (n % 50 ? "volume Oct-Jun Jul+Aug Sep" : "volume Oct-Sep on Thu") > "patterns.txt"
     print "Journal " n ",\"1-30(3), 30(5)-70\"" > "holdings.csv"
+  }
+
+  # The only gap is 30(4). In half of the titles, that has been claimed three times.
+  print "title,from,to,supplier,window" > "subscriptions.csv"
+  print "title,issues,sent" > "sent.csv"
+  for (n = 0; n < 5000; n++) {
+    for (year = 2020; year >= 1950; year--) {
+      print "Journal " n "," year "," year ",Agent " (n + year) % 100 "," > "subscriptions.csv"
+    }
+    for (k = 0; k < 20; k++) {
+      print "Journal " n "," (k < 2 + n % 2 ? 30 : 31 + k) "," 2000 + k "-01-01" > "sent.csv"
+    }
   }
 
   # One citation in 20 is a year out, and a few have a wild volume.
@@ -33,4 +45,6 @@ check() {
 
 check 0 Journal 10000 coverage patterns.txt holdings.csv
 check 1 Journal 5000 gaps patterns.txt holdings.csv
+check 1 Journal 5000 gaps patterns.txt holdings.csv --subscriptions subscriptions.csv
+check 1 ,2,claim, 2500 claims patterns.txt holdings.csv subscriptions.csv --sent sent.csv
 check 1 disagree 19996 citations patterns.txt citations.csv
