@@ -42,7 +42,8 @@
   stops at the end of this year, or of the year of `--since` if that's later.
 - Volume and issue numbers are whole numbers of up to nine digits, and dates are in English and in
   the years 0 to 9999. Supplements, and issues that are combined across volumes, can't be described.
-  Holdings are refused if they take in an issue whose number has counted up past nine digits.
+  Holdings and sent claims are refused if they take in an issue whose number has counted up past nine
+  digits.
 - Volume numbers never go back, so a new series has to be a title of its own.
 - An issue that's wholly inside a suspension isn't in the expected run. One that's partly inside is,
   but is never reported as late. Suspensions that meet or overlap count as one.
@@ -81,7 +82,7 @@
 - A row of the sent file is skipped unread if its `sent` is blank, or if its `title`, `issues` and
   `sent` are those three words, in any case. A claim that's dated after today is still checked.
 - A claim for one number of a combined issue counts for the whole issue, even if that number is now
-  held. A claim for a lone issue that isn't expected counts for nothing, and isn't refused.
+  held. A claim for a lone issue with no number in the run counts for nothing, and isn't refused.
 - A claim counts whoever supplied the title then, and even if it was sent before the issue was due.
 - In a citation, issue `7-8` means the combined `7/8`. It only fits if one issue has both numbers.
 - Corrections are ranked: a swap of volume and issue, then a small slip in one field, then a larger

@@ -1,7 +1,7 @@
 # gapfinder
 
 Predicts a journal's volumes, issues and cover dates from its publishing pattern, then finds missing
-issues and citations whose numbers and dates disagree.
+issues and citations whose numbers and dates disagree. It also says what to claim from each supplier.
 
 Build it with `stet build -o gapfinder`, and try it on the files in examples/:
 
@@ -22,9 +22,57 @@ The last one prints:
     Alpine Botany Review  4(4)       Winter 1947/1948  1948-02-29  missing
 
 A late issue is *missing* if a later one is held or the title has ceased, and otherwise *overdue*.
-If you never took a title's early years, leave them out with `--since`. Every command takes `--csv`
-and `--help`. The exit code is 1 if there are gaps or bad citations or a conversion finds nothing, 2
-for input that can't be used, and 3 if the output couldn't be written (or 141 for a closed pipe).
+Leave out the years that you never took with `--subscriptions FILE`, or the early ones with `--since`.
+Every command takes `--csv` and `--help`. The exit code is 1 if there are gaps, issues to claim or bad
+citations or a conversion finds nothing, 2 for input that can't be used, and 3 if the output couldn't
+be written (or 141 for a closed pipe).
+
+## The daily routine
+
+Start once with an empty file for the claims that you send:
+
+    touch sent.csv
+
+Then each day, bring the holdings up to date and see what to claim. Leave out `--today` in real use.
+
+    ./gapfinder claims examples/patterns.txt examples/holdings.csv examples/subscriptions.csv \
+      --sent sent.csv --today 2022-08-15
+
+    supplier         title            issues     date          due         claims  action  sent
+    Tidewater Press  Coastal Studies  14(10/11)  Jul/Aug 2021  2021-09-30  0       claim   2022-08-15
+    Tidewater Press  Coastal Studies  15(3)      Apr 2022      2022-05-30  0       claim   2022-08-15
+
+Send those claims, and record them by appending the same report as CSV:
+
+    ./gapfinder claims examples/patterns.txt examples/holdings.csv examples/subscriptions.csv \
+      --sent sent.csv --today 2022-08-15 --csv >> sent.csv
+
+The next day it says `Nothing to claim.`, and `--all` shows why:
+
+    ./gapfinder claims examples/patterns.txt examples/holdings.csv examples/subscriptions.csv \
+      --sent sent.csv --today 2022-08-16 --all
+
+    supplier         title            issues     date          due         claims  action    sent
+    Harbour Agency   Coastal Studies  13(4)      Jan 2020      2020-03-01  0       too late
+    Tidewater Press  Coastal Studies  14(10/11)  Jul/Aug 2021  2021-09-30  1       wait
+    Tidewater Press  Coastal Studies  15(3)      Apr 2022      2022-05-30  1       wait
+
+Those are the gaps that belong to a subscription, which this lists too:
+
+    ./gapfinder gaps examples/patterns.txt examples/holdings.csv \
+      --subscriptions examples/subscriptions.csv --today 2022-08-16
+
+`claims` counts the claims already made, and each gap gets the first action that applies:
+
+| Action | When |
+|-|-|
+| `wait` | Its latest claim was under 30 days ago. |
+| `give up` | It has three claims or more. |
+| `too late` | It has none, and today is more than its subscription's `window` days after it was due. |
+| `claim` | Otherwise. Only these rows have a `sent` date, and only they make the exit code 1. |
+
+Rows go by supplier, in the order that the subscriptions first name them, and then in the order of
+`gaps`. The command also takes `--title` and `--since`.
 
 ## Patterns
 
@@ -68,14 +116,24 @@ Dates may be written as `2020`, `2020-07`, `2020-07-15`, `Jul 2020`, `15 July 20
 `2020 Jul-Aug` or `Winter 2020/21`. One like `2010-11`, whose last two digits are both a month and the
 next year, is refused here, so write `Nov 2010` or `2010/11`. On the command line it's the month.
 
-## Holdings and citations
+## Holdings, subscriptions, sent claims and citations
 
-Both are CSV files with a header, and other columns are ignored.
+All are CSV files with a header, and other columns are ignored.
 
 - **Holdings** need `title` and `issues`. A title may have many rows, and a cell may list several of
   `12(3)`, `12(7/8)`, `12(1-6)`, `12(1)-14(6)`, `12` and `12-14`. A range or a whole volume stands
   for the expected issues in it. What `coverage --csv` prints is itself a holdings file. An entry is
   refused if it names a volume that begins after next year, or a higher one, as `12-140` would.
+- **Subscriptions** need `title`, `from`, `to`, `supplier` and `window`. One runs from the first day of
+  `from` to the last of `to`, which are cover dates as in the patterns, and `window` is a number of
+  days. In those three a blank sets no limit, and the supplier may be blank too. A title may have many
+  rows in any order, but no two may share a day. An issue belongs to the earliest subscription that
+  it shares a day with.
+- **Sent claims** need `title`, `issues`, as in the holdings, and `sent`, which is one day. A claim
+  counts for each expected issue of which it names any number. An issue's claims on one day count
+  once, and those after today don't count. The file may be empty, and rows that repeat its header or
+  have a blank `sent` are skipped. To append to it, it has to be empty or have all eight columns of
+  `claims --csv`, in their order.
 - **Citations** need `id`, `title`, `volume`, `issue` and `date`, and `issue` may be blank. One fits
   if an expected issue has its numbers and shares a day with its date. Each of the others gets up to
   three corrections, likeliest first. A date with two readings, such as `Winter 2021` or `2010-11`,
@@ -115,6 +173,17 @@ the answers that are given, and don't rule out a crash.
 - Each issue is reported once and in order, with just the numbers that it lacks, its due date, and
   the status that's described above.
 
+**Subscriptions and claims.**
+
+- No two of a title's subscriptions share a day, and one is refused for that just if it does.
+- Of a title's gaps, just those that share a day with a subscription get an action, each once. They
+  take their supplier and window from the earliest. So nothing is claimed that's held, suspended, not
+  yet due or not subscribed to.
+- The days on which an issue was claimed are just those, up to today, of the claims that name any of
+  its numbers.
+- Each gap gets the first action that applies. None is claimed if it has three such days, or one under
+  30 days ago. That an appended report is read back as those claims is only tested.
+
 **Citations.**
 
 - A citation fits just if one expected issue has both its numbers and its date.
@@ -130,6 +199,8 @@ the answers that are given, and don't rule out a crash.
 - That each command predicts far enough ahead, and passes every row of a file to the proved code.
 - That holdings of lower volumes aren't refused as too far ahead, even when coverage is read back.
 - Choosing the issues for `run`, `date` and `number`, wording cover dates, and printing the reports.
+- That `gaps --subscriptions` and `claims` print the right rows, and the order and names of suppliers.
+- That over many days of appending, no issue is claimed again in under 30 days, or a fourth time.
 - That the ranges are as few as can be, when every issue held was expected.
 - The problem and the change that are named for a citation, and the ranking of its corrections. That's
   a rule of thumb, which also decides which three are offered if there are more.
@@ -137,8 +208,10 @@ the answers that are given, and don't rule out a crash.
 Besides the examples, every command is compared with generated publishing histories. Those have
 weeklies, days of the month, seasons, annuals, several volumes a year, changes of pattern, one-off
 combined issues, suspensions and titles that have ceased, and their gaps are checked with and without
-`--since`. So are holdings that weren't predicted, and citations of whole volumes.
+`--since`. So are holdings that weren't predicted, subscriptions, claims, and citations of whole
+volumes.
 
 With 5,000 titles of 70 years each, `coverage` and `gaps` take about a second, and so do 200,000
-citations. A report is held in memory, so listing all 4.5 million of those issues takes
-1.5 GB, and reporting them all as gaps takes 2.3 GB.
+citations. With a subscription for each year and 100,000 claims sent, `claims` takes three. A report
+is held in memory, so listing all 4.5 million of those issues takes 1.5 GB, and reporting them all as
+gaps takes 2.3 GB. Claiming them all as CSV takes 1.7 GB.
