@@ -1,9 +1,9 @@
 # Notes
 
 ## Open questions about the spec
-- **Should a claim that's dated after today hold back a new one?** It doesn't count, as the ticket
-  says. So rule 13 needs the days to come in order: a run with an earlier `--today` can claim an issue
-  just before a claim that's already in the file, and its output shouldn't be appended.
+- **Should a suspension end a run of gaps?** With `--ranges` it doesn't, if the issues in it are wholly
+  suspended: they aren't expected, and `coverage` writes its ranges across them too. But a supplier who
+  doesn't know of the suspension may read `13(6-12)` as asking for the numbers that were skipped.
 
 ## Rules that must always hold
 1. A combined issue satisfies each number that it covers, and counts as one item.
@@ -24,8 +24,10 @@
     of another row.
 12. `claims --all` lists exactly the gaps that belong to a subscription, each once. Nothing is claimed
     that's held, suspended, not yet due or not subscribed to.
-13. If each day's output is appended to the sent file, no issue is claimed again in under 30 days, or
-    more than three times.
+13. If each day's output is appended to the sent file, in the order of the days and with or without
+    `--ranges`, no issue is claimed again in under 30 days, or more than three times.
+14. With `--ranges`, each gap that would have been printed is in just one row, and the exit code is the
+    same. A row's range takes in no other expected issue, and no number that's held.
 
 ## Other rules
 - "During a suspension" goes by the issue's cover date, and not by the day of the report. Gaps from
@@ -84,6 +86,11 @@
 - A claim for one number of a combined issue counts for the whole issue, even if that number is now
   held. A claim for a lone issue with no number in the run counts for nothing, and isn't refused.
 - A claim counts whoever supplied the title then, and even if it was sent before the issue was due.
+- A claim that's dated after today holds nothing back.
+- With `--ranges`, any expected issue that isn't in the row ends it, such as one that's partly
+  suspended, isn't subscribed to, or is left out for lack of `--all`. So does a held issue that wasn't
+  predicted. A change of pattern doesn't, and nor does a change of supplier in `gaps`.
+- A range of gaps may start or end with just the numbers that are lacking of a combined issue.
 - In a citation, issue `7-8` means the combined `7/8`. It only fits if one issue has both numbers.
 - Corrections are ranked: a swap of volume and issue, then a small slip in one field, then a larger
   change to one field. Both numbers are changed only if a reading of the cited date picks out one
