@@ -47,6 +47,9 @@ Send those claims, and record them by appending the same report as CSV:
     ./gapfinder claims examples/patterns.txt examples/holdings.csv examples/subscriptions.csv \
       --sent sent.csv --today 2022-08-15 --csv >> sent.csv
 
+Don't append the output of a run with an earlier `--today` than a claim that's already in the file.
+A claim that's dated after today holds nothing back, so the same issue could be claimed too often.
+
 The next day it says `Nothing to claim.`, and `--all` shows why:
 
     ./gapfinder claims examples/patterns.txt examples/holdings.csv examples/subscriptions.csv \
