@@ -83,11 +83,17 @@ pub spec fn Ends.spelling(self) -> [u8] {
     + [')']
 }
 
-// Writes 12(3), 12(1-6) or 12(1)-14(6).
 pub fn Range.notation(self, run: Run) -> Text {
   claim if @ends(run).are_readable() { result.bytes == @ends(run).spelling() }
 
-  Ends { first, last } = @ends(run)
+  @ends(run).notation()
+}
+
+// Writes 12(3), 12(1-6) or 12(1)-14(6).
+pub fn Ends.notation(self) -> Text {
+  claim if @are_readable() { result.bytes == @spelling() }
+
+  Ends { first, last } = self
   if first == last {
     "{first}"
   } else if first.volume == last.volume {
