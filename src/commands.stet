@@ -4,8 +4,9 @@ import ./chase
 import ./cover { Span }
 import ./coverage { Range }
 import ./dates
+import ./gap_ranges { GapRange }
 import ./gaps { Gap }
-import ./inventory { Inventory }
+import ./inventory { Inventory, Shelf }
 import ./label { Label, Reference }
 import ./report { Report }
 import ./run { Horizon, Issue, Run }
@@ -131,9 +132,18 @@ fn dates_held(range: Range, expected: Run) -> Text {
   expected.issues[first].cover.text_through(expected.issues[last].cover)
 }
 
-fn gaps_of(title: Title, listed: Inventory, since: Str?, today: Date) -> List<Gap> {
+fn gaps_of(title: Title, listed: Inventory, since: Str?, today: Date) -> (List<Gap>, Shelf) {
   shelf = listed.shelf(title, today.year, today)
-  gaps.find(title, shelf.expected, shelf.held, read_since(title, since), today)
+  (gaps.find(title, shelf.expected, shelf.held, read_since(title, since), today), shelf)
+}
+
+// One range for each row to print, given gaps whose other cells are all the same.
+fn ranges_of(alike: [Gap], shelf: Shelf, joins_runs: Bool) -> List<GapRange> {
+  if joins_runs {
+    gap_ranges.join(alike, shelf.expected, shelf.held)
+  } else {
+    alike.map(gap => GapRange.of(gap))
+  }
 }
 
 // With `taken`, it leaves out the gaps that belong to no subscription.
@@ -143,12 +153,21 @@ pub fn late_issues(
   since: Str?,
   today: Date,
   taken: Subscriptions? = none,
+  joins_runs: Bool = false,
 ) -> Report {
   var rows = List<List<Text>>()
   for title in titles {
-    for gap in gaps_of(title, listed, since, today) {
-      if taken is some(only) and only.covering(title, gap.issue.cover.span) is none { continue }
-      rows.push([title.name, "{gap.lacking}", "{gap.issue.cover}", "{gap.due}", gap.status.name])
+    (found, shelf) = gaps_of(title, listed, since, today)
+    wanted = found.filter(gap => {
+      only = taken else return true
+      only.covering(title, gap.issue.cover.span) is not none
+    })
+
+    for alike in wanted.chunks_by(gap => gap.status) {
+      for range in ranges_of(alike, shelf, joins_runs) {
+        Gap { due, status, .. } = range.first
+        rows.push([title.name, range.notation(), range.dates(), "{due}", status.name])
+      }
     }
   }
 
@@ -172,7 +191,8 @@ pub fn claims_due(
 ) -> Report {
   var by_supplier = List.filled(taken.suppliers.size, List<List<Text>>()), has_claim = false
   for title in titles {
-    for decision in chase.decide(title, gaps_of(title, listed, since, today), taken, made, today) {
+    (found, _) = gaps_of(title, listed, since, today)
+    for decision in chase.decide(title, found, taken, made, today) {
       is_claim = decision.action == :send_claim
       has_claim = has_claim or is_claim
       if not is_claim and not lists_all { continue }

@@ -101,3 +101,9 @@ pub fn Holdings.has(self, volume: Int, number: Int) -> Bool {
   at = @items.partition_point(item => item.is_before(wanted))
   at < @items.size and @items[at].contains(wanted)
 }
+
+// Whether any number is held from the start of `first` to the end of `last`.
+pub fn Holdings.has_any_from(self, first: Label, last: Label) -> Bool {
+  at = @items.partition_point(item => item.is_before(first))
+  at < @items.size and not last.is_before(@items[at])
+}

@@ -47,6 +47,7 @@ data GapOptions {
   title: Text?,              // only this title
   since: Text?,              // start at this cover date
   subscriptions: cli.File?,  // only the gaps that belong to one of these
+  ranges: Bool,              // print a run of gaps on one row
 }
 
 data ClaimOptions {
@@ -137,7 +138,8 @@ fn answer(options: Options) -> Report {
       today = find_today(options)
       taken = only.subscriptions.map(file => load_subscriptions(file, known))
       load(holdings, text => {
-        commands.late_issues(titles, inventory.read(text, known), only.since, today, taken)
+        listed = inventory.read(text, known)
+        commands.late_issues(titles, listed, only.since, today, taken, only.ranges)
       })
     }
     :claims(patterns, holdings, subscribed, only) => {

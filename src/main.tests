@@ -605,3 +605,103 @@ test "a mistake in the sent file is blamed on it, even with no subscription" wit
       == refuses("h:1: the header needs these columns: title, issues, sent")
   })
 }
+
+// Writes a weekly that stopped arriving in March 2022, as `p` and `h`.
+fn write_weekly() {
+  write_file(
+    "p",
+    "title Weekly Digest\nlag 7 days\nfrom 2020-01-02 as 10(1)\nvolume Jan-Dec on Thursday\n",
+  )
+  write_file("h", "title,issues\nWeekly Digest,10(1)-12(9)\n")
+}
+
+// Writes two titles as `p`, and these rows as the holdings `h`.
+fn write_coastal_and_alpine(rows: Str) {
+  write_file(
+    "p",
+    """
+      title Coastal Monthly
+      lag 30 days
+      from Jan 2019 as 5(1)
+      volume Jan-Jun Jul+Aug Sep-Dec
+      title Alpine Quarterly
+      from Spring 2019 as 1(1)
+      volume Spring Summer Fall Winter
+      """,
+  )
+  write_file("h", "title,issues\n{rows}\n")
+}
+
+test "gaps can print a run on one row" with scenarios {
+  with_tool(() => {
+    write_weekly()
+    expect run_command("gaps p h --ranges --today 2022-08-15") == prints(
+      """
+        title          issue      date                       due         status
+        Weekly Digest  12(10-31)  10 Mar 2022 to 4 Aug 2022  2022-03-17  overdue
+        """,
+      1,
+    )
+    expect run_command("gaps p h --ranges --today 2022-03-17")
+      == prints("No issues are missing or overdue.")
+  })
+}
+
+test "a run of gaps is written as coverage writes a range, and a lone gap as ever" with scenarios {
+  with_tool(() => {
+    write_coastal_and_alpine("""
+      Coastal Monthly,"5(1-2), 5(4-6), 5(11)-6(10), 7(3-5), 7(9)-8(2)"
+      Alpine Quarterly,1(3)-3(2)
+      """)
+    expect run_command("gaps p h --ranges --today 2022-08-15") == prints(
+      """
+        title             issue       date                        due         status
+        Coastal Monthly   5(3)        Mar 2019                    2019-04-30  missing
+        Coastal Monthly   5(7/8-10)   Jul/Aug 2019 to Oct 2019    2019-09-30  missing
+        Coastal Monthly   6(11)-7(2)  Nov 2020 to Feb 2021        2020-12-30  missing
+        Coastal Monthly   7(6-7/8)    Jun 2021 to Jul/Aug 2021    2021-07-30  missing
+        Coastal Monthly   8(3-6)      Mar 2022 to Jun 2022        2022-04-30  overdue
+        Alpine Quarterly  1(1-2)      Spring 2019 to Summer 2019  2019-05-31  missing
+        Alpine Quarterly  3(3)-4(1)   Fall 2021 to Spring 2022    2021-11-30  overdue
+        """,
+      1,
+    )
+  })
+}
+
+test "a run of gaps keeps to the subscriptions, whoever supplies them" with scenarios {
+  with_tool(() => {
+    write_coastal_and_alpine("")
+    command = "gaps p h --ranges --subscriptions s --since 2020-03 --today 2022-08-15"
+    write_file(
+      "s",
+      "title,from,to,supplier,window\nCoastal Monthly,2020,Sep 2021,Harbour Agency,\n",
+    )
+    expect run_command(command) == prints(
+      """
+        title            issue      date                  due         status
+        Coastal Monthly  6(3)-7(9)  Mar 2020 to Sep 2021  2020-04-30  overdue
+        """,
+      1,
+    )
+
+    write_file(
+      "s",
+      """
+        title,from,to,supplier,window
+        Coastal Monthly,2020,2020,North,
+        Coastal Monthly,2021,Nov 2021,West,
+        Coastal Monthly,2022,,West,
+        Alpine Quarterly,,,West,
+        """,
+    )
+    expect run_command("{command} --title 'coastal monthly' --csv") == prints(
+      """
+        title,issue,date,due,status
+        "Coastal Monthly","6(3)-7(11)","Mar 2020 to Nov 2021","2020-04-30","overdue"
+        Coastal Monthly,8(1-6),Jan 2022 to Jun 2022,2022-03-02,overdue
+        """,
+      1,
+    )
+  })
+}
