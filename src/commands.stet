@@ -1,6 +1,6 @@
 // Each command's report, worked out from input that has already been read.
 import time { Date }
-import ./chase
+import ./chase { Decision }
 import ./cover { Span }
 import ./coverage { Range }
 import ./dates
@@ -188,26 +188,30 @@ pub fn claims_due(
   since: Str?,
   today: Date,
   lists_all: Bool,
+  joins_runs: Bool = false,
 ) -> Report {
   var by_supplier = List.filled(taken.suppliers.size, List<List<Text>>()), has_claim = false
   for title in titles {
-    (found, _) = gaps_of(title, listed, since, today)
-    for decision in chase.decide(title, found, taken, made, today) {
-      is_claim = decision.action == :send_claim
+    (found, shelf) = gaps_of(title, listed, since, today)
+    decisions = chase.decide(title, found, taken, made, today)
+    for alike in decisions.chunks_by(each => (each.supplier, each.claims_made, each.action)) {
+      Decision { supplier, claims_made, action, .. } = alike[0]
+      is_claim = action == :send_claim
       has_claim = has_claim or is_claim
       if not is_claim and not lists_all { continue }
 
-      gap = decision.gap
-      by_supplier[decision.supplier].push([
-        taken.suppliers[decision.supplier],
-        title.name,
-        "{gap.lacking}",
-        "{gap.issue.cover}",
-        "{gap.due}",
-        "{decision.claims_made}",
-        decision.action.word,
-        if is_claim { "{today}" } else { "" },
-      ])
+      for range in ranges_of(alike.map(each => each.gap), shelf, joins_runs) {
+        by_supplier[supplier].push([
+          taken.suppliers[supplier],
+          title.name,
+          range.notation(),
+          range.dates(),
+          "{range.first.due}",
+          "{claims_made}",
+          action.word,
+          if is_claim { "{today}" } else { "" },
+        ])
+      }
     }
   }
 

@@ -55,6 +55,7 @@ data ClaimOptions {
   since: Text?,     // start at this cover date
   sent: cli.File?,  // the claims that have already been made
   all: Bool,        // also list the gaps that aren't to be claimed today
+  ranges: Bool,     // print a run of gaps on one row
 }
 
 Options is cli.Cli { today as "--today DAY", command as "COMMAND" }
@@ -154,7 +155,7 @@ fn answer(options: Options) -> Report {
 
       load(holdings, text => {
         listed = inventory.read(text, known)
-        commands.claims_due(titles, listed, taken, made, only.since, today, only.all)
+        commands.claims_due(titles, listed, taken, made, only.since, today, only.all, only.ranges)
       })
     }
     :citations(patterns, citations) => {

@@ -705,3 +705,90 @@ test "a run of gaps keeps to the subscriptions, whoever supplies them" with scen
     )
   })
 }
+
+test "a run of claims goes on across a renewal, but not a change of supplier" with scenarios {
+  with_tool(() => {
+    write_coastal_and_alpine("Coastal Monthly,5(1)-6(9)\nAlpine Quarterly,1-2")
+    write_file(
+      "s",
+      """
+        title,from,to,supplier,window
+        Coastal Monthly,2022,,Tidewater Press,
+        Coastal Monthly,2020,2020,Harbour Agency,
+        Coastal Monthly,2021,2021,harbour agency,
+        Alpine Quarterly,2019,,Tidewater Press,
+        """,
+    )
+    expect run_command("claims p h s --ranges --today 2022-08-15") == prints(
+      """
+        supplier         title             issues       date                        due         claims  action  sent
+        Tidewater Press  Coastal Monthly   8(1-6)       Jan 2022 to Jun 2022        2022-03-02  0       claim   2022-08-15
+        Tidewater Press  Alpine Quarterly  3(1)-4(1)    Spring 2021 to Spring 2022  2021-05-31  0       claim   2022-08-15
+        Harbour Agency   Coastal Monthly   6(10)-7(12)  Oct 2020 to Dec 2021        2020-11-30  0       claim   2022-08-15
+        """,
+      1,
+    )
+  })
+}
+
+// Writes the weekly, with its subscription `s` and the claims that were sent as `c`.
+fn write_weekly_claims(window: Int, claims: Str) {
+  write_weekly()
+  write_file("s", "title,from,to,supplier,window\nWeekly Digest,2020,,Harbour Agency,{window}\n")
+  write_file("c", claims)
+}
+
+test "claims share a row only if they have the same count and action" with scenarios {
+  with_tool(() => {
+    command = "claims p h s --sent c --ranges --today 2022-08-15"
+    write_weekly_claims(60, """
+      {claims_header}
+      Harbour Agency,Weekly Digest,12(14-20),7 Apr 2022 to 19 May 2022,2022-04-14,0,claim,2022-06-01
+      Harbour Agency,Weekly Digest,12(21-28),26 May 2022 to 14 Jul 2022,2022-06-02,0,claim,2022-07-25
+      """)
+    expect run_command("{command} --all") == prints(
+      """
+        supplier        title          issues     date                        due         claims  action    sent
+        Harbour Agency  Weekly Digest  12(10-13)  10 Mar 2022 to 31 Mar 2022  2022-03-17  0       too late
+        Harbour Agency  Weekly Digest  12(14-20)  7 Apr 2022 to 19 May 2022   2022-04-14  1       claim     2022-08-15
+        Harbour Agency  Weekly Digest  12(21-28)  26 May 2022 to 14 Jul 2022  2022-06-02  1       wait
+        Harbour Agency  Weekly Digest  12(29-31)  21 Jul 2022 to 4 Aug 2022   2022-07-28  0       claim     2022-08-15
+        """,
+      1,
+    )
+
+    write_weekly_claims(90, "title,issues,sent\nWeekly Digest,12(14-20),2022-06-01\n")
+    expect run_command(command) == prints(
+      """
+        supplier        title          issues     date                       due         claims  action  sent
+        Harbour Agency  Weekly Digest  12(14-20)  7 Apr 2022 to 19 May 2022  2022-04-14  1       claim   2022-08-15
+        Harbour Agency  Weekly Digest  12(21-31)  26 May 2022 to 4 Aug 2022  2022-06-02  0       claim   2022-08-15
+        """,
+      1,
+    )
+  })
+}
+
+test "a claim for a range holds back each of its issues" with scenarios {
+  with_tool(() => {
+    write_weekly_claims(60, "title,issues,sent\nWeekly Digest,12(10-31),2022-08-15\n")
+    expect run_command("claims p h s --sent c --ranges --today 2022-08-16")
+      == prints("Nothing to claim.")
+  })
+}
+
+test "a range of claims never takes in a gap that's waiting, though that isn't listed"
+    with scenarios {
+  with_tool(() => {
+    write_monthly(999, "title,issues,sent\nM,1(4),2022-12-20\n")
+    expect run_command("claims p h s --sent c --ranges --since 2022-02 --today 2022-12-30 --csv")
+      == prints(
+        """
+          {claims_header}
+          North,M,1(2-3),Feb 2022 to Mar 2022,2022-02-28,0,claim,2022-12-30
+          North,M,1(5-9),May 2022 to Sep 2022,2022-05-31,0,claim,2022-12-30
+          """,
+        1,
+      )
+  })
+}
