@@ -7,6 +7,7 @@ import ./fixtures
 import ./history { Elapsed, History, Lag, Made, Plan, day_text, first_day, last_day, month_text }
 import ./input
 import ./inventory
+import ./label { Label }
 import ./sent
 import ./subscriptions
 
@@ -126,6 +127,39 @@ test "the printed coverage expands to the issues held, and is as short as can be
   expect ranges.rows.size == starts
 }
 
+// What --ranges should make of these rows, whose numbers, date and due day start at column `at`.
+// `odd` is what's held that may not have been predicted.
+fn in_ranges(rows: [List<Text>], at: Int, issues: [Made], odd: [Label] = []) -> List<List<Text>> {
+  var runs = List<List<List<Text>>>()
+  for i, row in rows {
+    if i == 0 or not share_row(rows[i - 1], row, at, issues, odd) { runs.push([]) }
+    runs[runs.size - 1].push(row)
+  }
+
+  runs.map(run => {
+    var row = copy run[0]
+    [_, .., last] = run else return row
+    (volume, numbers) = last[at].cut('(')
+    row[at] = if row[at].starts_with("{volume}(") {
+      "{row[at].trim_suffix(")")}-{numbers else panic("it's a label")}"
+    } else {
+      "{row[at]}-{last[at]}"
+    }
+
+    row[at + 1] = "{row[at + 1]} to {last[at + 1]}"
+    row
+  })
+}
+
+fn share_row(row: [Text], next: [Text], at: Int, issues: [Made], odd: [Label]) -> Bool {
+  position = issues.find_where(issue => issue.date == row[at + 1]) else panic("it's expected")
+  [from, to] = fixtures.labels("{row[at]} {next[at]}") else panic("each has one label")
+  row[..at] == next[..at]
+    and row[at + 3..] == next[at + 3..]
+    and issues[position + 1].date == next[at + 1]
+    and not odd.any(label => from < label and label < to)
+}
+
 test "the gaps match the history" (
   plan: Plan,
   taken: Subscription,
@@ -164,6 +198,10 @@ test "the gaps match the history" (
   listed = inventory.read(holdings_file(held), known)
   expect commands.late_issues(known.titles(), listed, none, today).rows == late
   expect commands.late_issues(known.titles(), listed, since.text, today).rows == late_since
+
+  ranges = commands.late_issues(known.titles(), listed, since.text, today, joins_runs: true)
+  expect ranges.rows == in_ranges(late_since, 1, issues)
+  expect ranges.needs_attention == not late_since.is_empty()
 }
 
 type Supplier = north | north_in_capitals | west | blank
@@ -301,15 +339,21 @@ test "the subscribed gaps and the claims match the history" (
   taken = subscriptions.read(terms.file(), known)
   made = sent.read(sent_file(letters, claimable, today), known, titles, today)
   expect commands.late_issues(titles, listed, since.text, today, taken).rows == gaps
+  expect commands.late_issues(titles, listed, since.text, today, taken, true).rows
+    == in_ranges(gaps, 1, issues)
   for lists_all in [false, true] {
     report = commands.claims_due(titles, listed, taken, made, since.text, today, lists_all)
     expect report.rows == if lists_all { rows } else { to_claim }
     expect report.needs_attention == not to_claim.is_empty()
+
+    ranges = commands.claims_due(titles, listed, taken, made, since.text, today, lists_all, true)
+    expect ranges.rows == in_ranges(report.rows, 2, issues)
+    expect ranges.needs_attention == report.needs_attention
   }
 }
 
 // A run of the daily routine, some days after the last. What's held may be quite different.
-data Visit { days_later: Lag, lists_all: Bool, held: [fixtures.NearLabel; 3] }
+data Visit { days_later: Lag, lists_all: Bool, joins_runs: Bool, held: [fixtures.NearLabel; 3] }
 
 test "if the output is appended, an issue is claimed 30 days apart, and three times at most" (
   plan: Plan,
@@ -329,7 +373,10 @@ test "if the output is appended, an issue is claimed 30 days apart, and three ti
     listed = inventory.read("title,issues\nJ,{held.map(label => "{label}").join(";")}", known)
     made = sent.read(file, known, titles, today)
     report = commands.claims_due(titles, listed, taken, made, none, today, visit.lists_all)
-    file.add(report.to_csv())
+
+    // If ranges are appended, the later counts show that they claimed just this report's issues.
+    ranges = commands.claims_due(titles, listed, taken, made, none, today, visit.lists_all, true)
+    file.add(if visit.joins_runs { ranges.to_csv() } else { report.to_csv() })
 
     // An issue keeps its cover date, whichever of its numbers are lacking.
     for row in report.rows {
@@ -382,7 +429,10 @@ test "held issues that weren't predicted are covered, and satisfy just their num
     }
   }
 
-  expect commands.late_issues(titles, listed, none, today).rows.map(row => copy row[1]) == late
+  rows = commands.late_issues(titles, listed, none, today).rows
+  expect rows.map(row => copy row[1]) == late
+  expect commands.late_issues(titles, listed, none, today, joins_runs: true).rows
+    == in_ranges(rows, 1, issues, held)
 }
 
 // Gives the coverage, having checked that it reads back, or else why the entry was refused.
@@ -524,5 +574,6 @@ test "odd input is answered or refused, and never crashes a command" (
     listed = inventory.read("title,issues\nJ,{held}", known) catch _ { continue }
     _ = commands.coverage_ranges(titles, listed, today) catch input.BadLine(_) {}
     _ = commands.late_issues(titles, listed, none, today) catch input.BadLine(_) {}
+    _ = commands.late_issues(titles, listed, none, today, none, true) catch input.BadLine(_) {}
   }
 }
