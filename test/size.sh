@@ -47,4 +47,10 @@ check 0 Journal 10000 coverage patterns.txt holdings.csv
 check 1 Journal 5000 gaps patterns.txt holdings.csv
 check 1 Journal 5000 gaps patterns.txt holdings.csv --subscriptions subscriptions.csv
 check 1 ,2,claim, 2500 claims patterns.txt holdings.csv subscriptions.csv --sent sent.csv
+
+# With nothing held, a title has one run of gaps, and a run of claims ends with each year's supplier.
+echo title,issues > none.csv
+check 1 Journal 5000 gaps patterns.txt none.csv --ranges
+check 1 'Jan 2000 to' 5000 claims patterns.txt none.csv subscriptions.csv --sent sent.csv --ranges
+
 check 1 disagree 19996 citations patterns.txt citations.csv
