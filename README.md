@@ -27,6 +27,25 @@ Every command takes `--csv` and `--help`. The exit code is 1 if there are gaps, 
 citations or a conversion finds nothing, 2 for input that can't be used, and 3 if the output couldn't
 be written (or 141 for a closed pipe).
 
+## A run of gaps on one row
+
+A year later, if nothing more has come, `--ranges` keeps the list short:
+
+    ./gapfinder gaps examples/patterns.txt examples/holdings.csv --ranges --today 2023-08-15
+
+    title                 issue        date                  due         status
+    Coastal Studies       13(4)        Jan 2020              2020-03-01  missing
+    Coastal Studies       14(10/11)    Jul/Aug 2021          2021-09-30  missing
+    Coastal Studies       15(3)-16(3)  Apr 2022 to Apr 2023  2022-05-30  overdue
+    Alpine Botany Review  4(4)         Winter 1947/1948      1948-02-29  missing
+
+`claims` takes it too, and its CSV can still be appended to the sent file. The numbers and dates
+are written as `coverage` writes them, and `due` is that of the row's first gap.
+
+Gaps share a row only if all of their other cells are the same. An issue that's held ends a run, and
+so does any other expected issue that isn't listed, such as one that you didn't subscribe to. The
+end of a volume doesn't, and nor does a renewal with the same supplier, or a wholly suspended issue.
+
 ## The daily routine
 
 Start once with an empty file for the claims that you send:

@@ -1,11 +1,11 @@
 #!/bin/sh
-# Runs the commands of the daily routine as README.md gives them, and compares what they print.
+# Runs README.md's example of --ranges and its daily routine, and compares what they print.
 set -eu
 top=$(dirname "$0")/..
 cp -R "$top/examples" examples
 ln -s "$PROGRAM" gapfinder
 
-sed -n '/^## The daily routine/,/^## Patterns/s/^    //p' "$top/README.md" > shown
+sed -n '/^## A run of gaps/,/^## Patterns/s/^    //p' "$top/README.md" > shown
 is_command='^(touch |\./gapfinder |  --)'
 grep -E "$is_command" shown > commands
 grep -vE "$is_command" shown > expected
