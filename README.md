@@ -195,6 +195,13 @@ the answers that are given, and don't rule out a crash.
 - Each issue is reported once and in order, with just the numbers that it lacks, its due date, and
   the status that's described above.
 
+**Runs of gaps.** `--ranges` splits a title's gaps wherever their other cells differ, which is only
+tested, and then joins those of each part.
+
+- Each of those gaps is in just one range, and the ranges are in order.
+- Between its ends, a range has no other expected issue, and no number that's held.
+- One range is only parted from the next by an issue that's expected or held.
+
 **Subscriptions and claims.**
 
 - No two of a title's subscriptions share a day, and one is refused for that just if it does.
@@ -223,15 +230,16 @@ the answers that are given, and don't rule out a crash.
 - Choosing the issues for `run`, `date` and `number`, wording cover dates, and printing the reports.
 - That `gaps --subscriptions` and `claims` print the right rows, and the order and names of suppliers.
 - That over many days of appending, no issue is claimed again in under 30 days, or a fourth time.
-- That the ranges are as few as can be, when every issue held was expected.
+- The cells that are printed for a run of gaps, and that `--ranges` leaves the exit code as it was.
+- That the coverage ranges are as few as can be, when every issue held was expected.
 - The problem and the change that are named for a citation, and the ranking of its corrections. That's
   a rule of thumb, which also decides which three are offered if there are more.
 
 Besides the examples, every command is compared with generated publishing histories. Those have
 weeklies, days of the month, seasons, annuals, several volumes a year, changes of pattern, one-off
 combined issues, suspensions and titles that have ceased, and their gaps are checked with and without
-`--since`. So are holdings that weren't predicted, subscriptions, claims, and citations of whole
-volumes.
+`--since`. So are holdings that weren't predicted, subscriptions, claims, `--ranges`, and citations of
+whole volumes.
 
 With 5,000 titles of 70 years each, `coverage` and `gaps` take about a second, and so do 200,000
 citations. With a subscription for each year and 100,000 claims sent, `claims` takes three. A report

@@ -133,16 +133,39 @@ fn dates_held(range: Range, expected: Run) -> Text {
 }
 
 fn gaps_of(title: Title, listed: Inventory, since: Str?, today: Date) -> (List<Gap>, Shelf) {
+  claim if succeeds { gaps.are_gaps_in(result.0, result.1.expected, result.1.held) }
+
   shelf = listed.shelf(title, today.year, today)
   (gaps.find(title, shelf.expected, shelf.held, read_since(title, since), today), shelf)
 }
 
 // One range for each row to print, given gaps whose other cells are all the same.
 fn ranges_of(alike: [Gap], shelf: Shelf, joins_runs: Bool) -> List<GapRange> {
+  proved require gaps.are_gaps_in(alike, shelf.expected, shelf.held)
+
   if joins_runs {
     gap_ranges.join(alike, shelf.expected, shelf.held)
   } else {
     alike.map(gap => GapRange.of(gap))
+  }
+}
+
+// Splitting a title's gaps by their other cells leaves each part fit to be joined.
+proof fn chunks_are_gaps<T: Exact, K: Equal + Exact>(
+  items: [T],
+  key: fn(T) -> K,
+  gap_of: fn(T) -> Gap,
+  shelf: Shelf,
+) {
+  require gaps.are_gaps_in(items.map(gap_of), shelf.expected, shelf.held)
+  claim every chunk in items.chunks_by(key) {
+    gaps.are_gaps_in(chunk.map(gap_of), shelf.expected, shelf.held)
+  }
+
+  decreases items.size
+
+  if items.chunks_by(key).first() is some(first) {
+    chunks_are_gaps(items[first.size..], key, gap_of, shelf)
   }
 }
 
@@ -163,6 +186,8 @@ pub fn late_issues(
       only.covering(title, gap.issue.cover.span) is not none
     })
 
+    prove gaps.are_gaps_in(wanted, shelf.expected, shelf.held)
+    proof chunks_are_gaps(wanted, gap => gap.status, gap => gap, shelf)
     for alike in wanted.chunks_by(gap => gap.status) {
       for range in ranges_of(alike, shelf, joins_runs) {
         Gap { due, status, .. } = range.first
@@ -194,6 +219,13 @@ pub fn claims_due(
   for title in titles {
     (found, shelf) = gaps_of(title, listed, since, today)
     decisions = chase.decide(title, found, taken, made, today)
+    prove gaps.are_gaps_in(decisions.map(each => each.gap), shelf.expected, shelf.held)
+    proof chunks_are_gaps(
+      decisions,
+      each => (each.supplier, each.claims_made, each.action),
+      each => each.gap,
+      shelf,
+    )
     for alike in decisions.chunks_by(each => (each.supplier, each.claims_made, each.action)) {
       Decision { supplier, claims_made, action, .. } = alike[0]
       is_claim = action == :send_claim

@@ -2,6 +2,7 @@
 import ./coverage { Ends }
 import ./gaps { Gap }
 import ./holdings { Holdings }
+import ./label { Label }
 import ./run { Run }
 
 // These two gaps and all between them. A gap that's on its own is both.
@@ -15,10 +16,43 @@ pub fn GapRange.notation(self) -> Text {
 
 pub fn GapRange.dates(self) -> Text { @first.issue.cover.text_through(@last.issue.cover) }
 
+// Some of these numbers are between its written ends, or at one.
+spec fn GapRange.takes_in(self, numbers: Label) -> Bool {
+  not numbers.is_before(@first.lacking) and not @last.lacking.is_before(numbers)
+}
+
 // Joins gaps into as few ranges as can be.
 pub fn join(found: [Gap], expected: Run, held: Holdings) -> List<GapRange> {
+  proved require gaps.are_gaps_in(found, expected, held)
+
+  // The ranges are in order and apart, so each gap is in just one.
+  claim every gap in found {
+    any range in result { range.takes_in(gap.lacking) }
+  }
+
+  claim are_in_order(result)
+
+  // No range reports or claims an issue that isn't one of these gaps, or a number that's held.
+  claim every range in result { range.has_only(found, expected, held) }
+
+  // None could be joined to the next.
+  claim every at in 1..result.size {
+    are_parted(result[at - 1].last, result[at].first, expected, held)
+  }
+
   var ranges = List<GapRange>()
-  for gap in found {
+  for done, gap in found {
+    invariant ranges.last()?.last == found[..done].last()
+    invariant every earlier in found[..done] {
+      any range in ranges { range.takes_in(earlier.lacking) }
+    }
+
+    invariant are_in_order(ranges)
+    invariant every range in ranges { range.has_only(found, expected, held) }
+    invariant every at in 1..ranges.size {
+      are_parted(ranges[at - 1].last, ranges[at].first, expected, held)
+    }
+
     if ranges.last() is some(range) and are_neighbors(range.last, gap, expected, held) {
       ranges[ranges.size - 1].last = gap
     } else {
@@ -29,9 +63,42 @@ pub fn join(found: [Gap], expected: Run, held: Holdings) -> List<GapRange> {
   ranges
 }
 
+spec fn are_in_order(ranges: [GapRange]) -> Bool {
+  every j in 0..ranges.size {
+    every i in 0..j { ranges[i].last.lacking.is_before(ranges[j].first.lacking) }
+  }
+}
+
+spec fn GapRange.has_only(self, found: [Gap], expected: Run, held: Holdings) -> Bool {
+  found.has(@first)
+    and found.has(@last)
+    and (@first == @last or @first.lacking.is_before(@last.lacking))
+    and (every item in held.items { not @takes_in(item) })
+    and every issue in expected.issues {
+      if @takes_in(issue.label) {
+        any gap in found { gap.issue == issue }
+      }
+    }
+}
+
+// An issue that's expected or held lies between the two.
+spec fn are_parted(earlier: Gap, later: Gap, expected: Run, held: Holdings) -> Bool {
+  (any issue in expected.issues {
+    is_between(issue.label, earlier.issue.label, later.issue.label)
+  }) or any item in held.items { is_between(item, earlier.lacking, later.lacking) }
+}
+
+spec fn is_between(label: Label, earlier: Label, later: Label) -> Bool {
+  earlier.is_before(label) and label.is_before(later)
+}
+
 // A range stands for every expected issue between its ends, so it can't pass over one, whatever
 // kept that from being listed. What's held between the two may not be in the run at all.
 fn are_neighbors(earlier: Gap, later: Gap, expected: Run, held: Holdings) -> Bool {
+  proved require earlier.is_in(expected, held), later.is_in(expected, held)
+  proved require earlier.issue.label.is_before(later.issue.label)
+  claim result == not are_parted(earlier, later, expected, held)
+
   expected.find(earlier.lacking) is some(at)
     and expected.find(later.lacking) == at + 1
     and not held.has_any_from(earlier.lacking, later.lacking)

@@ -104,6 +104,8 @@ pub fn Holdings.has(self, volume: Int, number: Int) -> Bool {
 
 // Whether any number is held from the start of `first` to the end of `last`.
 pub fn Holdings.has_any_from(self, first: Label, last: Label) -> Bool {
+  claim result == any item in @items { not item.is_before(first) and not last.is_before(item) }
+
   at = @items.partition_point(item => item.is_before(first))
   at < @items.size and not last.is_before(@items[at])
 }
