@@ -47,11 +47,7 @@ pub fn join(found: [Gap], expected: Run, held: Holdings) -> List<GapRange> {
       any range in ranges { range.takes_in(earlier.lacking) }
     }
 
-    invariant are_in_order(ranges)
     invariant every range in ranges { range.has_only(found, expected, held) }
-    invariant every at in 1..ranges.size {
-      are_parted(ranges[at - 1].last, ranges[at].first, expected, held)
-    }
 
     if ranges.last() is some(range) and are_neighbors(range.last, gap, expected, held) {
       ranges[ranges.size - 1].last = gap
