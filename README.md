@@ -165,26 +165,30 @@ All are CSV files with a header, and other columns are ignored.
 ## What's proved
 
 The proofs start once the files have been read, and stop before a report is laid out. They're about
-the answers that are given, and don't rule out a crash.
+the answers that are given, and don't rule out a crash. They all take the patterns as they are now,
+so a range that was saved before the patterns changed may stand for other issues, or be refused.
 
 **The run.** src/schedule.stet says what a title's patterns mean, and prediction is proved to agree.
 
 - Every issue that a pattern calls for is in the run, with its numbers and days, unless it's wholly
-  suspended or starts after `ceased`. No other issue is, and only a `combined` line makes one of two.
+  suspended or starts after `ceased`. The run has no other issue, and two are only merged where a
+  `combined` line says so.
 - A change of pattern never drops an old issue that comes before the new pattern's first in both date
   and numbers. If several later patterns have started by then, it has to come before each one's first.
   Finding a first issue's day from its `from` line is only tested.
 - How far ahead a command predicts doesn't change the issues, or whether the patterns conflict. It
-  only leaves off whole volumes that are past both the year and the volume that it asked for.
+  only leaves off whole volumes, which come after both the year and the volume that it needs.
 - Numbers and dates only go forward. A change of pattern is a conflict just if its first issue
   doesn't come after the last one published.
 
 **Holdings and coverage.**
 
-- A range stands for just the expected issues between its written ends.
+- A range stands for just the expected issues between its written ends. It's refused if an end isn't
+  expected.
 - A combined issue satisfies each number that it covers. Listing an expected one several times, or
   by its separate numbers, gives one item. No listed issue is lost, and none is made up.
-- Nothing that's held is of a volume that begins after next year, or of a higher one.
+- Nothing that's held is of a volume that begins after next year, or of a higher one. This sets no
+  limit on a title that has no such volume, such as one that has ceased or is still suspended.
 - Expanding the coverage ranges gives exactly the issues held. The text that's printed for each range
   reads back as just its issues, and listing those again gives the same holdings.
 
@@ -195,31 +199,33 @@ the answers that are given, and don't rule out a crash.
 - Each issue is reported once and in order, with just the numbers that it lacks, its due date, and
   the status that's described above.
 
-**Runs of gaps.** `--ranges` splits a title's gaps wherever their other cells differ, which is only
-tested, and then joins those of each part.
+**Runs of gaps.** `--ranges` first groups a title's neighbouring gaps that have the same status, or in
+`claims` the same supplier, count and action. The grouping is only tested. Within a group:
 
-- Each of those gaps is in just one range, and the ranges are in order.
+- Each gap is in just one range, and the ranges are in order.
 - Between its ends, a range has no other expected issue, and no number that's held.
-- One range is only parted from the next by an issue that's expected or held.
+- Two ranges are only kept apart if an expected or held issue lies between them.
 
 **Subscriptions and claims.**
 
-- No two of a title's subscriptions share a day, and one is refused for that just if it does.
+- A subscription is refused as an overlap just if it shares a day with another of the same title.
 - Of a title's gaps, just those that share a day with a subscription get an action, each once. They
   take their supplier and window from the earliest. So nothing is claimed that's held, suspended, not
   yet due or not subscribed to.
-- The days on which an issue was claimed are just those, up to today, of the claims that name any of
-  its numbers.
-- Each gap gets the first action that applies. None is claimed if it has three such days, or one under
-  30 days ago. That an appended report is read back as those claims is only tested.
+- An issue counts as claimed on just the days, up to today, on which a claim named any of its numbers.
+- Given the days that are found for it, each gap gets the first action that applies. None is claimed
+  if it has three such days, or one under 30 days ago. Finding a gap's days among those of all the
+  titles is only tested.
 
 **Citations.**
 
 - A citation fits just if one expected issue has both its numbers and its date.
-- Every correction is an expected issue that starts by next year. It has the cited numbers, or else
-  the cited date, and then either it's the only issue with that reading of the date, or just the
-  volume or the issue differs, or they're swapped. All such issues are offered, up to three, and
-  none twice. For a citation with no issue, that goes for their volumes.
+- Every correction is an expected issue that starts by next year, and is one of these:
+  - the issue with the cited numbers
+  - an issue with the cited date, if just the volume or just the issue is wrong, or they're swapped
+  - the only issue with the cited date, or with one reading of it.
+- All such issues are offered, up to three, and none twice. A citation that gives no issue is offered
+  whole volumes: the one that it cites, and those that have its date.
 
 ## What's only tested
 
@@ -229,7 +235,8 @@ tested, and then joins those of each part.
 - That holdings of lower volumes aren't refused as too far ahead, even when coverage is read back.
 - Choosing the issues for `run`, `date` and `number`, wording cover dates, and printing the reports.
 - That `gaps --subscriptions` and `claims` print the right rows, and the order and names of suppliers.
-- That over many days of appending, no issue is claimed again in under 30 days, or a fourth time.
+- That an appended report is read back as its claims, so that over many days no issue is claimed again
+  in under 30 days, or a fourth time.
 - The cells that are printed for a run of gaps, and that `--ranges` leaves the exit code as it was.
 - That the coverage ranges are as few as can be, when every issue held was expected.
 - The problem and the change that are named for a citation, and the ranking of its corrections. That's
