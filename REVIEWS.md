@@ -55,3 +55,65 @@ Each of these follows README.md or NOTES.md, but could hurt. The likeliest harm 
 6. **A date with two readings passes by either.** M's `1(1)` and `1(12)` both fit `Winter 2022`.
 7. **A citation is slow if its volume is unknown and its year is far off,** as with volume 0 in 9999.
    It costs about 11 ms a title, so one for each of 5,000 titles took 56 s, in place of under 1 s.
+
+## 2027-01-08, of f604faa
+
+The code is as it was for the review above, whose bug is still open. I read all of it, and tried what
+that review didn't. For 79 generated titles, every issue up to 2040 was cited as `run` prints it, a
+sample went through `date`, `number` and `run --since --until`, and 1,975 citations were checked both
+alone and in one file. I also tried academic years, other spellings of dates and titles, time zones,
+repeated options, control characters, and a daily and a weekly of 177 years. The sent file was cut
+short at each byte, given mixed line endings, and appended to by two runs at once. There was no panic.
+I found two small bugs, both in citations.
+
+### Bug 1: a citation gets a false correction, which goes away if another row is added
+
+Here 2029 is a slip for 2019:
+
+    printf 'title Q\nfrom Spring 2000 as 1(1)\nvolume Spring Summer Fall Winter\n' > q.txt
+    printf 'id,title,volume,issue,date\nc1,Q,20,2,2029\n' > q.csv
+    ./gapfinder citations q.txt q.csv --today 2027-01-08
+
+- **Right answer:** one correction, `20(2)` of Summer 2019. NOTES.md says that both numbers are changed
+  only if the cited date picks out one issue, and `number q.txt Q 2029` lists five.
+- **What it did:** it also offered `29(4)`, of Winter 2028/2029, as a change of `volume and issue`.
+  Add the row `c2,Q,200,2,2029`, and c1 no longer gets that offer.
+
+Twelve of the generated citations did this. Each was dated the year after next, in a title whose
+volumes end with an issue that crosses New Year. In five of them it was the only correction offered.
+
+### Bug 2: a right citation of a combined winter and spring issue is flagged
+
+    printf 'title W\nfrom Winter 2019/20 as 1(1)\nvolume Winter+Spring Summer+Fall\n' > w.txt
+    printf 'id,title,volume,issue,date\nc1,W,2,1/2,Winter 2021/Spring 2021\n' > w.csv
+    ./gapfinder citations w.txt w.csv --today 2027-01-08
+
+- **Right answer:** `Every citation fits.` NOTES.md says that a citation or a conversion takes either
+  meaning of `Winter 2021`, unless it comes after another date. `Winter 2021` and `Winter/Spring 2021`
+  both fit this issue, and `Summer 2021/Fall 2021` fits the next.
+- **What it did:** `unreadable date`, and exit code 1. `number w.txt W "Winter 2021/Spring 2021"` exits
+  with 2, in place of giving `2(1/2)`.
+
+### For the owner to decide
+
+None of these breaks a written rule, but each could hurt. The first three give no warning.
+
+1. **An academic year is read as two whole calendar years.** Take an annual that's
+   `from Jul 2015 as 1(1)` with `volume Jul/Jun`, whose issue for 2018/19 is `4(1)`. Should such a date
+   mean the title's own publishing year?
+   - `ceased 2021/22` still expects Jul 2022/Jun 2023, and `gaps` calls that issue missing.
+   - `suspended 2018/19` also stops `3(1)` and `5(1)` from ever being reported.
+   - `3(1)` and `5(1)` both pass when they're cited as `2018/19`. `6(1)` is flagged, but `4(1)` isn't
+     among its three corrections.
+2. **If an option is given twice, only the last counts.** With `--sent 2022.csv --sent 2023.csv` the
+   first file is ignored, so an issue that it has as claimed yesterday is claimed again. With two
+   `--title`s, the first title's gaps are left out. Should a repeat be refused?
+3. **A change of pattern can invent issues.** A monthly, `from Jan 2020 as 1(1)`, ends in December 2021
+   and turns quarterly. With `from Mar 2022 as 4(1)`, it still expects `3(1)` and `3(2)` in January and
+   February. The likelier `from Mar 2022 as 3(1)` is refused, and the message doesn't say what to write.
+4. **Some right citations are flagged for their spelling.** `2020 Dec-2021 Jan`, `2020-2021 Winter`,
+   `Dec 24-31, 2020` and `12/2020` are unreadable dates. A title is unknown if it has a no-break or
+   doubled space inside it, or Turkish capitals, as `IŞIK` has for `Işık`.
+5. **Very many suspensions make a title slow.** For a daily since 1850 with 2,000 single days suspended,
+   `date` took 21 s when given the year 2019 for a volume, and 80 s for volume 999999. Without those
+   lines, the latter took under a second.
