@@ -792,3 +792,44 @@ test "a range of claims never takes in a gap that's waiting, though that isn't l
       )
   })
 }
+
+// The start of a patterns file, to which a test adds M's later history.
+const monthly = "title M\nfrom Jan 2022 as 1(1)\nvolume Jan-Dec"
+
+test "old claims don't count against a later issue that has their number" with scenarios {
+  with_tool(() => {
+    write_file(
+      "p",
+      """
+        {monthly}
+        suspended Apr 2022 to Mar 2023
+        from Apr 2023 as 1(4)
+        title E
+        from Jan 2023 as 1(1)
+        volume Jan-Dec
+        """,
+    )
+    write_file("h", "title,issues\nM,1(1-3)\nE,1(1)\nE,1(4)\n")
+    write_file("s", "title,from,to,supplier,window\nM,,,North,\nE,,,North,\n")
+    write_file(
+      "c",
+      """
+        title,issues,sent
+        M,1(4),2022-05-05
+        M,1(4),2022-06-05
+        M,1(4),2022-07-06
+        E,1(2),2023-01-31
+        E,1(3),2023-03-01
+        """,
+    )
+    expect run_command("claims p h s --sent c --today 2023-05-05 --csv") == prints(
+      """
+        {claims_header}
+        North,M,1(4),Apr 2023,2023-04-30,0,claim,2023-05-05
+        North,E,1(2),Feb 2023,2023-02-28,0,claim,2023-05-05
+        North,E,1(3),Mar 2023,2023-03-31,1,claim,2023-05-05
+        """,
+      1,
+    )
+  })
+}
