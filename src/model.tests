@@ -317,7 +317,8 @@ test "the subscribed gaps and the claims match the history" (
     due = after(issue.end, plan.lag)
     ages = Set.of(
       letters
-        .filter(letter => letter.age.days >= 0 and letter.issues(claimable).has(issue))
+        .filter(letter => issue.start <= after(today, -letter.age.days) <= today)
+        .filter(letter => letter.issues(claimable).has(issue))
         .map(letter => letter.age.days)
     ).keys()
     action = match (ages.min(), term.window) {

@@ -16,9 +16,11 @@ fn Claimed.days_for(self, issue: Label) -> Set<Date> { @days.get(issue) else Set
 // Some numbers that a claim named, and the day that it was sent.
 data Mention { numbers: Label, day: Date }
 
-// A claim counts for each expected issue of which it names any number, unless it's after today.
-spec fn Mention.counts_for(self, issue: Label, today: Date) -> Bool {
-  @day.day_number() <= today.day_number() and @numbers.overlaps(issue)
+// A claim counts for each expected issue of which it names any number, if it was sent between the
+// first day of that issue's cover date and today.
+spec fn Mention.counts_for(self, issue: Issue, today: Date) -> Bool {
+  issue.cover.span.first.day_number() <= @day.day_number() <= today.day_number()
+    and @numbers.overlaps(issue.label)
 }
 
 fn Claimed.of(mentions: [Mention], expected: Run, today: Date) -> Claimed {
@@ -39,9 +41,8 @@ fn Claimed.of(mentions: [Mention], expected: Run, today: Date) -> Claimed {
 spec fn Claimed.has_just(self, mentions: [Mention], expected: Run, today: Date) -> Bool {
   every issue in expected.issues {
     every day: Date {
-      @days_for(issue.label).has(day) == any mention in mentions {
-        mention.day == day and mention.counts_for(issue.label, today)
-      }
+      @days_for(issue.label).has(day)
+        == any mention in mentions { mention.day == day and mention.counts_for(issue, today) }
     }
   }
 }
