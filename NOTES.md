@@ -28,6 +28,7 @@
     `--ranges`, no issue is claimed again in under 30 days, or more than three times.
 14. With `--ranges`, each gap that would have been printed is in just one row, and the exit code is the
     same. A row's range takes in no other expected issue, and no number that's held.
+15. A claim never counts for an issue whose cover date began after it was sent.
 
 ## Other rules
 - "During a suspension" goes by the issue's cover date, and not by the day of the report. Gaps from
@@ -86,6 +87,7 @@
 - A claim for one number of a combined issue counts for the whole issue, even if that number is now
   held. A claim for a lone issue with no number in the run counts for nothing, and isn't refused.
 - A claim counts whoever supplied the title then, and even if it was sent before the issue was due.
+  One that was sent before the issue's cover date began isn't refused.
 - A claim that's dated after today holds nothing back.
 - With `--ranges`, any expected issue that isn't in the row ends it, such as one that's partly
   suspended, isn't subscribed to, or is left out for lack of `--all`. So does a held issue that wasn't

@@ -152,10 +152,11 @@ All are CSV files with a header, and other columns are ignored.
   rows in any order, but no two may share a day. An issue belongs to the earliest subscription that
   it shares a day with.
 - **Sent claims** need `title`, `issues`, as in the holdings, and `sent`, which is one day. A claim
-  counts for each expected issue of which it names any number. An issue's claims on one day count
-  once, and those after today don't count. The file may be empty, and rows that repeat its header or
-  have a blank `sent` are skipped. To append to it, it has to be empty or have all eight columns of
-  `claims --csv`, in their order.
+  counts for each expected issue of which it names any number, if it was sent on or after the first
+  day of that issue's cover date. An issue's claims on one day count once, and those after today
+  don't count. The file may be empty, and rows that repeat its header or have a blank `sent` are
+  skipped. To append to it, it has to be empty or have all eight columns of `claims --csv`, in their
+  order.
 - **Citations** need `id`, `title`, `volume`, `issue` and `date`, and `issue` may be blank. One fits
   if an expected issue has its numbers and shares a day with its date. Each of the others gets up to
   three corrections, likeliest first. A date with two readings, such as `Winter 2021` or `2010-11`,
@@ -212,7 +213,8 @@ so a range that was saved before the patterns changed may stand for other issues
 - Of a title's gaps, just those that share a day with a subscription get an action, each once. They
   take their supplier and window from the earliest. So nothing is claimed that's held, suspended, not
   yet due or not subscribed to.
-- An issue counts as claimed on just the days, up to today, on which a claim named any of its numbers.
+- An issue counts as claimed on just the days, from the first of its cover date up to today, on which
+  a claim named any of its numbers.
 - Given the days that are found for it, each gap gets the first action that applies. None is claimed
   if it has three such days, or one under 30 days ago. Finding a gap's days among those of all the
   titles is only tested.

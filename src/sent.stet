@@ -31,7 +31,9 @@ fn Claimed.of(mentions: [Mention], expected: Run, today: Date) -> Claimed {
     invariant claimed.has_just(mentions[..done], expected, today)
 
     if mention.day <= today {
-      claimed.add(expected.overlapping(mention.numbers), mention.day)
+      // If its cover date hadn't begun, the claim was for another issue that once had its number.
+      named = expected.overlapping(mention.numbers)
+      claimed.add(named.filter(issue => issue.cover.span.first <= mention.day), mention.day)
     }
   }
 

@@ -41,6 +41,13 @@ test "an issue's claims on one day count once, and those after today don't count
   expect counts("J,1(2),2022-06-01 | J,1,2022-06-02 | J,1(3-4),2022-05-31") == [0, 2, 1, 0]
 }
 
+test "a claim counts from the first day of its issue's cover date" {
+  expect counts("J,{each("1", "1(1-4)", "1(1/3)")},2020-06-30") == [1, 0, 0, 0]
+  expect counts("J,1-2,2020-07-01") == [1, 1, 0, 0]
+  expect counts("J,1(3),2020-07-01") == [0, 1, 0, 0]
+  expect counts("J,1,2019-12-31") == [0, 0, 0, 0]
+}
+
 test "a row with a blank date is skipped, whatever else it has" {
   expect counts("J,1, | X,1, | J,soon,  | title,issues,sent | J,2,2022-01-01") == [0, 0, 0, 1]
 }
