@@ -833,3 +833,86 @@ test "old claims don't count against a later issue that has their number" with s
     )
   })
 }
+
+test "a range that was claimed still counts once its end is suspended" with scenarios {
+  with_tool(() => {
+    write_monthly(999, "")
+    write_file("h", "title,issues\nM,1(1-3)\n")
+    appended = run_command("claims p h s --sent c --ranges --today 2022-08-05 --csv")
+    expect appended == prints(
+      "{claims_header}\nNorth,M,1(4-7),Apr 2022 to Jul 2022,2022-04-30,0,claim,2022-08-05",
+      1,
+    )
+
+    write_file("c", appended.stdout)
+    write_file("p", "{monthly}\nsuspended since Jun 2022\n")
+    expect run_command("claims p h s --sent c --ranges --today 2022-09-10") == prints(
+      """
+        supplier  title  issues  date                  due         claims  action  sent
+        North     M      1(4-5)  Apr 2022 to May 2022  2022-04-30  1       claim   2022-09-10
+        """,
+      1,
+    )
+  })
+}
+
+test "a range that was claimed outlasts any later change to the patterns" with scenarios {
+  with_tool(() => {
+    write_file(
+      "p",
+      """
+        title C
+        from Jan 2022 as 1(1)
+        volume Jan-Dec
+        ceased May 2022
+        title S
+        from Jan 2022 as 1(1)
+        volume Jan-Dec
+        suspended Apr 2022
+        suspended Jul 2022
+        title N
+        from Jan 2022 as 1(1)
+        volume Jan-Dec
+        suspended Apr 2022 to Jun 2022
+        title P
+        from Jan 2022 as 1(1)
+        volume Jan-Dec
+        from Oct 2022 as 2(1)
+        volume Oct Jan Apr Jul
+        """,
+    )
+    write_file(
+      "h",
+      "title,issues\nC,1(1-3)\nS,1(1-2)\nS,1(9)-2(1)\nN,1(1-3)\nN,1(8)-2(1)\nP,1(1-8)\nP,2(2)\n",
+    )
+    write_file(
+      "s",
+      "title,from,to,supplier,window\nC,,,North,\nS,,,North,\nN,,,North,\nP,,,North,\n",
+    )
+    write_file(
+      "c",
+      """
+        title,issues,sent
+        C,1(4)-2(1),2023-02-05
+        S,1(4-7),2023-02-05
+        N,1(4-6),2023-02-05
+        P,1(9-12),2023-02-05
+        """,
+    )
+    expect run_command("claims p h s --sent c --all --today 2023-02-20 --csv") == prints(
+      """
+        {claims_header}
+        North,C,1(4),Apr 2022,2022-04-30,1,wait,
+        North,C,1(5),May 2022,2022-05-31,1,wait,
+        North,S,1(3),Mar 2022,2022-03-31,0,claim,2023-02-20
+        North,S,1(5),May 2022,2022-05-31,1,wait,
+        North,S,1(6),Jun 2022,2022-06-30,1,wait,
+        North,S,1(8),Aug 2022,2022-08-31,0,claim,2023-02-20
+        North,N,1(7),Jul 2022,2022-07-31,0,claim,2023-02-20
+        North,P,1(9),Sep 2022,2022-09-30,1,wait,
+        North,P,2(1),Oct 2022,2022-10-31,0,claim,2023-02-20
+        """,
+      1,
+    )
+  })
+}
