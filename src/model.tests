@@ -391,6 +391,49 @@ test "if the output is appended, an issue is claimed 30 days apart, and three ti
   }
 }
 
+// One end of a range in the sent file. The patterns may never have called for it.
+data End { near: fixtures.NearLabel, is_whole_volume: Bool }
+
+fn End.text(self) -> Text {
+  if @is_whole_volume { "{@near.volume}" } else { "{@near.label()}" }
+}
+
+// Its first and last numbers, each after its volume. No history counts up to a million.
+fn End.bounds(self) -> ((Int, Int), (Int, Int)) {
+  Label { volume, first, last } = @near.label()
+  if @is_whole_volume {
+    ((volume, 0), (volume, 1_000_000))
+  } else {
+    ((volume, first), (volume, last))
+  }
+}
+
+test "a sent range counts for just the expected issues between its ends, whatever those are" (
+  plan: Plan,
+  ends: [End; 4],
+) {
+  History { patterns, issues } = plan.history()
+  known = catalog.read(patterns)
+  titles = known.titles()
+  for from in ends {
+    for to in ends {
+      (start, end) = (from.bounds().0, to.bounds().1)
+      if start > end { continue }
+
+      // By then, every issue of the history has begun, and so has every volume that an end names.
+      file = "title,issues,sent\nJ,{from.text()}-{to.text()},2010-01-01"
+      made = sent.read(file, known, titles, first_day(120))
+      for issue in issues {
+        Made { volume, first, last, .. } = issue
+        is_between = List
+          .filled_by(last - first + 1, at => (volume, first + at))
+          .any(number => start <= number and number <= end)
+        expect made.days_for(titles[0], Label { volume, first, last }).is_empty() != is_between
+      }
+    }
+  }
+}
+
 test "held issues that weren't predicted are covered, and satisfy just their numbers" (
   plan: Plan,
   odd: List<fixtures.NearLabel>,
