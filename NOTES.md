@@ -29,6 +29,7 @@
 14. With `--ranges`, each gap that would have been printed is in just one row, and the exit code is the
     same. A row's range takes in no other expected issue, and no number that's held.
 15. A claim never counts for an issue whose cover date began after it was sent.
+16. A range in the sent file is never refused just because the patterns don't expect one of its ends.
 
 ## Other rules
 - "During a suspension" goes by the issue's cover date, and not by the day of the report. Gaps from
@@ -67,7 +68,7 @@
 - Second copies count once, and so does an issue that's listed beside a combined one that covers it.
 - A held issue that wasn't predicted stays in the coverage, as a range of its own. If it combines
   expected issues it satisfies their numbers, and if its numbers aren't in the run it's marked "not
-  expected". A range's ends have to be expected issues.
+  expected". In the holdings, a range's ends have to be expected issues.
 - Listing a whole volume lists all of its expected issues, even those that aren't due yet.
 - The limit on holdings is the title's first volume whose first expected issue starts after next
   year. A title with no such volume has no limit. With `--title`, only that title is held to it.
@@ -86,6 +87,8 @@
   `sent` are those three words, in any case. A claim that's dated after today is still checked.
 - A claim for one number of a combined issue counts for the whole issue, even if that number is now
   held. A claim for a lone issue with no number in the run counts for nothing, and isn't refused.
+  One for a lone volume with no expected issues is refused, but a range may start or end at one.
+- A range isn't refused as backward if both of its ends are in one combined issue, as in `1(8-7)`.
 - A claim counts whoever supplied the title then, and even if it was sent before the issue was due.
   One that was sent before the issue's cover date began isn't refused.
 - A claim that's dated after today holds nothing back.

@@ -156,7 +156,10 @@ All are CSV files with a header, and other columns are ignored.
   day of that issue's cover date. An issue's claims on one day count once, and those after today
   don't count. The file may be empty, and rows that repeat its header or have a blank `sent` are
   skipped. To append to it, it has to be empty or have all eight columns of `claims --csv`, in their
-  order.
+  order. Since the patterns may change after a claim is sent, a range here needn't start or end at an
+  expected issue. It names each one that has a number between its written ends, those included, and
+  counts for nothing if there's none. It's still refused if it runs backwards, or names a volume that
+  begins after next year.
 - **Citations** need `id`, `title`, `volume`, `issue` and `date`, and `issue` may be blank. One fits
   if an expected issue has its numbers and shares a day with its date. Each of the others gets up to
   three corrections, likeliest first. A date with two readings, such as `Winter 2021` or `2010-11`,
@@ -167,7 +170,8 @@ All are CSV files with a header, and other columns are ignored.
 
 The proofs start once the files have been read, and stop before a report is laid out. They're about
 the answers that are given, and don't rule out a crash. They all take the patterns as they are now,
-so a range that was saved before the patterns changed may stand for other issues, or be refused.
+so a range that was saved before the patterns changed may stand for other issues, and holdings that
+have it may be refused.
 
 **The run.** src/schedule.stet says what a title's patterns mean, and prediction is proved to agree.
 
@@ -213,6 +217,9 @@ so a range that was saved before the patterns changed may stand for other issues
 - Of a title's gaps, just those that share a day with a subscription get an action, each once. They
   take their supplier and window from the earliest. So nothing is claimed that's held, suspended, not
   yet due or not subscribed to.
+- A range of claims names just the expected issues that have a number between its written ends,
+  whether or not those ends are expected. Looking it up only fails if it runs backwards. The sent
+  file's other refusals are only tested.
 - An issue counts as claimed on just the days, from the first of its cover date up to today, on which
   a claim named any of its numbers.
 - Given the days that are found for it, each gap gets the first action that applies. None is claimed

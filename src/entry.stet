@@ -2,10 +2,10 @@
 // holdings this way, and it's how coverage is printed.
 import ./coverage { Ends, Range }
 import ./label { Label, Reference }
-import ./run { Run }
+import ./run { Issue, Run }
 
 // A lone issue or volume has the same two ends.
-pub data Entry { from: Reference, to: Reference }
+pub data Entry { from: Reference, to: Reference, is_range: Bool }
 
 pub type Problem = unreadable(Text) | not_in_run(Reference) | backward
 
@@ -67,10 +67,10 @@ fn read_entry(text: Str) -> Entry? {
   if to is some(rest) and from.has('(') and not from.has(')') {
     first = try Label.read("{from})")
     last = try Label.read("{first.volume}({rest}")
-    return Entry { from: :issue(first), to: :issue(last) }
+    return Entry { from: :issue(first), to: :issue(last), is_range: true }
   }
 
-  Entry { from: try read_end(from), to: try read_end(to else from) }
+  Entry { from: try read_end(from), to: try read_end(to else from), is_range: to is not none }
 }
 
 fn read_end(text: Str) -> Reference? {
@@ -137,5 +137,50 @@ fn positions(end: Reference, run: Run) -> (Size, Size)? {
       first = try run.issues.find_where(issue => issue.label.volume == volume)
       (first, try run.issues.find_last_where(issue => issue.label.volume == volume))
     }
+  }
+}
+
+// The expected issues of a range whose ends needn't be expected themselves. There may be none.
+pub fn Entry.issues_between(self, run: Run) -> [Issue] {
+  // It's refused just if it runs backward, and its ends aren't both in one combined issue.
+  claim fails
+    == (@runs_backward()
+      and not any issue in run.issues { @from.names(issue.label) and @to.names(issue.label) })
+
+  claim if succeeds {
+    every issue in result { run.issues.has(issue) }
+  }
+
+  claim if succeeds {
+    every issue in run.issues { result.has(issue) == @meets(issue.label) }
+  }
+
+  (first, last) = (@from.numbers(), @to.numbers())
+  if not last.is_before(first) { return run.between(first, last) }
+
+  // As in the holdings, 1(3-2) names 1(2/3).
+  at = run.find(first) else fail Problem.backward
+  if not run.issues[at].label.contains(last) { fail Problem.backward }
+  run.issues[at..at + 1]
+}
+
+spec fn Entry.runs_backward(self) -> Bool {
+  if (@from, @to) is (:issue(first), :issue(last)) {
+    (last.volume, last.last) < (first.volume, first.first)
+  } else {
+    @to.volume_number() < @from.volume_number()
+  }
+}
+
+// The issue neither ends before the range's written start, nor starts after its written end.
+spec fn Entry.meets(self, issue: Label) -> Bool {
+  reaches_start = match @from {
+    :volume(volume) => volume <= issue.volume
+    :issue(start) => (start.volume, start.first) <= (issue.volume, issue.last)
+  }
+
+  reaches_start and match @to {
+    :volume(volume) => issue.volume <= volume
+    :issue(end) => (issue.volume, issue.first) <= (end.volume, end.last)
   }
 }

@@ -24,7 +24,34 @@ pub fn Listing.last_volume(self) -> Int { @entry.last_volume() }
 // The issues that it stands for, in a run that reaches its last volume. `first_too_far` is the
 // first volume that begins after next year.
 pub fn Listing.labels(self, expected: Run, first_too_far: Int?) -> List<Label> {
-  // A slip such as 12-140, for 12-14, would hide every gap.
+  @check_volume(first_too_far)
+  range = @entry.to_range(expected) catch e { fail BadLine { line: @line, message: e.message() } }
+  labels: List<Label> = match range {
+    :single(label) => [holdings.item_named(label, expected)]
+    :stretch(_, _) => range.expand(expected)
+  }
+
+  @check_digits(labels)
+  labels
+}
+
+// Like `labels`, for a claim. The patterns may have changed since it was sent, so a range's ends
+// needn't be expected.
+pub fn Listing.claimed_labels(self, expected: Run, first_too_far: Int?) -> List<Label> {
+  if not @entry.is_range { return @labels(expected, first_too_far) }
+
+  @check_volume(first_too_far)
+  issues = @entry.issues_between(expected) catch e {
+    fail BadLine { line: @line, message: e.message() }
+  }
+
+  labels = issues.map(issue => issue.label)
+  @check_digits(labels)
+  labels
+}
+
+// A slip such as 12-140, for 12-14, would hide every gap.
+fn Listing.check_volume(self, first_too_far: Int?) {
   named = @last_volume()
   if first_too_far is some(limit) and named >= limit {
     fail BadLine {
@@ -32,19 +59,13 @@ pub fn Listing.labels(self, expected: Run, first_too_far: Int?) -> List<Label> {
       message: "volume {named} can't be held yet: volumes from {limit} on begin after next year",
     }
   }
+}
 
-  range = @entry.to_range(expected) catch e { fail BadLine { line: @line, message: e.message() } }
-  labels: List<Label> = match range {
-    :single(label) => [holdings.item_named(label, expected)]
-    :stretch(_, _) => range.expand(expected)
-  }
-
-  // Coverage that had such an issue couldn't be read back.
+// Coverage that had such an issue couldn't be read back.
+fn Listing.check_digits(self, labels: [Label]) {
   if labels.first_where(each => not each.is_readable()) is some(issue) {
     fail BadLine { line: @line, message: "{issue} has a number of more than nine digits" }
   }
-
-  labels
 }
 
 pub type Inventory { by_title: Map<Text, List<Listing>> }

@@ -134,6 +134,14 @@ pub fn Reference.volume_number(self) -> Int {
   }
 }
 
+// A whole volume has every number that there could be.
+pub fn Reference.numbers(self) -> Label {
+  match self {
+    :volume(volume) => Label { volume, first: Int.min_value(), last: Int.max_value() }
+    :issue(label) => label
+  }
+}
+
 // Whether it refers to this issue. One number is enough to name a combined issue.
 pub fn Reference.names(self, issue: Label) -> Bool {
   // The issue is in the cited volume, and has every number that's cited.

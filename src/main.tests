@@ -592,7 +592,7 @@ test "a mistake in the sent file is blamed on it, even with no subscription" wit
     (row, message) = each(
       ("New,1,2022-01-01", "no pattern is given for 'New'"),
       ("Old,1,2022", "can't read '2022' as one day: write it as in 2022-06-01"),
-      ("Old,1(1-2),2022-01-01", "1(2) isn't an expected issue, so a range can't end at it"),
+      ("Old,1(2-1),2022-01-01", "a range ends before it starts"),
       (
         "Old,1-40,2022-01-01",
         "volume 40 can't be held yet: volumes from 7 on begin after next year",

@@ -313,8 +313,19 @@ pub fn Run.overlapping(self, label: Label) -> [Issue] {
   claim every issue in result { @issues.has(issue) }
   claim every issue in @issues { result.has(issue) == label.overlaps(issue.label) }
 
-  from = @issues.partition_point(issue => issue.label.is_before(label))
-  @issues[from..@issues.partition_point(issue => not label.is_before(issue.label))]
+  @between(label, label)
+}
+
+// The issues that have a number from the start of `first` to the end of `last`.
+pub fn Run.between(self, first: Label, last: Label) -> [Issue] {
+  require not last.is_before(first)
+  claim every issue in result { @issues.has(issue) }
+  claim every issue in @issues {
+    result.has(issue) == (not issue.label.is_before(first) and not last.is_before(issue.label))
+  }
+
+  from = @issues.partition_point(issue => issue.label.is_before(first))
+  @issues[from..@issues.partition_point(issue => not last.is_before(issue.label))]
 }
 
 // The first volume whose first issue starts after `year`.

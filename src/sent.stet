@@ -113,7 +113,7 @@ fn look_up(title: Title, claims: [(Listing, Date)], today: Date) -> Claimed {
 
   var mentions = List<Mention>()
   for (listing, day) in claims {
-    for numbers in listing.labels(expected, first_too_far) {
+    for numbers in listing.claimed_labels(expected, first_too_far) {
       mentions.push(Mention { numbers, day })
     }
   }

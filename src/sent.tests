@@ -58,9 +58,36 @@ test "a claim is sent on one day" {
     == "3: can't read '{date}' as one day: write it as in 2022-06-01"
 }
 
-test "a title and its issues are refused just as in the holdings, even in a claim after today" {
+test "a range needn't start or end at an expected issue" {
+  expect counts("J,{each("1(1-9)", "0-1", "0(7)-1(4/5)", "1(0/1)-2(0)")},2022-01-01")
+    == [1, 1, 1, 0]
+  expect counts("J,{each("1(0-2)", "0-1(2)")},2022-01-01") == [1, 1, 0, 0]
+  expect counts("J,{each("1(5)-2", "1(9)-2(9)")},2022-01-01") == [0, 0, 0, 1]
+  expect counts("J,{each("1(5-9)", "0-0", "0-1(0)", "1(5)-1")},2022-01-01") == [0, 0, 0, 0]
+}
+
+test "a range can't run backward, unless it stays within one issue" {
+  issues = each("1(4-1)", "1(9-5)", "1(9-1)", "1(3/4-1/2)", "2(0)-1(9)", "1-0")
+  expect mistake("J,{issues},2022-01-01") == "2: a range ends before it starts"
+  expect counts("J,1(3-2),2022-01-01") == [0, 1, 0, 0]
+}
+
+test "a range can't reach years ahead, or take in a number of ten digits" {
+  expect mistake("J,1(9)-5(9),2022-01-01")
+    == "2: volume 5 can't be held yet: volumes from 5 on begin after next year"
+
+  long = catalog.read("title J\nfrom 2020 as 1(999999999)\nvolume Jan-Feb")
+  expect read(
+    "title,issues,sent\nJ,0-1,2022-01-01",
+    long,
+    long.titles(),
+    day("2022-06-01"),
+  ) fails BadLine { message: "1(1000000000) has a number of more than nine digits", .. }
+}
+
+test "all else is refused just as in the holdings, even in a claim after today" {
   title = each("J", "K", "X")
-  issues = each("1", "0", "1(9)", "1(1-9)", "2-1", "one", "1(1000000000)", "4(4)", "5(1)", "1-140")
+  issues = each("1", "0", "1(9)", "1(1-4)", "2-1", "one", "1(1000000000)", "4(4)", "5(1)", "1-140")
   as_held = {
     listed = inventory.read("title,issues\n{title},{issues}", known())
     _ = listed.shelf(known().titles()[0], 2022, day("2022-06-01"))
