@@ -916,3 +916,50 @@ test "a range that was claimed outlasts any later change to the patterns" with s
     )
   })
 }
+
+test "a run of gaps doesn't call suspended issues missing" with scenarios {
+  with_tool(() => {
+    write_file("h", "title,issues\nCoastal Studies,\"12(1)-13(5), 14\"\n")
+    expect run_command("gaps patterns h --title 'Coastal Studies' --ranges --today 2021-12-01")
+      == prints(
+        """
+          title            issue         date                      due         status
+          Coastal Studies  13(6)         Mar 2020                  2020-04-30  missing
+          Coastal Studies  13(10/11-12)  Jul/Aug 2020 to Sep 2020  2020-09-30  missing
+          Coastal Studies  15(1)         Oct 2021                  2021-11-30  overdue
+          """,
+        1,
+      )
+  })
+}
+
+test "a suspension ends a run of claims, even if it skips no number" with scenarios {
+  with_tool(() => {
+    write_file(
+      "p",
+      """
+        title R
+        from Jan 2022 as 1(1)
+        volume Jan-Dec
+        suspended Apr 2022 to Jun 2022
+        from Jul 2022 as 1(4)
+        title Q
+        from Jan 2022 as 1(1)
+        volume Jan Apr Jul Oct
+        suspended Feb 2022
+        """,
+    )
+    write_file("h", "title,issues\nR,1(1)\n")
+    write_file("s", "title,from,to,supplier,window\nR,,,North,\nQ,,,North,\n")
+    expect run_command("claims p h s --ranges --today 2022-09-05") == prints(
+      """
+        supplier  title  issues  date                  due         claims  action  sent
+        North     R      1(2-3)  Feb 2022 to Mar 2022  2022-02-28  0       claim   2022-09-05
+        North     R      1(4-5)  Jul 2022 to Aug 2022  2022-07-31  0       claim   2022-09-05
+        North     Q      1(1)    Jan 2022              2022-01-31  0       claim   2022-09-05
+        North     Q      1(2-3)  Apr 2022 to Jul 2022  2022-04-30  0       claim   2022-09-05
+        """,
+      1,
+    )
+  })
+}
