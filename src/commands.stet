@@ -133,18 +133,20 @@ fn dates_held(range: Range, expected: Run) -> Text {
 }
 
 fn gaps_of(title: Title, listed: Inventory, since: Str?, today: Date) -> (List<Gap>, Shelf) {
-  claim if succeeds { gaps.are_gaps_in(result.0, result.1.expected, result.1.held) }
+  claim if succeeds {
+    gaps.are_gaps_in(result.0, title, result.1.expected, result.1.held)
+  }
 
   shelf = listed.shelf(title, today.year, today)
   (gaps.find(title, shelf.expected, shelf.held, read_since(title, since), today), shelf)
 }
 
 // One range for each row to print, given gaps whose other cells are all the same.
-fn ranges_of(alike: [Gap], shelf: Shelf, joins_runs: Bool) -> List<GapRange> {
-  proved require gaps.are_gaps_in(alike, shelf.expected, shelf.held)
+fn ranges_of(alike: [Gap], title: Title, shelf: Shelf, joins_runs: Bool) -> List<GapRange> {
+  proved require gaps.are_gaps_in(alike, title, shelf.expected, shelf.held)
 
   if joins_runs {
-    gap_ranges.join(alike, shelf.expected, shelf.held)
+    gap_ranges.join(alike, title, shelf.expected, shelf.held)
   } else {
     alike.map(gap => GapRange.of(gap))
   }
@@ -155,17 +157,18 @@ proof fn chunks_are_gaps<T: Exact, K: Equal + Exact>(
   items: [T],
   key: fn(T) -> K,
   gap_of: fn(T) -> Gap,
+  title: Title,
   shelf: Shelf,
 ) {
-  require gaps.are_gaps_in(items.map(gap_of), shelf.expected, shelf.held)
+  require gaps.are_gaps_in(items.map(gap_of), title, shelf.expected, shelf.held)
   claim every chunk in items.chunks_by(key) {
-    gaps.are_gaps_in(chunk.map(gap_of), shelf.expected, shelf.held)
+    gaps.are_gaps_in(chunk.map(gap_of), title, shelf.expected, shelf.held)
   }
 
   decreases items.size
 
   if items.chunks_by(key).first() is some(first) {
-    chunks_are_gaps(items[first.size..], key, gap_of, shelf)
+    chunks_are_gaps(items[first.size..], key, gap_of, title, shelf)
   }
 }
 
@@ -186,10 +189,10 @@ pub fn late_issues(
       only.covering(title, gap.issue.cover.span) is not none
     })
 
-    prove gaps.are_gaps_in(wanted, shelf.expected, shelf.held)
-    proof chunks_are_gaps(wanted, gap => gap.status, gap => gap, shelf)
+    prove gaps.are_gaps_in(wanted, title, shelf.expected, shelf.held)
+    proof chunks_are_gaps(wanted, gap => gap.status, gap => gap, title, shelf)
     for alike in wanted.chunks_by(gap => gap.status) {
-      for range in ranges_of(alike, shelf, joins_runs) {
+      for range in ranges_of(alike, title, shelf, joins_runs) {
         Gap { due, status, .. } = range.first
         rows.push([title.name, range.notation(), range.dates(), "{due}", status.name])
       }
@@ -219,11 +222,12 @@ pub fn claims_due(
   for title in titles {
     (found, shelf) = gaps_of(title, listed, since, today)
     decisions = chase.decide(title, found, taken, made, today)
-    prove gaps.are_gaps_in(decisions.map(each => each.gap), shelf.expected, shelf.held)
+    prove gaps.are_gaps_in(decisions.map(each => each.gap), title, shelf.expected, shelf.held)
     proof chunks_are_gaps(
       decisions,
       each => (each.supplier, each.claims_made, each.action),
       each => each.gap,
+      title,
       shelf,
     )
     for alike in decisions.chunks_by(each => (each.supplier, each.claims_made, each.action)) {
@@ -232,7 +236,7 @@ pub fn claims_due(
       has_claim = has_claim or is_claim
       if not is_claim and not lists_all { continue }
 
-      for range in ranges_of(alike.map(each => each.gap), shelf, joins_runs) {
+      for range in ranges_of(alike.map(each => each.gap), title, shelf, joins_runs) {
         by_supplier[supplier].push([
           taken.suppliers[supplier],
           title.name,

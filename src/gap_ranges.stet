@@ -4,6 +4,7 @@ import ./gaps { Gap }
 import ./holdings { Holdings }
 import ./label { Label }
 import ./run { Run }
+import ./title { Title }
 
 // These two gaps and all between them. A gap that's on its own is both.
 pub data GapRange { first: Gap, last: Gap }
@@ -22,8 +23,8 @@ spec fn GapRange.takes_in(self, numbers: Label) -> Bool {
 }
 
 // Joins gaps into as few ranges as can be.
-pub fn join(found: [Gap], expected: Run, held: Holdings) -> List<GapRange> {
-  proved require gaps.are_gaps_in(found, expected, held)
+pub fn join(found: [Gap], title: Title, expected: Run, held: Holdings) -> List<GapRange> {
+  proved require gaps.are_gaps_in(found, title, expected, held)
 
   // The ranges are in order and apart, so each gap is in just one.
   claim every gap in found {
@@ -35,9 +36,12 @@ pub fn join(found: [Gap], expected: Run, held: Holdings) -> List<GapRange> {
   // No range reports or claims an issue that isn't one of these gaps, or a number that's held.
   claim every range in result { range.has_only(found, expected, held) }
 
+  // No range spans a suspended day.
+  claim every range in result { not spans_suspension(range.first, range.last, title) }
+
   // None could be joined to the next.
   claim every at in 1..result.size {
-    are_parted(result[at - 1].last, result[at].first, expected, held)
+    are_parted(result[at - 1].last, result[at].first, title, expected, held)
   }
 
   var ranges = List<GapRange>()
@@ -48,8 +52,9 @@ pub fn join(found: [Gap], expected: Run, held: Holdings) -> List<GapRange> {
     }
 
     invariant every range in ranges { range.has_only(found, expected, held) }
+    invariant every range in ranges { not spans_suspension(range.first, range.last, title) }
 
-    if ranges.last() is some(range) and are_neighbors(range.last, gap, expected, held) {
+    if ranges.last() is some(range) and are_neighbors(range.last, gap, title, expected, held) {
       ranges[ranges.size - 1].last = gap
     } else {
       ranges.push(GapRange.of(gap))
@@ -77,11 +82,21 @@ spec fn GapRange.has_only(self, found: [Gap], expected: Run, held: Holdings) -> 
     }
 }
 
-// An issue that's expected or held lies between the two.
-spec fn are_parted(earlier: Gap, later: Gap, expected: Run, held: Holdings) -> Bool {
-  (any issue in expected.issues {
-    is_between(issue.label, earlier.issue.label, later.issue.label)
-  }) or any item in held.items { is_between(item, earlier.lacking, later.lacking) }
+// Some day is suspended, from the start of one's cover date to the end of the other's.
+spec fn spans_suspension(first: Gap, last: Gap, title: Title) -> Bool {
+  any suspension in title.suspensions {
+    first.issue.cover.span.first.day_number() <= suspension.last.day_number()
+      and suspension.first.day_number() <= last.issue.cover.span.last.day_number()
+  }
+}
+
+// A suspension lies between the two, or an issue that's expected or held.
+spec fn are_parted(earlier: Gap, later: Gap, title: Title, expected: Run, held: Holdings) -> Bool {
+  spans_suspension(earlier, later, title)
+    or (any issue in expected.issues {
+      is_between(issue.label, earlier.issue.label, later.issue.label)
+    })
+    or any item in held.items { is_between(item, earlier.lacking, later.lacking) }
 }
 
 spec fn is_between(label: Label, earlier: Label, later: Label) -> Bool {
@@ -90,10 +105,10 @@ spec fn is_between(label: Label, earlier: Label, later: Label) -> Bool {
 
 // A range stands for every expected issue between its ends, so it can't pass over one, whatever
 // kept that from being listed. What's held between the two may not be in the run at all.
-fn are_neighbors(earlier: Gap, later: Gap, expected: Run, held: Holdings) -> Bool {
-  proved require earlier.is_in(expected, held), later.is_in(expected, held)
+fn are_neighbors(earlier: Gap, later: Gap, title: Title, expected: Run, held: Holdings) -> Bool {
+  proved require earlier.is_in(title, expected, held), later.is_in(title, expected, held)
   proved require earlier.issue.label.is_before(later.issue.label)
-  claim result == not are_parted(earlier, later, expected, held)
+  claim result == not are_parted(earlier, later, title, expected, held)
 
   expected.find(earlier.lacking) is some(at)
     and expected.find(later.lacking) == at + 1

@@ -6,7 +6,7 @@ fn ranges(title: Title, listed: Str) -> Text {
   expected = run.predict(title, run.Horizon { year: 2023 })
   held = Holdings.of(labels(listed), expected)
   found = gaps.find(title, expected, held, none, day("2023-01-01"))
-  join(found, expected, held).map(range => range.notation()).join(", ")
+  join(found, title, expected, held).map(range => range.notation()).join(", ")
 }
 
 fn monthly(more: Str) -> Title {

@@ -46,7 +46,7 @@ pub fn find(title: Title, expected: Run, held: Holdings, since: Span?, today: Da
   }
 
   claim every gap in result { gap.has_due_date_and_status(title, held, today) }
-  claim are_gaps_in(result, expected, held)
+  claim are_gaps_in(result, title, expected, held)
 
   var found = List<Gap>()
   for done, issue in expected.issues {
@@ -59,15 +59,17 @@ pub fn find(title: Title, expected: Run, held: Holdings, since: Span?, today: Da
   found
 }
 
-// They're in order, and each is some numbers of an expected issue that aren't held.
-pub spec fn are_gaps_in(found: [Gap], expected: Run, held: Holdings) -> Bool {
-  (every gap in found { gap.is_in(expected, held) }) and every j in 0..found.size {
+// They're in order, and each is some numbers that aren't held, of an expected issue that's clear of
+// any suspension.
+pub spec fn are_gaps_in(found: [Gap], title: Title, expected: Run, held: Holdings) -> Bool {
+  (every gap in found { gap.is_in(title, expected, held) }) and every j in 0..found.size {
     every i in 0..j { found[i].issue.label.is_before(found[j].issue.label) }
   }
 }
 
-pub spec fn Gap.is_in(self, expected: Run, held: Holdings) -> Bool {
+pub spec fn Gap.is_in(self, title: Title, expected: Run, held: Holdings) -> Bool {
   expected.issues.has(@issue)
+    and is_clear_of_suspensions(@issue.cover.span, title)
     and @issue.label.contains(@lacking)
     and every item in held.items { not item.overlaps(@lacking) }
 }

@@ -129,10 +129,16 @@ test "the printed coverage expands to the issues held, and is as short as can be
 
 // What --ranges should make of these rows, whose numbers, date and due day start at column `at`.
 // `odd` is what's held that may not have been predicted.
-fn in_ranges(rows: [List<Text>], at: Int, issues: [Made], odd: [Label] = []) -> List<List<Text>> {
+fn in_ranges(
+  rows: [List<Text>],
+  at: Int,
+  plan: Plan,
+  issues: [Made],
+  odd: [Label] = [],
+) -> List<List<Text>> {
   var runs = List<List<List<Text>>>()
   for i, row in rows {
-    if i == 0 or not share_row(rows[i - 1], row, at, issues, odd) { runs.push([]) }
+    if i == 0 or not share_row(rows[i - 1], row, at, plan, issues, odd) { runs.push([]) }
     runs[runs.size - 1].push(row)
   }
 
@@ -151,12 +157,13 @@ fn in_ranges(rows: [List<Text>], at: Int, issues: [Made], odd: [Label] = []) -> 
   })
 }
 
-fn share_row(row: [Text], next: [Text], at: Int, issues: [Made], odd: [Label]) -> Bool {
+fn share_row(row: [Text], next: [Text], at: Int, plan: Plan, issues: [Made], odd: [Label]) -> Bool {
   position = issues.find_where(issue => issue.date == row[at + 1]) else panic("it's expected")
   [from, to] = fixtures.labels("{row[at]} {next[at]}") else panic("each has one label")
   row[..at] == next[..at]
     and row[at + 3..] == next[at + 3..]
     and issues[position + 1].date == next[at + 1]
+    and plan.days_suspended(Made { ..issues[position], end: issues[position + 1].end }) == 0
     and not odd.any(label => from < label and label < to)
 }
 
@@ -200,7 +207,7 @@ test "the gaps match the history" (
   expect commands.late_issues(known.titles(), listed, since.text, today).rows == late_since
 
   ranges = commands.late_issues(known.titles(), listed, since.text, today, joins_runs: true)
-  expect ranges.rows == in_ranges(late_since, 1, issues)
+  expect ranges.rows == in_ranges(late_since, 1, plan, issues)
   expect ranges.needs_attention == not late_since.is_empty()
 }
 
@@ -341,14 +348,14 @@ test "the subscribed gaps and the claims match the history" (
   made = sent.read(sent_file(letters, claimable, today), known, titles, today)
   expect commands.late_issues(titles, listed, since.text, today, taken).rows == gaps
   expect commands.late_issues(titles, listed, since.text, today, taken, true).rows
-    == in_ranges(gaps, 1, issues)
+    == in_ranges(gaps, 1, plan, issues)
   for lists_all in [false, true] {
     report = commands.claims_due(titles, listed, taken, made, since.text, today, lists_all)
     expect report.rows == if lists_all { rows } else { to_claim }
     expect report.needs_attention == not to_claim.is_empty()
 
     ranges = commands.claims_due(titles, listed, taken, made, since.text, today, lists_all, true)
-    expect ranges.rows == in_ranges(report.rows, 2, issues)
+    expect ranges.rows == in_ranges(report.rows, 2, plan, issues)
     expect ranges.needs_attention == report.needs_attention
   }
 }
@@ -476,7 +483,7 @@ test "held issues that weren't predicted are covered, and satisfy just their num
   rows = commands.late_issues(titles, listed, none, today).rows
   expect rows.map(row => copy row[1]) == late
   expect commands.late_issues(titles, listed, none, today, joins_runs: true).rows
-    == in_ranges(rows, 1, issues, held)
+    == in_ranges(rows, 1, plan, issues, held)
 }
 
 // Gives the coverage, having checked that it reads back, or else why the entry was refused.
