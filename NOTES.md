@@ -1,9 +1,7 @@
 # Notes
 
 ## Open questions about the spec
-- **Should a suspension end a run of gaps?** With `--ranges` it doesn't, if the issues in it are wholly
-  suspended: they aren't expected, and `coverage` writes its ranges across them too. But a supplier who
-  doesn't know of the suspension may read `13(6-12)` as asking for the numbers that were skipped.
+None.
 
 ## Rules that must always hold
 1. A combined issue satisfies each number that it covers, and counts as one item.
@@ -27,7 +25,7 @@
 13. If each day's output is appended to the sent file, in the order of the days and with or without
     `--ranges`, no issue is claimed again in under 30 days, or more than three times.
 14. With `--ranges`, each gap that would have been printed is in just one row, and the exit code is the
-    same. A row's range takes in no other expected issue, and no number that's held.
+    same. A row's range takes in no other expected issue, no number that's held and no suspended day.
 15. A claim never counts for an issue whose cover date began after it was sent.
 16. A range in the sent file is never refused just because the patterns don't expect one of its ends.
 

@@ -43,8 +43,9 @@ A year later, if nothing more has come, `--ranges` keeps the list short:
 are written as `coverage` writes them, and `due` is that of the row's first gap.
 
 Gaps share a row only if all of their other cells are the same. An issue that's held ends a run, and
-so does any other expected issue that isn't listed, such as one that you didn't subscribe to. The
-end of a volume doesn't, and nor does a renewal with the same supplier, or a wholly suspended issue.
+so does any other expected issue that isn't listed, such as one that you didn't subscribe to. So does
+any suspension between two gaps, even if it skips no number, though `coverage` writes its ranges across
+one. The end of a volume doesn't end a run, and nor does a renewal with the same supplier.
 
 ## The daily routine
 
@@ -208,8 +209,8 @@ have it may be refused.
 `claims` the same supplier, count and action. The grouping is only tested. Within a group:
 
 - Each gap is in just one range, and the ranges are in order.
-- Between its ends, a range has no other expected issue, and no number that's held.
-- Two ranges are only kept apart if an expected or held issue lies between them.
+- Between its ends, a range has no other expected issue, no number that's held and no suspended day.
+- Two ranges are only kept apart if a suspension, or an expected or held issue, lies between them.
 
 **Subscriptions and claims.**
 

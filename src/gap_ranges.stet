@@ -1,4 +1,5 @@
 // Runs of gaps, each of which is printed on one row, as in 12(10-31).
+import ./cover { Span }
 import ./coverage { Ends }
 import ./gaps { Gap }
 import ./holdings { Holdings }
@@ -104,13 +105,16 @@ spec fn is_between(label: Label, earlier: Label, later: Label) -> Bool {
 }
 
 // A range stands for every expected issue between its ends, so it can't pass over one, whatever
-// kept that from being listed. What's held between the two may not be in the run at all.
+// kept that from being listed. What's held between the two may not be in the run at all. Nor
+// can it pass over a suspension, which a supplier would read as asking for issues that never were.
 fn are_neighbors(earlier: Gap, later: Gap, title: Title, expected: Run, held: Holdings) -> Bool {
   proved require earlier.is_in(title, expected, held), later.is_in(title, expected, held)
   proved require earlier.issue.label.is_before(later.issue.label)
   claim result == not are_parted(earlier, later, title, expected, held)
 
-  expected.find(earlier.lacking) is some(at)
+  both = Span { first: earlier.issue.cover.span.first, last: later.issue.cover.span.last }
+  not title.is_suspended([both])
+    and expected.find(earlier.lacking) is some(at)
     and expected.find(later.lacking) == at + 1
     and not held.has_any_from(earlier.lacking, later.lacking)
 }
