@@ -963,3 +963,24 @@ test "a suspension ends a run of claims, even if it skips no number" with scenar
     )
   })
 }
+
+test "a winter that comes before a date of its own year is the one that ends then" with scenarios {
+  with_tool(() => {
+    write_file("p", "title W\nfrom Winter 2019/20 as 1(1)\nvolume Winter+Spring Summer+Fall\n")
+    write_file(
+      "c",
+      """
+        id,title,volume,issue,date
+        c1,W,2,1/2,Winter 2021/Spring 2021
+        c2,W,2,1,Winter 2021-Spring 2021
+        c3,W,2,,Winter 2021/Fall 2021
+        c4,W,3,1/2,Winter 2021/Spring 2022
+        """,
+    )
+    expect run_command("citations p c --today 2027-01-08") == prints("Every citation fits.")
+
+    date = "'Winter 2021/Spring 2021'"
+    expect run_command("{each("number p W {date}", "run p --since {date} --until {date}")} --csv")
+      == prints("title,issue,date\nW,2(1/2),Winter 2020/Spring 2021")
+  })
+}
