@@ -62,6 +62,10 @@ None.
 - `Winter 2021` may mean the winter that starts or ends in 2021. A citation or a conversion takes
   either, and the patterns file refuses it. After another date, as in `Fall 2020/Winter 2021`, it's
   the one that ends in 2021, but a suspension that joins the two with a dash is refused.
+- Before another date, `Winter 2021` is the one that starts in 2021. If that would begin after the
+  other date, as in `Winter 2021/Spring 2021`, a citation or the command line takes the one that ends
+  in 2021, and the patterns and the subscriptions refuse it. So it is with a dash, and with any season
+  that crosses New Year.
 - `2011/12` is two years, and so is `2012-13`, since there's no such month.
 - Second copies count once, and so does an issue that's listed beside a combined one that covers it.
 - A held issue that wasn't predicted stays in the coverage, as a range of its own. If it combines

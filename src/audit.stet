@@ -69,7 +69,8 @@ fn check_title(title: Title, group: [Cited], today: Date) -> List<Finding> {
       continue
     }
 
-    readable.push((cited, Citation { numbers, dates: dates.readings(cited.date, title.seasons) }))
+    readings = dates.lenient_readings(cited.date, title.seasons)
+    readable.push((cited, Citation { numbers, dates: readings }))
   }
 
   expected = run_for(title, readable.map(((_, citation)) => citation), today)

@@ -21,7 +21,7 @@ fn read_dates(title: Title, text: Str) -> List<Span> {
   // On the command line, 2010-11 is never two years.
   if dates.numeric_month(text) is some(month) { return [month] }
 
-  readings = dates.readings(text, title.seasons)
+  readings = dates.lenient_readings(text, title.seasons)
   if readings.is_empty() { fail BadArgument { message: "can't read the date '{text}'" } }
   readings
 }

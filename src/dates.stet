@@ -58,6 +58,20 @@ pub fn readings(text: Str, seasons: Seasons) -> List<Span> {
   ([numeric_month(text)] + spans).filter_map(span => span)
 }
 
+// Like `readings`, for a citation or the command line. There, a winter that would begin after the
+// date that follows it, as in Winter 2021/Spring 2021, is the one that ends in its year.
+pub fn lenient_readings(text: Str, seasons: Seasons) -> List<Span> {
+  found = readings(text, seasons)
+  if found.is_empty()
+      and tokenize(text) is some([:period(opening), :year(year), :period(closing), :year(last)])
+      and seasons.months_of(opening).crosses_new_year()
+      and months_of_years(seasons.between(opening, closing), year - 1, :year(last)) is some(span) {
+    return [span]
+  }
+
+  found
+}
+
 // Reads a month that's written as 2011-12.
 pub fn numeric_month(text: Str) -> Span? {
   month = try YearMonth.parse(unicode.trim(text))

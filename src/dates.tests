@@ -33,6 +33,24 @@ test "what isn't a date has no reading" {
   expect read(each("Winter 2020/22", "Mar 2021/Jan 2020", "1 Spring 2020", "Mär 2020")) == ""
 }
 
+test "leniency only moves a winter, and only to the year before" {
+  text = each(
+    "Fall 2021/Spring 2021",
+    "Dec 2021/Feb 2021",
+    "Winter 2021/Fall 2020",
+    "Winter 2021/Spring 21",
+    "Winter 0000/Spring 0000",
+  )
+  expect lenient_readings(text, usual_seasons).is_empty()
+}
+
+test "leniency doesn't change a date that can be read without it" {
+  text =
+    each("Winter 2021", "Winter 2021/Dec 2021", "Winter 2021-Fall 2022", "Winter 2021/Spring 22")
+  expect not read(text).is_empty()
+  expect lenient_readings(text, usual_seasons) == readings(text, usual_seasons)
+}
+
 type AnyYear = Int where 0 <= it <= 9998
 
 test "a printed cover date reads back as the same days" (
