@@ -984,3 +984,18 @@ test "a winter that comes before a date of its own year is the one that ends the
       == prints("title,issue,date\nW,2(1/2),Winter 2020/Spring 2021")
   })
 }
+
+test "a year that five issues share picks out none, even the year after next" with scenarios {
+  with_tool(() => {
+    write_file("p", "title Q\nfrom Spring 2000 as 1(1)\nvolume Spring Summer Fall Winter\n")
+    (row, finding) = each(("", ""), ("c2,Q,200,2,2029\n", "\nc2,Q,200(2),2029,no such issue,,,"))
+    write_file("c", "id,title,volume,issue,date\nc1,Q,20,2,2029\n{row}")
+    expect run_command("citations p c --today 2027-01-08 --csv") == prints(
+      """
+        {citation_header}
+        c1,Q,20(2),2029,numbers and date disagree,20(2),Summer 2019,date{finding}
+        """,
+      1,
+    )
+  })
+}
