@@ -575,6 +575,36 @@ test "a whole volume is flagged just if none of its issues has the date" (plan: 
   }
 }
 
+type YearsOn = Int where 0 <= it <= 3
+
+// A citation that's dated near the end of next year, where the predicted run may stop.
+data Ahead { near: fixtures.NearLabel, has_issue: Bool, years_on: YearsOn }
+
+const date_forms: List<Text> = ["Y", "Jan Y", "Dec Y", "Jan/Jun Y", "Winter Y", "Fall/Spring Y"]
+
+test "what's said of a citation is the same alone as among any others" (
+  plan: Plan,
+  years_in: YearsOn,
+  drawn: [Ahead; 4],
+) {
+  known = catalog.read(plan.history().patterns)
+  today = first_day(12 * years_in)
+  header = "id,title,volume,issue,date\n"
+
+  // The first row takes the run past every other row's date.
+  var rows: List<Text> = ["far,J,999,1,2012\n"]
+  for Ahead { near, has_issue, years_on } in drawn {
+    issue = if has_issue { near.label().numbers_text() } else { "" }
+    for form in date_forms {
+      date = form.replace("Y", "{today.year + years_on}")
+      rows.push("id,J,{near.volume},{issue},{date}\n")
+    }
+  }
+
+  expect audit.check_citations(header + rows.join(""), known, today).rows
+    == rows.flat_map(row => audit.check_citations(header + row, known, today).rows)
+}
+
 // A month or a season. `start` is how many months into the year it begins.
 data Named { name: Text, start: Int, months: Int }
 
