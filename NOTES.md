@@ -18,8 +18,8 @@ None.
 9. No accepted holdings take in a volume that begins after next year.
 10. A change of pattern never drops an old issue that comes before the new pattern's first in both
     date and numbers.
-11. A citations row with the wrong number of cells is always reported, and never changes what's said
-    of another row.
+11. What's said of a citation never depends on the other rows of its file. A row with the wrong number
+    of cells is always reported.
 12. `claims --all` lists exactly the gaps that belong to a subscription, each once. Nothing is claimed
     that's held, suspended, not yet due or not subscribed to.
 13. If each day's output is appended to the sent file, in the order of the days and with or without

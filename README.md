@@ -240,7 +240,8 @@ have it may be refused.
 ## What's only tested
 
 - Reading the patterns, dates and CSV, and any range that isn't written as coverage prints it.
-- That a citations row with the wrong number of cells is reported, and leaves the others as they were.
+- That what's said of a citation doesn't depend on the other rows, and that a row with the wrong number
+  of cells is reported.
 - That each command predicts far enough ahead, and passes every row of a file to the proved code.
 - That holdings of lower volumes aren't refused as too far ahead, even when coverage is read back.
 - Choosing the issues for `run`, `date` and `number`, wording cover dates, and printing the reports.

@@ -89,8 +89,8 @@ fn check_title(title: Title, group: [Cited], today: Date) -> List<Finding> {
 }
 
 // Predicts as far as these citations need, which a wild volume or year alone doesn't add to.
-// Nothing after next year is suggested, so a later date only matters if it comes with a later
-// volume.
+// Nothing after next year is suggested, so a date only matters if it comes with a later volume, or
+// if an issue that may be suggested has it. Then the run needs every other issue that has it too.
 fn run_for(title: Title, citations: [Citation], today: Date) -> Run {
   next_year = today.year + 1
   soon = run.predict(title, Horizon { year: next_year })
@@ -99,7 +99,9 @@ fn run_for(title: Title, citations: [Citation], today: Date) -> Run {
   for citation in citations {
     may_be_later = soon.in_volume(citation.numbers.volume_number()).is_empty()
     for date in citation.dates {
-      if may_be_later or date.first.year <= next_year { year = max(year, date.last.year) }
+      if may_be_later or soon.dated(date).any(issue => issue.may_be_cited(today)) {
+        year = max(year, date.last.year)
+      }
     }
   }
 
