@@ -218,9 +218,9 @@ have it may be refused.
 - Of a title's gaps, just those that share a day with a subscription get an action, each once. They
   take their supplier and window from the earliest. So nothing is claimed that's held, suspended, not
   yet due or not subscribed to.
-- A range of claims names just the expected issues that have a number between its written ends,
-  whether or not those ends are expected. Looking it up only fails if it runs backwards. The sent
-  file's other refusals are only tested.
+- A claimed range names just the expected issues that have a number between its written ends, whether
+  or not those ends are expected. Telling a range from a lone issue or volume is only tested, and so
+  is refusing one for a volume that's too far ahead or a number that's too long.
 - An issue counts as claimed on just the days, from the first of its cover date up to today, on which
   a claim named any of its numbers.
 - Given the days that are found for it, each gap gets the first action that applies. None is claimed
