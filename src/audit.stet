@@ -99,8 +99,9 @@ fn run_for(title: Title, citations: [Citation], today: Date) -> Run {
   for citation in citations {
     may_be_later = soon.in_volume(citation.numbers.volume_number()).is_empty()
     for date in citation.dates {
+      if date.last.year <= year { continue }
       if may_be_later or soon.dated(date).any(issue => issue.may_be_cited(today)) {
-        year = max(year, date.last.year)
+        year = date.last.year
       }
     }
   }

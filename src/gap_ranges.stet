@@ -1,5 +1,4 @@
 // Runs of gaps, each of which is printed on one row, as in 12(10-31).
-import ./cover { Span }
 import ./coverage { Ends }
 import ./gaps { Gap }
 import ./holdings { Holdings }
@@ -112,8 +111,11 @@ fn are_neighbors(earlier: Gap, later: Gap, title: Title, expected: Run, held: Ho
   proved require earlier.issue.label.is_before(later.issue.label)
   claim result == not are_parted(earlier, later, title, expected, held)
 
-  both = Span { first: earlier.issue.cover.span.first, last: later.issue.cover.span.last }
-  not title.is_suspended([both])
+  has_suspension = title.suspensions.any(span => {
+    earlier.issue.cover.span.is_before(span) and span.is_before(later.issue.cover.span)
+  })
+
+  not has_suspension
     and expected.find(earlier.lacking) is some(at)
     and expected.find(later.lacking) == at + 1
     and not held.has_any_from(earlier.lacking, later.lacking)
