@@ -9,12 +9,49 @@ fn with_tool(scene: fn()) {
   scenarios.run(main, autostart: false, files: files, scene)
 }
 
-fn prints(lines: Str, exit_code: u8 = 0) -> CommandResult {
+// The text of each file that a command is given. A file has the name of its field.
+pub data Files {
+  patterns: Text,
+  holdings: Text? = none,
+  subscriptions: Text? = none,
+  sent: Text? = none,
+  citations: Text? = none,
+}
+
+// Runs a command on a machine that has just these files.
+pub fn Files.run(self, command: Str) -> CommandResult {
+  var outcome = CommandResult {}
+  scenarios.run(main, autostart: false, () => {
+    write_file("patterns", @patterns)
+    if @holdings is some(text) { write_file("holdings", text) }
+    if @subscriptions is some(text) { write_file("subscriptions", text) }
+    if @sent is some(text) { write_file("sent", text) }
+    if @citations is some(text) { write_file("citations", text) }
+    outcome = run_command(command)
+  })
+
+  outcome
+}
+
+pub fn prints(lines: Str, exit_code: u8 = 0) -> CommandResult {
   CommandResult { stdout: "{lines}\n", exit_code }
 }
 
-fn refuses(message: Str) -> CommandResult {
+pub fn refuses(message: Str) -> CommandResult {
   CommandResult { exit_code: 2, stderr: "gapfinder: {message}\n" }
+}
+
+pub const citation_header = "id,title,cited,cited date,problem,likely,likely date,change"
+pub const claims_header = "supplier,title,issues,date,due,claims,action,sent"
+
+// A patterns file, to which a test may add M's later history.
+pub const monthly = "title M\nfrom Jan 2022 as 1(1)\nvolume Jan-Dec"
+
+// M stopped arriving after March 2022.
+pub const stopped_monthly = Files {
+  patterns: monthly,
+  holdings: "title,issues\nM,1(1-3)\n",
+  subscriptions: "title,from,to,supplier,window\nM,,,North,\n",
 }
 
 test "run lists the expected issues" with scenarios {
@@ -166,8 +203,6 @@ test "gaps lists missing and overdue issues" with scenarios {
     )
   })
 }
-
-const citation_header = "id,title,cited,cited date,problem,likely,likely date,change"
 
 test "citations lists those that don't fit, in the file's order" with scenarios {
   with_tool(() => {
@@ -456,8 +491,6 @@ test "a mistake is blamed on the subscriptions or the holdings, whichever has it
     expect run_command(command) == refuses("h:2: a range ends before it starts")
   })
 }
-
-const claims_header = "supplier,title,issues,date,due,claims,action,sent"
 
 test "claims go by supplier, as the subscriptions first name them" with scenarios {
   with_tool(() => {
@@ -792,9 +825,6 @@ test "a range of claims never takes in a gap that's waiting, though that isn't l
       )
   })
 }
-
-// The start of a patterns file, to which a test adds M's later history.
-const monthly = "title M\nfrom Jan 2022 as 1(1)\nvolume Jan-Dec"
 
 test "old claims don't count against a later issue that has their number" with scenarios {
   with_tool(() => {
