@@ -15,8 +15,11 @@ pub table Action | word: Str {
   send_claim     | "claim"
 }
 
-// `supplier` is a position among the subscriptions' suppliers.
-pub data Decision { gap: Gap, supplier: Size, claims_made: Size, action: Action }
+// What a row of the claims says about its gaps. `supplier` is a position among the subscriptions'
+// suppliers.
+pub data Verdict { supplier: Size, claims_made: Size, action: Action }
+
+pub data Decision { gap: Gap, verdict: Verdict }
 
 // Leaves out the gaps that belong to no subscription.
 pub fn decide(
@@ -33,17 +36,18 @@ pub fn decide(
   // Each goes by the earliest subscription that it meets, and by all the claims for its issue.
   claim every decision in result {
     spec issue = decision.gap.issue
+    spec verdict = decision.verdict
     spec claimed = made.days_for(title, issue.label)
     taken.covering(title, issue.cover.span) is some(subscription)
-      and decision.supplier == subscription.supplier
-      and decision.claims_made == claimed.size
-      and decision.action == action_for(decision.gap.due, claimed, subscription.window, today)
+      and verdict.supplier == subscription.supplier
+      and verdict.claims_made == claimed.size
+      and verdict.action == action_for(decision.gap.due, claimed, subscription.window, today)
   }
 
   // No issue is claimed again in under 30 days, or a fourth time.
   claim every decision in result {
     spec claimed = made.days_for(title, decision.gap.issue.label)
-    if decision.action == :send_claim {
+    if decision.verdict.action == :send_claim {
       claimed.size <= 2 and every day in claimed { day.day_number() + 30 <= today.day_number() }
     }
   }
@@ -52,7 +56,8 @@ pub fn decide(
     subscription = try taken.covering(title, gap.issue.cover.span)
     claimed = made.days_for(title, gap.issue.label)
     action = action_for(gap.due, claimed, subscription.window, today)
-    Decision { gap, supplier: subscription.supplier, claims_made: claimed.size, action }
+    verdict = Verdict { supplier: subscription.supplier, claims_made: claimed.size, action }
+    Decision { gap, verdict }
   })
 }
 

@@ -1,17 +1,17 @@
 // Each command's report, worked out from input that has already been read.
 import time { Date }
-import ./chase { Decision }
+import ./chase { Verdict }
 import ./cover { Span }
 import ./coverage { Range }
 import ./dates
 import ./gap_ranges { GapRange }
-import ./gaps { Gap }
-import ./inventory { Inventory, Shelf }
+import ./inventory { Inventory }
 import ./label { Label, Reference }
 import ./report { Report }
 import ./run { Horizon, Issue, Run }
 import ./sent { Sent }
 import ./subscriptions { Subscriptions }
+import ./survey { Survey }
 import ./title { Title }
 
 // Something on the command line can't be used.
@@ -132,44 +132,9 @@ fn dates_held(range: Range, expected: Run) -> Text {
   expected.issues[first].cover.text_through(expected.issues[last].cover)
 }
 
-fn gaps_of(title: Title, listed: Inventory, since: Str?, today: Date) -> (List<Gap>, Shelf) {
-  claim if succeeds {
-    gaps.are_gaps_in(result.0, title, result.1.expected, result.1.held)
-  }
-
+fn survey_of(title: Title, listed: Inventory, since: Str?, today: Date) -> Survey {
   shelf = listed.shelf(title, today.year, today)
-  (gaps.find(title, shelf.expected, shelf.held, read_since(title, since), today), shelf)
-}
-
-// One range for each row to print, given gaps whose other cells are all the same.
-fn ranges_of(alike: [Gap], title: Title, shelf: Shelf, joins_runs: Bool) -> List<GapRange> {
-  proved require gaps.are_gaps_in(alike, title, shelf.expected, shelf.held)
-
-  if joins_runs {
-    gap_ranges.join(alike, title, shelf.expected, shelf.held)
-  } else {
-    alike.map(gap => GapRange.of(gap))
-  }
-}
-
-// Splitting a title's gaps by their other cells leaves each part fit to be joined.
-proof fn chunks_are_gaps<T: Exact, K: Equal + Exact>(
-  items: [T],
-  key: fn(T) -> K,
-  gap_of: fn(T) -> Gap,
-  title: Title,
-  shelf: Shelf,
-) {
-  require gaps.are_gaps_in(items.map(gap_of), title, shelf.expected, shelf.held)
-  claim every chunk in items.chunks_by(key) {
-    gaps.are_gaps_in(chunk.map(gap_of), title, shelf.expected, shelf.held)
-  }
-
-  decreases items.size
-
-  if items.chunks_by(key).first() is some(first) {
-    chunks_are_gaps(items[first.size..], key, gap_of, title, shelf)
-  }
+  Survey.of(title, shelf, read_since(title, since), today)
 }
 
 // With `taken`, it leaves out the gaps that belong to no subscription.
@@ -183,19 +148,10 @@ pub fn late_issues(
 ) -> Report {
   var rows = List<List<Text>>()
   for title in titles {
-    (found, shelf) = gaps_of(title, listed, since, today)
-    wanted = found.filter(gap => {
-      only = taken else return true
-      only.covering(title, gap.issue.cover.span) is not none
-    })
-
-    prove gaps.are_gaps_in(wanted, title, shelf.expected, shelf.held)
-    proof chunks_are_gaps(wanted, gap => gap.status, gap => gap, title, shelf)
-    for alike in wanted.chunks_by(gap => gap.status) {
-      for range in ranges_of(alike, title, shelf, joins_runs) {
-        Gap { due, status, .. } = range.first
-        rows.push([title.name, range.notation(), range.dates(), "{due}", status.name])
-      }
+    var survey = survey_of(title, listed, since, today)
+    if taken is some(only) { survey.keep_subscribed(only) }
+    for (range, status) in survey.by_status(joins_runs) {
+      rows.push([title.name, range.notation(), range.dates(), "{range.first.due}", status.name])
     }
   }
 
@@ -207,7 +163,7 @@ pub fn late_issues(
   }
 }
 
-// What's printed as CSV can be appended to the sent file, since only a new claim's row has a date.
+// The rows go by supplier, and then in the order of `late_issues`.
 pub fn claims_due(
   titles: [Title],
   listed: Inventory,
@@ -220,34 +176,11 @@ pub fn claims_due(
 ) -> Report {
   var by_supplier = List.filled(taken.suppliers.size, List<List<Text>>()), has_claim = false
   for title in titles {
-    (found, shelf) = gaps_of(title, listed, since, today)
-    decisions = chase.decide(title, found, taken, made, today)
-    prove gaps.are_gaps_in(decisions.map(each => each.gap), title, shelf.expected, shelf.held)
-    proof chunks_are_gaps(
-      decisions,
-      each => (each.supplier, each.claims_made, each.action),
-      each => each.gap,
-      title,
-      shelf,
-    )
-    for alike in decisions.chunks_by(each => (each.supplier, each.claims_made, each.action)) {
-      Decision { supplier, claims_made, action, .. } = alike[0]
-      is_claim = action == :send_claim
-      has_claim = has_claim or is_claim
-      if not is_claim and not lists_all { continue }
-
-      for range in ranges_of(alike.map(each => each.gap), title, shelf, joins_runs) {
-        by_supplier[supplier].push([
-          taken.suppliers[supplier],
-          title.name,
-          range.notation(),
-          range.dates(),
-          "{range.first.due}",
-          "{claims_made}",
-          action.word,
-          if is_claim { "{today}" } else { "" },
-        ])
-      }
+    survey = survey_of(title, listed, since, today)
+    decisions = survey.decide(taken, made, lists_all)
+    for (range, verdict) in survey.by_verdict(decisions, joins_runs) {
+      has_claim = has_claim or verdict.action == :send_claim
+      by_supplier[verdict.supplier].push(claim_row(title, range, verdict, taken, today))
     }
   }
 
@@ -259,4 +192,24 @@ pub fn claims_due(
 
   for rows in take by_supplier { report.rows.append(rows) }
   report
+}
+
+// What's printed as CSV can be appended to the sent file, since only a new claim's row has a date.
+fn claim_row(
+  title: Title,
+  range: GapRange,
+  verdict: Verdict,
+  taken: Subscriptions,
+  today: Date,
+) -> List<Text> {
+  [
+    taken.suppliers[verdict.supplier],
+    title.name,
+    range.notation(),
+    range.dates(),
+    "{range.first.due}",
+    "{verdict.claims_made}",
+    verdict.action.word,
+    if verdict.action == :send_claim { "{today}" } else { "" },
+  ]
 }
