@@ -5,7 +5,7 @@ import ./cover { Span }
 import ./coverage { Range }
 import ./dates
 import ./gap_ranges { GapRange }
-import ./inventory { Inventory }
+import ./inventory { Inventory, Shelf }
 import ./label { Label, Reference }
 import ./report { Report }
 import ./run { Horizon, Issue, Run }
@@ -85,10 +85,22 @@ fn conversion(title: Title, found: [Issue], if_empty: Str) -> Report {
   Report { columns: issue_columns, rows, if_empty, needs_attention: found.is_empty() }
 }
 
-pub fn coverage_ranges(titles: [Title], listed: Inventory, today: Date) -> Report {
+// The titles that a command is asked about, and what's held of them as of today. A title's listings
+// are only checked against its run when a report comes to it, so any report may fail with a
+// `BadLine` of the holdings.
+pub data Collection { titles: List<Title>, listed: Inventory, today: Date }
+
+fn Collection.shelf(self, title: Title) -> Shelf { @listed.shelf(title, 0, @today) }
+
+fn Collection.survey(self, title: Title, since: Str?) -> Survey {
+  shelf = @listed.shelf(title, @today.year, @today)
+  Survey.of(title, shelf, read_since(title, since), @today)
+}
+
+pub fn coverage_ranges(collection: Collection) -> Report {
   var report = Report { columns: ["title", "issues", "items", "dates"], if_empty: nothing_held }
-  for title in titles {
-    shelf = listed.shelf(title, 0, today)
+  for title in collection.titles {
+    shelf = collection.shelf(title)
     for range in coverage.compress(shelf.held.items, shelf.expected) {
       report.rows.push([
         title.name,
@@ -102,10 +114,10 @@ pub fn coverage_ranges(titles: [Title], listed: Inventory, today: Date) -> Repor
   report
 }
 
-pub fn held_issues(titles: [Title], listed: Inventory, today: Date) -> Report {
+pub fn held_issues(collection: Collection) -> Report {
   var report = Report { columns: issue_columns, if_empty: nothing_held }
-  for title in titles {
-    shelf = listed.shelf(title, 0, today)
+  for title in collection.titles {
+    shelf = collection.shelf(title)
     for item in shelf.held.items {
       report.rows.push([title.name, "{item}", dates_held(:single(item), shelf.expected)])
     }
@@ -132,25 +144,18 @@ fn dates_held(range: Range, expected: Run) -> Text {
   expected.issues[first].cover.text_through(expected.issues[last].cover)
 }
 
-fn survey_of(title: Title, listed: Inventory, since: Str?, today: Date) -> Survey {
-  shelf = listed.shelf(title, today.year, today)
-  Survey.of(title, shelf, read_since(title, since), today)
+pub data GapQuery {
+  since: Text? = none,
+  taken: Subscriptions? = none,  // Leave out the gaps that belong to none of these.
+  joins_runs: Bool = false,
 }
 
-// With `taken`, it leaves out the gaps that belong to no subscription.
-pub fn late_issues(
-  titles: [Title],
-  listed: Inventory,
-  since: Str?,
-  today: Date,
-  taken: Subscriptions? = none,
-  joins_runs: Bool = false,
-) -> Report {
+pub fn late_issues(collection: Collection, query: GapQuery = GapQuery {}) -> Report {
   var rows = List<List<Text>>()
-  for title in titles {
-    var survey = survey_of(title, listed, since, today)
-    if taken is some(only) { survey.keep_subscribed(only) }
-    for (range, status) in survey.by_status(joins_runs) {
+  for title in collection.titles {
+    var survey = collection.survey(title, query.since)
+    if query.taken is some(taken) { survey.keep_subscribed(taken) }
+    for (range, status) in survey.by_status(query.joins_runs) {
       rows.push([title.name, range.notation(), range.dates(), "{range.first.due}", status.name])
     }
   }
@@ -163,24 +168,25 @@ pub fn late_issues(
   }
 }
 
-// The rows go by supplier, and then in the order of `late_issues`.
-pub fn claims_due(
-  titles: [Title],
-  listed: Inventory,
+pub data ClaimQuery {
   taken: Subscriptions,
   made: Sent,
-  since: Str?,
-  today: Date,
-  lists_all: Bool,
+  since: Text? = none,
+  lists_all: Bool = false,  // Also list the gaps that aren't to be claimed today.
   joins_runs: Bool = false,
-) -> Report {
-  var by_supplier = List.filled(taken.suppliers.size, List<List<Text>>()), has_claim = false
-  for title in titles {
-    survey = survey_of(title, listed, since, today)
-    decisions = survey.decide(taken, made, lists_all)
-    for (range, verdict) in survey.by_verdict(decisions, joins_runs) {
+}
+
+// The rows go by supplier, and then in the order of `late_issues`.
+pub fn claims_due(collection: Collection, query: ClaimQuery) -> Report {
+  suppliers = query.taken.suppliers
+  var by_supplier = List.filled(suppliers.size, List<List<Text>>()), has_claim = false
+  for title in collection.titles {
+    survey = collection.survey(title, query.since)
+    decisions = survey.decide(query.taken, query.made, query.lists_all)
+    for (range, verdict) in survey.by_verdict(decisions, query.joins_runs) {
       has_claim = has_claim or verdict.action == :send_claim
-      by_supplier[verdict.supplier].push(claim_row(title, range, verdict, taken, today))
+      row = claim_row(suppliers[verdict.supplier], title, range, verdict, collection.today)
+      by_supplier[verdict.supplier].push(row)
     }
   }
 
@@ -196,14 +202,14 @@ pub fn claims_due(
 
 // What's printed as CSV can be appended to the sent file, since only a new claim's row has a date.
 fn claim_row(
+  supplier: Str,
   title: Title,
   range: GapRange,
   verdict: Verdict,
-  taken: Subscriptions,
   today: Date,
 ) -> List<Text> {
   [
-    taken.suppliers[verdict.supplier],
+    supplier,
     title.name,
     range.notation(),
     range.dates(),

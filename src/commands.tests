@@ -1,5 +1,5 @@
 import ./catalog
-import ./fixtures { day, title_of }
+import ./fixtures { collection_of, day, title_of }
 
 // Volume 10 is 2010. Each year opens a volume, so a horizon that's a year short loses an issue.
 fn annual() -> Title { title_of("from 2001 as 1(1); volume Year") }
@@ -16,14 +16,10 @@ test "coverage reads back, whatever CSV has to do to the title's name" {
   name =
     each("Mind, Brain", "The \"Lancet\"", "=Plus", "'=Plus", "'Tis", "@Large", "A\tB", "Études")
   known = catalog.read("title {name}\nfrom 2001 as 1(1)\nvolume Year")
-  listed = inventory.read(
-    "title,issues\n\"{name.replace("\"", "\"\"").replace("'=", "''=")}\",1-2; 4",
-    known,
-  )
+  holdings = "title,issues\n\"{name.replace("\"", "\"\"").replace("'=", "''=")}\",1-2; 4"
   today = day("2005-01-01")
-  ranges = coverage_ranges(known.titles(), listed, today).to_csv()
-  expect issues_in(held_issues(known.titles(), inventory.read(ranges, known), today))
-    == "1(1) 2(1) 4(1)"
+  ranges = coverage_ranges(collection_of(known, holdings, today)).to_csv()
+  expect issues_in(held_issues(collection_of(known, ranges, today))) == "1(1) 2(1) 4(1)"
 }
 
 test "the run since a later year isn't empty" {
@@ -33,8 +29,8 @@ test "the run since a later year isn't empty" {
 test "any kind of space may stand in holdings and dates" {
   space = each("\t", "\u{a0}", "\u{2009}", "\u{202f}")
   known = catalog.read("title J\nfrom 2001 as 1(1)\nvolume Year")
-  listed = inventory.read("title,{space}issues\nJ,1{space}(1);{space}3", known)
-  expect issues_in(held_issues(known.titles(), listed, day("2005-01-01"))) == "1(1) 3(1)"
+  holdings = "title,{space}issues\nJ,1{space}(1);{space}3"
+  expect issues_in(held_issues(collection_of(known, holdings, day("2005-01-01")))) == "1(1) 3(1)"
   expect issues_in(numbers_of(annual(), each("Oct{space}2010", "2010-11{space}"))) == "10(1)"
 }
 
@@ -44,12 +40,11 @@ test "run every day, it claims a gap every 30 days until the third, whatever the
   titles = known.titles()
   cell = "\"{name.replace("\"", "\"\"").replace("'=", "''=")}\""
   taken = subscriptions.read("title,from,to,supplier,window\n{cell},,,,1", known)
-  listed = inventory.read("title,issues", known)
 
   var file = "", claimed = List<Text>()
   for today in day("2001-12-30").through(day("2002-04-15")) {
     made = sent.read(file, known, titles, today)
-    report = claims_due(titles, listed, taken, made, none, today, false)
+    report = claims_due(collection_of(known, "title,issues", today), ClaimQuery { taken, made })
     file.add(report.to_csv())
     if report.needs_attention { claimed.push("{today}") }
   }

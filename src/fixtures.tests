@@ -1,6 +1,8 @@
 // Titles and labels for the other modules' tests.
 import time { Date }
-import ./catalog
+import ./catalog { Catalog }
+import ./commands { Collection }
+import ./inventory
 import ./label { Label }
 import ./run { Horizon, Run }
 import ./title { Title }
@@ -16,6 +18,11 @@ pub fn sample() -> Title {
 }
 
 pub fn sample_run() -> Run { run.predict(sample(), Horizon { year: 2023 }) }
+
+// What a holdings file holds of all the known titles.
+pub fn collection_of(known: Catalog, holdings: Str, today: Date) -> Collection {
+  Collection { titles: known.titles(), listed: inventory.read(holdings, known), today }
+}
 
 pub fn labels(text: Str) -> List<Label> {
   text.words().map(word => Label.read(word) else panic("the test gives labels"))

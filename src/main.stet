@@ -6,7 +6,7 @@ import time { Date }
 import zone
 import ./audit
 import ./catalog { Catalog }
-import ./commands { BadArgument }
+import ./commands { BadArgument, ClaimQuery, Collection, GapQuery }
 import ./input { BadLine }
 import ./inventory
 import ./report { Report }
@@ -76,15 +76,14 @@ ClaimOptions is cli.Cli {
 
 data BadFile { message: Text }
 
-// Reads a file, and puts its name on any mistake that `use_text` finds in it.
-fn load<T: Owned>(
-  file: cli.File,
-  use_text: fn(Str) -> T fails BadLine | BadArgument | run.Conflict,
-) -> T {
+fn blame(file: cli.File, mistake: BadLine) -> BadFile {
+  BadFile { message: "{file.text()}:{mistake.line}: {mistake.message}" }
+}
+
+// Reads a file, and puts its name on any mistake that `parse` finds in it.
+fn load<T: Owned>(file: cli.File, parse: fn(Str) -> T fails BadLine | run.Conflict) -> T {
   text = io.read_text(file.path()) catch e { fail BadFile { message: "{e.unquoted()}" } }
-  use_text(text) catch BadLine(e) {
-    fail BadFile { message: "{file.text()}:{e.line}: {e.message}" }
-  }
+  parse(text) catch BadLine(e) { fail blame(file, e) }
 }
 
 fn load_catalog(file: cli.File) -> Catalog { load(file, text => catalog.read(text)) }
@@ -111,6 +110,33 @@ fn find_today(options: Options) -> Date {
   local.to_local(Clock.now()).date
 }
 
+// What each command about the holdings starts from. `titles` are the ones that it's asked about.
+data Scope { known: Catalog, titles: List<Title>, today: Date }
+
+fn load_scope(patterns: cli.File, name: Str?, options: Options) -> Scope {
+  known = load_catalog(patterns)
+  titles = choose_titles(known, name)
+  Scope { known, titles, today: find_today(options) }
+}
+
+fn load_sent(file: cli.File?, scope: Scope) -> Sent {
+  given = file else return Sent.nothing()
+  load(given, text => sent.read(text, scope.known, scope.titles, scope.today))
+}
+
+fn report_on(
+  holdings: cli.File,
+  take scope: Scope,
+  command: fn(Collection) -> Report fails BadLine | BadArgument | run.Conflict,
+) -> Report {
+  Scope { known, titles, today } = take scope
+  listed = load(holdings, text => inventory.read(text, known))
+
+  // A command checks each title's listings as it comes to them, so that only one run is in memory.
+  // So it may still find a mistake in the holdings.
+  command(Collection { titles, listed, today }) catch BadLine(e) { fail blame(holdings, e) }
+}
+
 fn answer(options: Options) -> Report {
   match options.command {
     :run(patterns, only) => {
@@ -121,42 +147,31 @@ fn answer(options: Options) -> Report {
       commands.dates_of(find_title(load_catalog(patterns), name), volume, issue else "")
     :number(patterns, name, date) =>
       commands.numbers_of(find_title(load_catalog(patterns), name), date)
-    :coverage(patterns, holdings, only) => {
-      known = load_catalog(patterns)
-      titles = choose_titles(known, only.title)
-      today = find_today(options)
-      load(holdings, text => commands.coverage_ranges(titles, inventory.read(text, known), today))
-    }
-    :expand(patterns, holdings, only) => {
-      known = load_catalog(patterns)
-      titles = choose_titles(known, only.title)
-      today = find_today(options)
-      load(holdings, text => commands.held_issues(titles, inventory.read(text, known), today))
-    }
+    :coverage(patterns, holdings, only) =>
+      report_on(holdings, load_scope(patterns, only.title, options), commands.coverage_ranges)
+    :expand(patterns, holdings, only) =>
+      report_on(holdings, load_scope(patterns, only.title, options), commands.held_issues)
     :gaps(patterns, holdings, only) => {
-      known = load_catalog(patterns)
-      titles = choose_titles(known, only.title)
-      today = find_today(options)
-      taken = only.subscriptions.map(file => load_subscriptions(file, known))
-      load(holdings, text => {
-        listed = inventory.read(text, known)
-        commands.late_issues(titles, listed, only.since, today, taken, only.ranges)
-      })
-    }
-    :claims(patterns, holdings, subscribed, only) => {
-      known = load_catalog(patterns)
-      titles = choose_titles(known, only.title)
-      today = find_today(options)
-      taken = load_subscriptions(subscribed, known)
-      made = match only.sent {
-        some(file) => load(file, text => sent.read(text, known, titles, today))
-        none => Sent.nothing()
+      scope = load_scope(patterns, only.title, options)
+      query = GapQuery {
+        since: only.since,
+        taken: only.subscriptions.map(file => load_subscriptions(file, scope.known)),
+        joins_runs: only.ranges,
       }
 
-      load(holdings, text => {
-        listed = inventory.read(text, known)
-        commands.claims_due(titles, listed, taken, made, only.since, today, only.all, only.ranges)
-      })
+      report_on(holdings, scope, collection => commands.late_issues(collection, query))
+    }
+    :claims(patterns, holdings, subscribed, only) => {
+      scope = load_scope(patterns, only.title, options)
+      query = ClaimQuery {
+        taken: load_subscriptions(subscribed, scope.known),
+        made: load_sent(only.sent, scope),
+        since: only.since,
+        lists_all: only.all,
+        joins_runs: only.ranges,
+      }
+
+      report_on(holdings, scope, collection => commands.claims_due(collection, query))
     }
     :citations(patterns, citations) => {
       known = load_catalog(patterns)

@@ -2,11 +2,10 @@
 import time { Date, Day }
 import ./audit
 import ./catalog
-import ./commands
-import ./fixtures
+import ./commands { ClaimQuery, GapQuery }
+import ./fixtures { collection_of }
 import ./history { Elapsed, History, Lag, Made, Plan, day_text, first_day, last_day, month_text }
 import ./input
-import ./inventory
 import ./label { Label }
 import ./sent
 import ./subscriptions
@@ -115,10 +114,8 @@ test "the printed coverage expands to the issues held, and is as short as can be
   known = catalog.read(patterns)
   held = taken.held(issues)
   today = first_day(59)
-  ranges =
-    commands.coverage_ranges(known.titles(), inventory.read(holdings_file(held), known), today)
-  expect commands.held_issues(known.titles(), inventory.read(ranges.to_csv(), known), today).rows
-    == rows_of(held)
+  ranges = commands.coverage_ranges(collection_of(known, holdings_file(held), today))
+  expect commands.held_issues(collection_of(known, ranges.to_csv(), today)).rows == rows_of(held)
   expect ranges.rows.sum(row => row[2].to_int() else panic("it's a count")) == held.size
 
   starts = List
@@ -180,8 +177,8 @@ test "the gaps match the history" (
   today = first_day(59 - month).plus_days(extra_days) else panic("it's in the calendar")
   since = when.written()
   if first_too_far(issues, today) is some(limit) and held.any(issue => issue.volume >= limit) {
-    too_far = inventory.read(holdings_file(held), known)
-    expect commands.late_issues(known.titles(), too_far, none, today) fails input.BadLine { .. }
+    too_far = collection_of(known, holdings_file(held), today)
+    expect commands.late_issues(too_far) fails input.BadLine { .. }
     held.retain(issue => issue.volume < limit)
   }
 
@@ -202,11 +199,11 @@ test "the gaps match the history" (
     if issue.end >= since.start { late_since.push(row) }
   }
 
-  listed = inventory.read(holdings_file(held), known)
-  expect commands.late_issues(known.titles(), listed, none, today).rows == late
-  expect commands.late_issues(known.titles(), listed, since.text, today).rows == late_since
+  collection = collection_of(known, holdings_file(held), today)
+  expect commands.late_issues(collection).rows == late
+  expect commands.late_issues(collection, GapQuery { since: since.text }).rows == late_since
 
-  ranges = commands.late_issues(known.titles(), listed, since.text, today, joins_runs: true)
+  ranges = commands.late_issues(collection, GapQuery { since: since.text, joins_runs: true })
   expect ranges.rows == in_ranges(late_since, 1, plan, issues)
   expect ranges.needs_attention == not late_since.is_empty()
 }
@@ -312,8 +309,8 @@ test "the subscribed gaps and the claims match the history" (
   held = shelf.held(issues)
   claimable = issues.filter(issue => issue.start <= today)
 
-  listed = inventory.read(holdings_file(held), known)
-  all_gaps = commands.late_issues(titles, listed, since.text, today).rows
+  collection = collection_of(known, holdings_file(held), today)
+  all_gaps = commands.late_issues(collection, GapQuery { since: since.text }).rows
   suppliers = terms.in_file_order().map(each => "{each.term.supplier.text()}")
   var gaps = List<List<Text>>(), rows = List<List<Text>>()
   for issue in claimable {
@@ -346,15 +343,17 @@ test "the subscribed gaps and the claims match the history" (
 
   taken = subscriptions.read(terms.file(), known)
   made = sent.read(sent_file(letters, claimable, today), known, titles, today)
-  expect commands.late_issues(titles, listed, since.text, today, taken).rows == gaps
-  expect commands.late_issues(titles, listed, since.text, today, taken, true).rows
+  subscribed = GapQuery { since: since.text, taken }
+  expect commands.late_issues(collection, subscribed).rows == gaps
+  expect commands.late_issues(collection, GapQuery { ..subscribed, joins_runs: true }).rows
     == in_ranges(gaps, 1, plan, issues)
   for lists_all in [false, true] {
-    report = commands.claims_due(titles, listed, taken, made, since.text, today, lists_all)
+    query = ClaimQuery { taken, made, since: since.text, lists_all }
+    report = commands.claims_due(collection, query)
     expect report.rows == if lists_all { rows } else { to_claim }
     expect report.needs_attention == not to_claim.is_empty()
 
-    ranges = commands.claims_due(titles, listed, taken, made, since.text, today, lists_all, true)
+    ranges = commands.claims_due(collection, ClaimQuery { ..query, joins_runs: true })
     expect ranges.rows == in_ranges(report.rows, 2, plan, issues)
     expect ranges.needs_attention == report.needs_attention
   }
@@ -378,12 +377,14 @@ test "if the output is appended, an issue is claimed 30 days apart, and three ti
     held = visit.held
       .map(near => near.label())
       .filter(label => issues.any(issue => issue.volume == label.volume and issue.start <= today))
-    listed = inventory.read("title,issues\nJ,{held.map(label => "{label}").join(";")}", known)
+    collection =
+      collection_of(known, "title,issues\nJ,{held.map(label => "{label}").join(";")}", today)
     made = sent.read(file, known, titles, today)
-    report = commands.claims_due(titles, listed, taken, made, none, today, visit.lists_all)
+    query = ClaimQuery { taken, made, lists_all: visit.lists_all }
+    report = commands.claims_due(collection, query)
 
     // If ranges are appended, the later counts show that they claimed just this report's issues.
-    ranges = commands.claims_due(titles, listed, taken, made, none, today, visit.lists_all, true)
+    ranges = commands.claims_due(collection, ClaimQuery { ..query, joins_runs: true })
     file.add(if visit.joins_runs { ranges.to_csv() } else { report.to_csv() })
 
     // An issue keeps its cover date, whichever of its numbers are lacking.
@@ -447,7 +448,6 @@ test "held issues that weren't predicted are covered, and satisfy just their num
 ) {
   History { patterns, issues } = plan.history()
   known = catalog.read(patterns)
-  titles = known.titles()
   today = first_day(59)
   var held = odd.map(near => near.label())
   if plan.ceased() is none {
@@ -456,10 +456,11 @@ test "held issues that weren't predicted are covered, and satisfy just their num
     held.retain(label => label.volume < limit)
   }
 
-  listed = inventory.read("title,issues\nJ,{held.map(label => "{label}").join(";")}", known)
-  ranges = commands.coverage_ranges(titles, listed, today)
-  items = commands.held_issues(titles, listed, today).rows
-  expect commands.held_issues(titles, inventory.read(ranges.to_csv(), known), today).rows == items
+  collection =
+    collection_of(known, "title,issues\nJ,{held.map(label => "{label}").join(";")}", today)
+  ranges = commands.coverage_ranges(collection)
+  items = commands.held_issues(collection).rows
+  expect commands.held_issues(collection_of(known, ranges.to_csv(), today)).rows == items
   expect ranges.rows.sum(row => row[2].to_int() else panic("it's a count")) == items.size
 
   var late = List<Text>()
@@ -480,22 +481,19 @@ test "held issues that weren't predicted are covered, and satisfy just their num
     }
   }
 
-  rows = commands.late_issues(titles, listed, none, today).rows
+  rows = commands.late_issues(collection).rows
   expect rows.map(row => copy row[1]) == late
-  expect commands.late_issues(titles, listed, none, today, joins_runs: true).rows
+  expect commands.late_issues(collection, GapQuery { joins_runs: true }).rows
     == in_ranges(rows, 1, plan, issues, held)
 }
 
 // Gives the coverage, having checked that it reads back, or else why the entry was refused.
 fn coverage_of(entry: Str, known: catalog.Catalog, today: Date) -> Text {
-  titles = known.titles()
-  listed = inventory.read("title,issues\nJ,{entry}", known)
-  ranges = commands.coverage_ranges(titles, listed, today).to_csv() catch input.BadLine(e) {
-    return e.message
-  }
+  collection = collection_of(known, "title,issues\nJ,{entry}", today)
+  ranges = commands.coverage_ranges(collection).to_csv() catch input.BadLine(e) { return e.message }
 
-  expect commands.held_issues(titles, inventory.read(ranges, known), today).rows
-    == commands.held_issues(titles, listed, today).rows
+  expect commands.held_issues(collection_of(known, ranges, today)).rows
+    == commands.held_issues(collection).rows
   ranges
 }
 
@@ -702,9 +700,9 @@ test "odd input is answered or refused, and never crashes a command" (
   }
 
   for held in ["{label}", "{label}-3", "1(0/999999999)", text] {
-    listed = inventory.read("title,issues\nJ,{held}", known) catch _ { continue }
-    _ = commands.coverage_ranges(titles, listed, today) catch input.BadLine(_) {}
-    _ = commands.late_issues(titles, listed, none, today) catch input.BadLine(_) {}
-    _ = commands.late_issues(titles, listed, none, today, none, true) catch input.BadLine(_) {}
+    collection = collection_of(known, "title,issues\nJ,{held}", today) catch _ { continue }
+    _ = commands.coverage_ranges(collection) catch input.BadLine(_) {}
+    _ = commands.late_issues(collection) catch input.BadLine(_) {}
+    _ = commands.late_issues(collection, GapQuery { joins_runs: true }) catch input.BadLine(_) {}
   }
 }
