@@ -44,6 +44,10 @@ pub fn refuses(message: Str) -> CommandResult {
 pub const citation_header = "id,title,cited,cited date,problem,likely,likely date,change"
 pub const claims_header = "supplier,title,issues,date,due,claims,action,sent"
 
+pub const examples = Files { patterns: example_patterns, holdings: example_holdings }
+const example_patterns: Str = embed "../examples/patterns.txt"
+const example_holdings: Str = embed "../examples/holdings.csv"
+
 // A patterns file, to which a test may add M's later history.
 pub const monthly = "title M\nfrom Jan 2022 as 1(1)\nvolume Jan-Dec"
 
@@ -54,28 +58,6 @@ pub const stopped_monthly = Files {
   subscriptions: "title,from,to,supplier,window\nM,,,North,\n",
 }
 
-test "run lists the expected issues" with scenarios {
-  with_tool(() => {
-    expect run_command("run patterns --since 2020-03 --until 2020-10") == prints("""
-      title            issue      date
-      Coastal Studies  13(6)      Mar 2020
-      Coastal Studies  13(10/11)  Jul/Aug 2020
-      Coastal Studies  13(12)     Sep 2020
-      Coastal Studies  14(1)      Oct 2020
-      """)
-    expect run_command("run patterns --csv --since 1940 --today 1946-01-01") == prints("""
-      title,issue,date
-      Alpine Botany Review,2(4),Winter 1939/1940
-      Alpine Botany Review,3(1),Spring 1946
-      Alpine Botany Review,3(2),Summer 1946
-      Alpine Botany Review,3(3),Fall 1946
-      Alpine Botany Review,3(4),Winter 1946/1947
-      """)
-    expect run_command("run patterns --title 'coastal studies' --until 2000")
-      == prints("No issues are expected in that time.")
-  })
-}
-
 test "bad input is refused, and nothing is printed" with scenarios {
   with_tool(() => {
     write_file("bad", "title J\nfrom soon as 1(1)\n")
@@ -84,40 +66,6 @@ test "bad input is refused, and nothing is printed" with scenarios {
     expect run_command("run patterns --title X") == refuses("no pattern is given for 'X'")
     expect run_command("run patterns --since x") == refuses("can't read the date 'x'")
     expect run_command("run patterns --today 2020").exit_code == 2
-  })
-}
-
-test "date converts numbers to cover dates" with scenarios {
-  with_tool(() => {
-    expect run_command("date patterns 'Coastal Studies' 12 {each("10", "11", "10/11")} --csv")
-      == prints("title,issue,date\nCoastal Studies,12(10/11),Jul/Aug 2019")
-    expect run_command("date patterns 'Coastal Studies' 115 --csv") == prints("""
-      title,issue,date
-      Coastal Studies,115(1),Oct 2121
-      Coastal Studies,115(2),Jan 2122
-      Coastal Studies,115(3),Apr 2122
-      Coastal Studies,115(4),Jul 2122
-      """)
-    expect run_command("date patterns 'Coastal Studies' 15 5")
-      == prints("No issue is expected with that number.", 1)
-    expect run_command("date patterns 'Coastal Studies' {each("XII", "12 S")}")
-      == refuses("expected a volume and an issue such as 12 3 or 12 7/8")
-  })
-}
-
-test "number converts cover dates to numbers" with scenarios {
-  with_tool(() => {
-    expect run_command("number patterns 'Coastal Studies' 'August 2019' --csv")
-      == prints("title,issue,date\nCoastal Studies,12(10/11),Jul/Aug 2019")
-    expect run_command("number patterns 'Alpine Botany Review' 'Winter 1939' --csv") == prints("""
-      title,issue,date
-      Alpine Botany Review,1(4),Winter 1938/1939
-      Alpine Botany Review,2(4),Winter 1939/1940
-      """)
-    expect run_command("number patterns 'Coastal Studies' 2020-05")
-      == prints("No issue is expected then: the title was suspended.", 1)
-    expect run_command("number patterns 'Coastal Studies' 2022-02")
-      == prints("No issue is expected then.", 1)
   })
 }
 
@@ -329,35 +277,6 @@ test "a suspension with no end can't hide a pattern's first issue" with scenario
     expect run_command("gaps p h --today 2024-01-01") == refuses(
       "p:5: this pattern starts in a suspension that has no end: write 'suspended DATE to DATE'"
     )
-  })
-}
-
-test "the old pattern ends at the new one's first number or first day" with scenarios {
-  with_tool(() => {
-    write_file(
-      "p",
-      """
-        title Q
-        from Jan 2020 as 11(1)
-        volume Jan-Dec
-        from 2021 as 12(1)
-        volume Mar Jun Sep Dec
-        title R
-        from Dec 2020 as 5(1)
-        volume Dec Jan Feb/Mar
-        from 2021 as 6(1)
-        volume Mar Sep
-        """,
-    )
-    expect run_command("run p --since 'Dec 2020' --until 'Mar 2021' --today 2022-08-15 --csv")
-      == prints("""
-        title,issue,date
-        Q,11(12),Dec 2020
-        Q,12(1),Mar 2021
-        R,5(1),Dec 2020
-        R,5(2),Jan 2021
-        R,6(1),Mar 2021
-        """)
   })
 }
 
