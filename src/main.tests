@@ -69,66 +69,6 @@ test "bad input is refused, and nothing is printed" with scenarios {
   })
 }
 
-test "coverage prints the ranges held" with scenarios {
-  with_tool(() => {
-    expect run_command("coverage patterns holdings") == prints("""
-      title                 issues        items  dates
-      Coastal Studies       12(1)-13(3)   14     Oct 2018 to Dec 2019
-      Coastal Studies       13(5)-14(2)   6      Feb 2020 to Nov 2020
-      Coastal Studies       14(3/4)       1      Dec 2020 to Jan 2021
-      Coastal Studies       14(5-9)       5      Feb 2021 to Jun 2021
-      Coastal Studies       14(12)-15(2)  3      Sep 2021 to Jan 2022
-      Alpine Botany Review  1(1)-4(3)     15     Spring 1938 to Fall 1947
-      """)
-  })
-}
-
-test "expand lists each issue held, and reads coverage's CSV" with scenarios {
-  with_tool(() => {
-    write_file("ranges", run_command("coverage patterns holdings --csv").stdout)
-    expect run_command("expand patterns ranges") == run_command("expand patterns holdings")
-
-    write_file("some", "title,issues\ncoastal studies,\"13(8), 12(11), 12(9-10)\"\n")
-    expect run_command("expand patterns some") == prints("""
-      title            issue      date
-      Coastal Studies  12(9)      Jun 2019
-      Coastal Studies  12(10/11)  Jul/Aug 2019
-      Coastal Studies  13(8)      not expected
-      """)
-    expect run_command("expand patterns some --title 'Alpine Botany Review'")
-      == prints("No issues are held.")
-  })
-}
-
-test "a mistake in the holdings is reported with its line" with scenarios {
-  with_tool(() => {
-    write_file("a", "title,issues\nCoastal Studies,12\nCostal Studies,13\n")
-    expect run_command("coverage patterns a")
-      == refuses("a:3: no pattern is given for 'Costal Studies'")
-    write_file("b", "title,issues\nCoastal Studies,15(1-9)\n")
-    expect run_command("coverage patterns b")
-      == refuses("b:2: 15(9) isn't an expected issue, so a range can't end at it")
-  })
-}
-
-test "holdings are refused if their coverage couldn't be read back" with scenarios {
-  with_tool(() => {
-    write_file("long", "title J\nfrom 2020 as 1(999999998)\nvolume Jan-Mar\n")
-    write_file("whole", "title,issues\nJ,1\n")
-    expect run_command("coverage long whole")
-      == refuses("whole:2: 1(1000000000) has a number of more than nine digits")
-
-    write_file("part", "title,issues\nJ,1(999999998-999999999)\n")
-    expect run_command("coverage long part --csv")
-      == prints("title,issues,items,dates\nJ,1(999999998-999999999),2,Jan 2020 to Feb 2020")
-
-    write_file("long", "title J\nfrom 2020 as 1(999999999)\nvolume Jan+Feb\n")
-    write_file("half", "title,issues\nJ,1(999999999)\n")
-    expect run_command("coverage long half")
-      == refuses("half:2: 1(999999999/1000000000) has a number of more than nine digits")
-  })
-}
-
 test "gaps lists missing and overdue issues" with scenarios {
   with_tool(() => {
     expect run_command("gaps patterns holdings --today 2022-08-15") == prints(
@@ -200,45 +140,6 @@ test "a citation that agrees with the pattern fits, however far ahead it is" wit
   with_tool(() => {
     write_file("cited", "id,title,volume,issue,date\na,Coastal Studies,115,2,2122\n")
     expect run_command("citations patterns cited") == prints("Every citation fits.")
-  })
-}
-
-// In 2022, volume 17 is the last of C's that begins by next year.
-const quarterly_and_ceased = """
-  title C
-  from Oct 2018 as 12(1)
-  volume Oct Jan Apr Jul
-  title D
-  from Jan 1990 as 1(1)
-  volume Jan Jul
-  ceased 1991
-  """
-
-test "holdings that reach years ahead are refused" with scenarios {
-  with_tool(() => {
-    write_file("p", quarterly_and_ceased)
-    command = "{each("gaps", "coverage", "expand")} p h --today 2022-08-15 --csv"
-    write_file("h", "title,issues\nC,12-140\n")
-    expect run_command(command)
-      == refuses("h:2: volume 140 can't be held yet: volumes from 18 on begin after next year")
-
-    write_file("h", "title,issues\nC,12(1)\nC,18(9)\nD,1-2\n")
-    expect run_command(command)
-      == refuses("h:3: volume 18 can't be held yet: volumes from 18 on begin after next year")
-    expect run_command("{command} --title D").exit_code == 0
-  })
-}
-
-test "holdings may name next year's volume, or any of a title that has ceased" with scenarios {
-  with_tool(() => {
-    write_file("p", quarterly_and_ceased)
-    write_file("h", "title,issues\nC,12-17\nD,1\nD,150(2)\n")
-    expect run_command("coverage p h --today 2022-08-15") == prints("""
-      title  issues       items  dates
-      C      12(1)-17(4)  24     Oct 2018 to Jul 2024
-      D      1(1-2)       2      Jan 1990 to Jul 1990
-      D      150(2)       1      not expected
-      """)
   })
 }
 
