@@ -42,11 +42,50 @@ pub fn refuses(message: Str) -> CommandResult {
 }
 
 pub const citation_header = "id,title,cited,cited date,problem,likely,likely date,change"
+pub const subscriptions_header = "title,from,to,supplier,window"
 pub const claims_header = "supplier,title,issues,date,due,claims,action,sent"
 
 pub const examples = Files { patterns: example_patterns, holdings: example_holdings }
 const example_patterns: Str = embed "../examples/patterns.txt"
 const example_holdings: Str = embed "../examples/holdings.csv"
+
+pub const three_titles = Files {
+  patterns: """
+    title Coast
+    lag 30 days
+    from Jan 2019 as 1(1)
+    volume Jan Apr Jul Oct
+    title Alp
+    from Spring 2019 as 1(1)
+    volume Spring Summer Fall Winter
+    title Old
+    from 2019 as 1(1)
+    volume Year
+    """,
+  holdings: "title,issues\nCoast,2(1-2)\nCoast,2(4)\nCoast,4(3)\nAlp,3(1-3)\n",
+}
+
+// A weekly that stopped arriving in March 2022.
+pub const stopped_weekly = Files {
+  patterns: """
+    title Weekly Digest
+    lag 7 days
+    from 2020-01-02 as 10(1)
+    volume Jan-Dec on Thursday
+    """,
+  holdings: "title,issues\nWeekly Digest,10(1)-12(9)\n",
+}
+
+// A patterns file.
+pub const coastal_and_alpine = """
+  title Coastal Monthly
+  lag 30 days
+  from Jan 2019 as 5(1)
+  volume Jan-Jun Jul+Aug Sep-Dec
+  title Alpine Quarterly
+  from Spring 2019 as 1(1)
+  volume Spring Summer Fall Winter
+  """
 
 // A patterns file, to which a test may add M's later history.
 pub const monthly = "title M\nfrom Jan 2022 as 1(1)\nvolume Jan-Dec"
@@ -55,7 +94,7 @@ pub const monthly = "title M\nfrom Jan 2022 as 1(1)\nvolume Jan-Dec"
 pub const stopped_monthly = Files {
   patterns: monthly,
   holdings: "title,issues\nM,1(1-3)\n",
-  subscriptions: "title,from,to,supplier,window\nM,,,North,\n",
+  subscriptions: "{subscriptions_header}\nM,,,North,\n",
 }
 
 test "bad input is refused, and nothing is printed" with scenarios {
@@ -66,29 +105,6 @@ test "bad input is refused, and nothing is printed" with scenarios {
     expect run_command("run patterns --title X") == refuses("no pattern is given for 'X'")
     expect run_command("run patterns --since x") == refuses("can't read the date 'x'")
     expect run_command("run patterns --today 2020").exit_code == 2
-  })
-}
-
-test "gaps lists missing and overdue issues" with scenarios {
-  with_tool(() => {
-    expect run_command("gaps patterns holdings --today 2022-08-15") == prints(
-      """
-        title                 issue      date              due         status
-        Coastal Studies       13(4)      Jan 2020          2020-03-01  missing
-        Coastal Studies       14(10/11)  Jul/Aug 2021      2021-09-30  missing
-        Coastal Studies       15(3)      Apr 2022          2022-05-30  overdue
-        Alpine Botany Review  4(4)       Winter 1947/1948  1948-02-29  missing
-        """,
-      1,
-    )
-    expect run_command("gaps patterns holdings --today 2022-05-30 --since 2021-09")
-      == prints("No issues are missing or overdue.")
-
-    write_file("part", "title,issues\nCoastal Studies,12(9/10)\n")
-    expect run_command("gaps patterns part --today 2019-10-01 --since 2019-06 --csv") == prints(
-      "title,issue,date,due,status\nCoastal Studies,12(11),Jul/Aug 2019,2019-09-30,overdue",
-      1,
-    )
   })
 }
 
@@ -140,24 +156,6 @@ test "a citation that agrees with the pattern fits, however far ahead it is" wit
   with_tool(() => {
     write_file("cited", "id,title,volume,issue,date\na,Coastal Studies,115,2,2122\n")
     expect run_command("citations patterns cited") == prints("Every citation fits.")
-  })
-}
-
-test "an issue just before a change of pattern can be reported" with scenarios {
-  with_tool(() => {
-    write_file(
-      "p",
-      """
-        title F
-        from Jan 2021 as 1(1)
-        volume Jan-Dec
-        from Fall 2021 as 2(1)
-        volume Oct Jan Apr Jul
-        """,
-    )
-    write_file("h", "title,issues\nF,1(1-8)\nF,2(1)\n")
-    expect run_command("gaps p h --today 2021-11-15 --csv")
-      == prints("title,issue,date,due,status\nF,1(9),Sep 2021,2021-09-30,missing", 1)
   })
 }
 
@@ -279,24 +277,6 @@ fn write_three_titles(rows: Str) {
   )
   write_file("h", "title,issues\nCoast,2(1-2)\nCoast,2(4)\nCoast,4(3)\nAlp,3(1-3)\n")
   write_file("s", "title,from,to,supplier,window\n{rows}\n")
-}
-
-test "gaps can keep to those that belong to a subscription" with scenarios {
-  with_tool(() => {
-    write_three_titles("Coast,Jul 2022,,,\ncoast,2020,2020,North,90\nAlp,2021,2021,West,")
-    command = "gaps p h --subscriptions s --today 2023-01-15"
-    expect run_command("{command} --csv") == prints(
-      """
-        title,issue,date,due,status
-        Coast,2(3),Jul 2020,2020-08-30,missing
-        Coast,4(4),Oct 2022,2022-11-30,overdue
-        Alp,2(4),Winter 2020/2021,2021-02-28,missing
-        Alp,3(4),Winter 2021/2022,2022-02-28,overdue
-        """,
-      1,
-    )
-    expect run_command("{command} --title Old") == prints("No issues are missing or overdue.")
-  })
 }
 
 test "a mistake is blamed on the subscriptions or the holdings, whichever has it" with scenarios {
@@ -483,80 +463,6 @@ fn write_coastal_and_alpine(rows: Str) {
       """,
   )
   write_file("h", "title,issues\n{rows}\n")
-}
-
-test "gaps can print a run on one row" with scenarios {
-  with_tool(() => {
-    write_weekly()
-    expect run_command("gaps p h --ranges --today 2022-08-15") == prints(
-      """
-        title          issue      date                       due         status
-        Weekly Digest  12(10-31)  10 Mar 2022 to 4 Aug 2022  2022-03-17  overdue
-        """,
-      1,
-    )
-    expect run_command("gaps p h --ranges --today 2022-03-17")
-      == prints("No issues are missing or overdue.")
-  })
-}
-
-test "a run of gaps is written as coverage writes a range, and a lone gap as ever" with scenarios {
-  with_tool(() => {
-    write_coastal_and_alpine("""
-      Coastal Monthly,"5(1-2), 5(4-6), 5(11)-6(10), 7(3-5), 7(9)-8(2)"
-      Alpine Quarterly,1(3)-3(2)
-      """)
-    expect run_command("gaps p h --ranges --today 2022-08-15") == prints(
-      """
-        title             issue       date                        due         status
-        Coastal Monthly   5(3)        Mar 2019                    2019-04-30  missing
-        Coastal Monthly   5(7/8-10)   Jul/Aug 2019 to Oct 2019    2019-09-30  missing
-        Coastal Monthly   6(11)-7(2)  Nov 2020 to Feb 2021        2020-12-30  missing
-        Coastal Monthly   7(6-7/8)    Jun 2021 to Jul/Aug 2021    2021-07-30  missing
-        Coastal Monthly   8(3-6)      Mar 2022 to Jun 2022        2022-04-30  overdue
-        Alpine Quarterly  1(1-2)      Spring 2019 to Summer 2019  2019-05-31  missing
-        Alpine Quarterly  3(3)-4(1)   Fall 2021 to Spring 2022    2021-11-30  overdue
-        """,
-      1,
-    )
-  })
-}
-
-test "a run of gaps keeps to the subscriptions, whoever supplies them" with scenarios {
-  with_tool(() => {
-    write_coastal_and_alpine("")
-    command = "gaps p h --ranges --subscriptions s --since 2020-03 --today 2022-08-15"
-    write_file(
-      "s",
-      "title,from,to,supplier,window\nCoastal Monthly,2020,Sep 2021,Harbour Agency,\n",
-    )
-    expect run_command(command) == prints(
-      """
-        title            issue      date                  due         status
-        Coastal Monthly  6(3)-7(9)  Mar 2020 to Sep 2021  2020-04-30  overdue
-        """,
-      1,
-    )
-
-    write_file(
-      "s",
-      """
-        title,from,to,supplier,window
-        Coastal Monthly,2020,2020,North,
-        Coastal Monthly,2021,Nov 2021,West,
-        Coastal Monthly,2022,,West,
-        Alpine Quarterly,,,West,
-        """,
-    )
-    expect run_command("{command} --title 'coastal monthly' --csv") == prints(
-      """
-        title,issue,date,due,status
-        "Coastal Monthly","6(3)-7(11)","Mar 2020 to Nov 2021","2020-04-30","overdue"
-        Coastal Monthly,8(1-6),Jan 2022 to Jun 2022,2022-03-02,overdue
-        """,
-      1,
-    )
-  })
 }
 
 test "a run of claims goes on across a renewal, but not a change of supplier" with scenarios {
@@ -764,22 +670,6 @@ test "a range that was claimed outlasts any later change to the patterns" with s
         """,
       1,
     )
-  })
-}
-
-test "a run of gaps doesn't call suspended issues missing" with scenarios {
-  with_tool(() => {
-    write_file("h", "title,issues\nCoastal Studies,\"12(1)-13(5), 14\"\n")
-    expect run_command("gaps patterns h --title 'Coastal Studies' --ranges --today 2021-12-01")
-      == prints(
-        """
-          title            issue         date                      due         status
-          Coastal Studies  13(6)         Mar 2020                  2020-04-30  missing
-          Coastal Studies  13(10/11-12)  Jul/Aug 2020 to Sep 2020  2020-09-30  missing
-          Coastal Studies  15(1)         Oct 2021                  2021-11-30  overdue
-          """,
-        1,
-      )
   })
 }
 
