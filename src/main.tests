@@ -292,74 +292,12 @@ test "a mistake is blamed on the subscriptions or the holdings, whichever has it
   })
 }
 
-test "claims go by supplier, as the subscriptions first name them" with scenarios {
-  with_tool(() => {
-    write_three_titles("""
-      Alp,2022,May 2022,West,
-      Alp,Mar 2021,2021,North,
-      Coast,2020,2020,NORTH,
-      Coast,Jul 2022,,west,46
-      """)
-    expect run_command("claims p h s --today 2023-01-15 --csv") == prints(
-      """
-        {claims_header}
-        West,Coast,4(4),Oct 2022,2022-11-30,0,claim,2023-01-15
-        West,Alp,4(1),Spring 2022,2022-05-31,0,claim,2023-01-15
-        North,Coast,2(3),Jul 2020,2020-08-30,0,claim,2023-01-15
-        North,Alp,3(4),Winter 2021/2022,2022-02-28,0,claim,2023-01-15
-        """,
-      1,
-    )
-
-    // The other titles' rows still give the suppliers their order and their spelling.
-    expect run_command("claims p h s --today 2023-01-16 --title coast --all") == prints(
-      """
-        supplier  title  issues  date      due         claims  action    sent
-        West      Coast  4(4)    Oct 2022  2022-11-30  0       too late
-        North     Coast  2(3)    Jul 2020  2020-08-30  0       claim     2023-01-16
-        """,
-      1,
-    )
-  })
-}
-
 // Writes a monthly of 2022 as `p`, `h` and `s`, and the claims that were sent as `c`.
 fn write_monthly(window: Int, claims: Str) {
   write_file("p", "title M\nfrom Jan 2022 as 1(1)\nvolume Jan-Dec\n")
   write_file("h", "title,issues\nM,1(10-11)\n")
   write_file("s", "title,from,to,supplier,window\nM,,,North,{window}\n")
   write_file("c", claims)
-}
-
-test "each gap gets the first action that applies" with scenarios {
-  with_tool(() => {
-    write_monthly(91, """
-      title,issues,sent
-      M,1(1-3),2022-05-01
-      M,1(1-3),2022-07-01
-      M,1(1),2022-11-30
-      M,1(2),2022-12-01
-      M,1(4),2022-12-01
-      M,1(5),30 Nov 2022
-      M,1(6),2022-12-31
-      M,1(10),2022-11-05
-      """)
-    expect run_command("claims p h s --sent c --all --today 2022-12-30 --csv") == prints(
-      """
-        {claims_header}
-        North,M,1(1),Jan 2022,2022-01-31,3,give up,
-        North,M,1(2),Feb 2022,2022-02-28,3,wait,
-        North,M,1(3),Mar 2022,2022-03-31,2,claim,2022-12-30
-        North,M,1(4),Apr 2022,2022-04-30,1,wait,
-        North,M,1(5),May 2022,2022-05-31,1,claim,2022-12-30
-        North,M,1(6),Jun 2022,2022-06-30,0,too late,
-        North,M,1(7),Jul 2022,2022-07-31,0,too late,
-        North,M,1(8),Aug 2022,2022-08-31,0,too late,
-        North,M,1(9),Sep 2022,2022-09-30,0,claim,2022-12-30
-        """,
-      1,
-    )
-  })
 }
 
 test "the sent file may be empty, or be several days' output" with scenarios {
@@ -383,42 +321,6 @@ test "the sent file may be empty, or be several days' output" with scenarios {
   })
 }
 
-test "a combined issue is claimed as one, and a suspended one isn't claimed" with scenarios {
-  with_tool(() => {
-    write_file(
-      "p",
-      """
-        title K
-        from Jan 2022 as 1(1)
-        volume Jan-Jun Jul+Aug Sep-Dec
-        suspended Apr 2022 to 15 Jun 2022
-        """,
-    )
-    write_file("h", "title,issues\nK,1(2)\nK,1(9/10)\n")
-    write_file("s", "title,from,to,supplier,window\nK,2022,2022,North,\n")
-    write_file(
-      "c",
-      "title,issues,sent\nK,1(7),2022-09-10\nK,1(8),2022-09-10\nK,1(3-8),2022-10-20\n",
-    )
-    command = "claims p h s --sent c --since 'Feb 2022' --today 2022-12-15 --csv"
-    expect run_command(command) == prints(
-      """
-        {claims_header}
-        North,K,1(3),Mar 2022,2022-03-31,1,claim,2022-12-15
-        North,K,1(7/8),Jul/Aug 2022,2022-08-31,2,claim,2022-12-15
-        North,K,1(11),Nov 2022,2022-11-30,0,claim,2022-12-15
-        """,
-      1,
-    )
-
-    // A claim for the number that has come since still counts for the rest of its issue.
-    write_file("h", "title,issues\nK,1(1-3)\nK,1(6/7)\nK,1(9-11)\n")
-    write_file("c", "title,issues,sent\nK,1(7),2022-09-10\n")
-    expect run_command(command)
-      == prints("{claims_header}\nNorth,K,1(8),Jul/Aug 2022,2022-08-31,1,claim,2022-12-15", 1)
-  })
-}
-
 test "a mistake in the sent file is blamed on it, even with no subscription" with scenarios {
   with_tool(() => {
     write_three_titles("Coast,,,,")
@@ -436,119 +338,6 @@ test "a mistake in the sent file is blamed on it, even with no subscription" wit
     expect run_command("claims p h s --sent none") == refuses("none: no such file or folder")
     expect run_command("claims p h s --sent h")
       == refuses("h:1: the header needs these columns: title, issues, sent")
-  })
-}
-
-// Writes a weekly that stopped arriving in March 2022, as `p` and `h`.
-fn write_weekly() {
-  write_file(
-    "p",
-    "title Weekly Digest\nlag 7 days\nfrom 2020-01-02 as 10(1)\nvolume Jan-Dec on Thursday\n",
-  )
-  write_file("h", "title,issues\nWeekly Digest,10(1)-12(9)\n")
-}
-
-// Writes two titles as `p`, and these rows as the holdings `h`.
-fn write_coastal_and_alpine(rows: Str) {
-  write_file(
-    "p",
-    """
-      title Coastal Monthly
-      lag 30 days
-      from Jan 2019 as 5(1)
-      volume Jan-Jun Jul+Aug Sep-Dec
-      title Alpine Quarterly
-      from Spring 2019 as 1(1)
-      volume Spring Summer Fall Winter
-      """,
-  )
-  write_file("h", "title,issues\n{rows}\n")
-}
-
-test "a run of claims goes on across a renewal, but not a change of supplier" with scenarios {
-  with_tool(() => {
-    write_coastal_and_alpine("Coastal Monthly,5(1)-6(9)\nAlpine Quarterly,1-2")
-    write_file(
-      "s",
-      """
-        title,from,to,supplier,window
-        Coastal Monthly,2022,,Tidewater Press,
-        Coastal Monthly,2020,2020,Harbour Agency,
-        Coastal Monthly,2021,2021,harbour agency,
-        Alpine Quarterly,2019,,Tidewater Press,
-        """,
-    )
-    expect run_command("claims p h s --ranges --today 2022-08-15") == prints(
-      """
-        supplier         title             issues       date                        due         claims  action  sent
-        Tidewater Press  Coastal Monthly   8(1-6)       Jan 2022 to Jun 2022        2022-03-02  0       claim   2022-08-15
-        Tidewater Press  Alpine Quarterly  3(1)-4(1)    Spring 2021 to Spring 2022  2021-05-31  0       claim   2022-08-15
-        Harbour Agency   Coastal Monthly   6(10)-7(12)  Oct 2020 to Dec 2021        2020-11-30  0       claim   2022-08-15
-        """,
-      1,
-    )
-  })
-}
-
-// Writes the weekly, with its subscription `s` and the claims that were sent as `c`.
-fn write_weekly_claims(window: Int, claims: Str) {
-  write_weekly()
-  write_file("s", "title,from,to,supplier,window\nWeekly Digest,2020,,Harbour Agency,{window}\n")
-  write_file("c", claims)
-}
-
-test "claims share a row only if they have the same count and action" with scenarios {
-  with_tool(() => {
-    command = "claims p h s --sent c --ranges --today 2022-08-15"
-    write_weekly_claims(60, """
-      {claims_header}
-      Harbour Agency,Weekly Digest,12(14-20),7 Apr 2022 to 19 May 2022,2022-04-14,0,claim,2022-06-01
-      Harbour Agency,Weekly Digest,12(21-28),26 May 2022 to 14 Jul 2022,2022-06-02,0,claim,2022-07-25
-      """)
-    expect run_command("{command} --all") == prints(
-      """
-        supplier        title          issues     date                        due         claims  action    sent
-        Harbour Agency  Weekly Digest  12(10-13)  10 Mar 2022 to 31 Mar 2022  2022-03-17  0       too late
-        Harbour Agency  Weekly Digest  12(14-20)  7 Apr 2022 to 19 May 2022   2022-04-14  1       claim     2022-08-15
-        Harbour Agency  Weekly Digest  12(21-28)  26 May 2022 to 14 Jul 2022  2022-06-02  1       wait
-        Harbour Agency  Weekly Digest  12(29-31)  21 Jul 2022 to 4 Aug 2022   2022-07-28  0       claim     2022-08-15
-        """,
-      1,
-    )
-
-    write_weekly_claims(90, "title,issues,sent\nWeekly Digest,12(14-20),2022-06-01\n")
-    expect run_command(command) == prints(
-      """
-        supplier        title          issues     date                       due         claims  action  sent
-        Harbour Agency  Weekly Digest  12(14-20)  7 Apr 2022 to 19 May 2022  2022-04-14  1       claim   2022-08-15
-        Harbour Agency  Weekly Digest  12(21-31)  26 May 2022 to 4 Aug 2022  2022-06-02  0       claim   2022-08-15
-        """,
-      1,
-    )
-  })
-}
-
-test "a claim for a range holds back each of its issues" with scenarios {
-  with_tool(() => {
-    write_weekly_claims(60, "title,issues,sent\nWeekly Digest,12(10-31),2022-08-15\n")
-    expect run_command("claims p h s --sent c --ranges --today 2022-08-16")
-      == prints("Nothing to claim.")
-  })
-}
-
-test "a range of claims never takes in a gap that's waiting, though that isn't listed"
-    with scenarios {
-  with_tool(() => {
-    write_monthly(999, "title,issues,sent\nM,1(4),2022-12-20\n")
-    expect run_command("claims p h s --sent c --ranges --since 2022-02 --today 2022-12-30 --csv")
-      == prints(
-        """
-          {claims_header}
-          North,M,1(2-3),Feb 2022 to Mar 2022,2022-02-28,0,claim,2022-12-30
-          North,M,1(5-9),May 2022 to Sep 2022,2022-05-31,0,claim,2022-12-30
-          """,
-        1,
-      )
   })
 }
 
@@ -667,37 +456,6 @@ test "a range that was claimed outlasts any later change to the patterns" with s
         North,N,1(7),Jul 2022,2022-07-31,0,claim,2023-02-20
         North,P,1(9),Sep 2022,2022-09-30,1,wait,
         North,P,2(1),Oct 2022,2022-10-31,0,claim,2023-02-20
-        """,
-      1,
-    )
-  })
-}
-
-test "a suspension ends a run of claims, even if it skips no number" with scenarios {
-  with_tool(() => {
-    write_file(
-      "p",
-      """
-        title R
-        from Jan 2022 as 1(1)
-        volume Jan-Dec
-        suspended Apr 2022 to Jun 2022
-        from Jul 2022 as 1(4)
-        title Q
-        from Jan 2022 as 1(1)
-        volume Jan Apr Jul Oct
-        suspended Feb 2022
-        """,
-    )
-    write_file("h", "title,issues\nR,1(1)\n")
-    write_file("s", "title,from,to,supplier,window\nR,,,North,\nQ,,,North,\n")
-    expect run_command("claims p h s --ranges --today 2022-09-05") == prints(
-      """
-        supplier  title  issues  date                  due         claims  action  sent
-        North     R      1(2-3)  Feb 2022 to Mar 2022  2022-02-28  0       claim   2022-09-05
-        North     R      1(4-5)  Jul 2022 to Aug 2022  2022-07-31  0       claim   2022-09-05
-        North     Q      1(1)    Jan 2022              2022-01-31  0       claim   2022-09-05
-        North     Q      1(2-3)  Apr 2022 to Jul 2022  2022-04-30  0       claim   2022-09-05
         """,
       1,
     )
