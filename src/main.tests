@@ -292,176 +292,6 @@ test "a mistake is blamed on the subscriptions or the holdings, whichever has it
   })
 }
 
-// Writes a monthly of 2022 as `p`, `h` and `s`, and the claims that were sent as `c`.
-fn write_monthly(window: Int, claims: Str) {
-  write_file("p", "title M\nfrom Jan 2022 as 1(1)\nvolume Jan-Dec\n")
-  write_file("h", "title,issues\nM,1(10-11)\n")
-  write_file("s", "title,from,to,supplier,window\nM,,,North,{window}\n")
-  write_file("c", claims)
-}
-
-test "the sent file may be empty, or be several days' output" with scenarios {
-  with_tool(() => {
-    write_monthly(92, "")
-    expect run_command("claims p h s --sent c --today 2023-01-01 --csv")
-      == prints("{claims_header}\nNorth,M,1(12),Dec 2022,2022-12-31,0,claim,2023-01-01", 1)
-
-    write_monthly(91, """
-      {claims_header}
-      North,M,1(8),Aug 2022,2022-08-31,0,too late,
-      North,M,1(9),Sep 2022,2022-09-30,0,claim,2022-12-30
-      {claims_header}
-      North,M,1(12),Dec 2022,2022-12-31,0,claim,2023-01-01
-      """)
-    command = "claims p h s --sent c --today 2023-01-28"
-    expect run_command(command) == prints("Nothing to claim.")
-    expect run_command("{command} --csv") == prints(claims_header)
-    expect run_command("{command} --csv --all --since 2022-12")
-      == prints("{claims_header}\nNorth,M,1(12),Dec 2022,2022-12-31,1,wait,")
-  })
-}
-
-test "a mistake in the sent file is blamed on it, even with no subscription" with scenarios {
-  with_tool(() => {
-    write_three_titles("Coast,,,,")
-    (row, message) = each(
-      ("New,1,2022-01-01", "no pattern is given for 'New'"),
-      ("Old,1,2022", "can't read '2022' as one day: write it as in 2022-06-01"),
-      ("Old,1(2-1),2022-01-01", "a range ends before it starts"),
-      (
-        "Old,1-40,2022-01-01",
-        "volume 40 can't be held yet: volumes from 7 on begin after next year",
-      ),
-    )
-    write_file("c", "title,issues,sent\nCoast,1,2022-01-01\n{row}\n")
-    expect run_command("claims p h s --sent c --today 2023-01-15") == refuses("c:3: {message}")
-    expect run_command("claims p h s --sent none") == refuses("none: no such file or folder")
-    expect run_command("claims p h s --sent h")
-      == refuses("h:1: the header needs these columns: title, issues, sent")
-  })
-}
-
-test "old claims don't count against a later issue that has their number" with scenarios {
-  with_tool(() => {
-    write_file(
-      "p",
-      """
-        {monthly}
-        suspended Apr 2022 to Mar 2023
-        from Apr 2023 as 1(4)
-        title E
-        from Jan 2023 as 1(1)
-        volume Jan-Dec
-        """,
-    )
-    write_file("h", "title,issues\nM,1(1-3)\nE,1(1)\nE,1(4)\n")
-    write_file("s", "title,from,to,supplier,window\nM,,,North,\nE,,,North,\n")
-    write_file(
-      "c",
-      """
-        title,issues,sent
-        M,1(4),2022-05-05
-        M,1(4),2022-06-05
-        M,1(4),2022-07-06
-        E,1(2),2023-01-31
-        E,1(3),2023-03-01
-        """,
-    )
-    expect run_command("claims p h s --sent c --today 2023-05-05 --csv") == prints(
-      """
-        {claims_header}
-        North,M,1(4),Apr 2023,2023-04-30,0,claim,2023-05-05
-        North,E,1(2),Feb 2023,2023-02-28,0,claim,2023-05-05
-        North,E,1(3),Mar 2023,2023-03-31,1,claim,2023-05-05
-        """,
-      1,
-    )
-  })
-}
-
-test "a range that was claimed still counts once its end is suspended" with scenarios {
-  with_tool(() => {
-    write_monthly(999, "")
-    write_file("h", "title,issues\nM,1(1-3)\n")
-    appended = run_command("claims p h s --sent c --ranges --today 2022-08-05 --csv")
-    expect appended == prints(
-      "{claims_header}\nNorth,M,1(4-7),Apr 2022 to Jul 2022,2022-04-30,0,claim,2022-08-05",
-      1,
-    )
-
-    write_file("c", appended.stdout)
-    write_file("p", "{monthly}\nsuspended since Jun 2022\n")
-    expect run_command("claims p h s --sent c --ranges --today 2022-09-10") == prints(
-      """
-        supplier  title  issues  date                  due         claims  action  sent
-        North     M      1(4-5)  Apr 2022 to May 2022  2022-04-30  1       claim   2022-09-10
-        """,
-      1,
-    )
-  })
-}
-
-test "a range that was claimed outlasts any later change to the patterns" with scenarios {
-  with_tool(() => {
-    write_file(
-      "p",
-      """
-        title C
-        from Jan 2022 as 1(1)
-        volume Jan-Dec
-        ceased May 2022
-        title S
-        from Jan 2022 as 1(1)
-        volume Jan-Dec
-        suspended Apr 2022
-        suspended Jul 2022
-        title N
-        from Jan 2022 as 1(1)
-        volume Jan-Dec
-        suspended Apr 2022 to Jun 2022
-        title P
-        from Jan 2022 as 1(1)
-        volume Jan-Dec
-        from Oct 2022 as 2(1)
-        volume Oct Jan Apr Jul
-        """,
-    )
-    write_file(
-      "h",
-      "title,issues\nC,1(1-3)\nS,1(1-2)\nS,1(9)-2(1)\nN,1(1-3)\nN,1(8)-2(1)\nP,1(1-8)\nP,2(2)\n",
-    )
-    write_file(
-      "s",
-      "title,from,to,supplier,window\nC,,,North,\nS,,,North,\nN,,,North,\nP,,,North,\n",
-    )
-    write_file(
-      "c",
-      """
-        title,issues,sent
-        C,1(4)-2(1),2023-02-05
-        S,1(4-7),2023-02-05
-        N,1(4-6),2023-02-05
-        P,1(9-12),2023-02-05
-        """,
-    )
-    expect run_command("claims p h s --sent c --all --today 2023-02-20 --csv") == prints(
-      """
-        {claims_header}
-        North,C,1(4),Apr 2022,2022-04-30,1,wait,
-        North,C,1(5),May 2022,2022-05-31,1,wait,
-        North,S,1(3),Mar 2022,2022-03-31,0,claim,2023-02-20
-        North,S,1(5),May 2022,2022-05-31,1,wait,
-        North,S,1(6),Jun 2022,2022-06-30,1,wait,
-        North,S,1(8),Aug 2022,2022-08-31,0,claim,2023-02-20
-        North,N,1(7),Jul 2022,2022-07-31,0,claim,2023-02-20
-        North,P,1(9),Sep 2022,2022-09-30,1,wait,
-        North,P,2(1),Oct 2022,2022-10-31,0,claim,2023-02-20
-        """,
-      1,
-    )
-  })
-}
-
 test "a winter that comes before a date of its own year is the one that ends then" with scenarios {
   with_tool(() => {
     write_file("p", "title W\nfrom Winter 2019/20 as 1(1)\nvolume Winter+Spring Summer+Fall\n")

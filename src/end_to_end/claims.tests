@@ -241,6 +241,149 @@ test "a suspension ends a run of claims, even if it skips no number" with scenar
 
 // The sent file
 
+test "the sent file may be empty, or be several days' output" with scenarios {
+  empty = Files { ..patchy_monthly(window: 92), sent: "" }
+  expect empty.run("{claims} --sent sent --today 2023-01-01 --csv")
+    == prints("{claims_header}\nNorth,M,1(12),Dec 2022,2022-12-31,0,claim,2023-01-01", 1)
+
+  appended = Files {
+    ..patchy_monthly(window: 91),
+    sent: """
+      {claims_header}
+      North,M,1(8),Aug 2022,2022-08-31,0,too late,
+      North,M,1(9),Sep 2022,2022-09-30,0,claim,2022-12-30
+      {claims_header}
+      North,M,1(12),Dec 2022,2022-12-31,0,claim,2023-01-01
+      """,
+  }
+
+  command = "{claims} --sent sent --today 2023-01-28"
+  expect appended.run(command) == prints("Nothing to claim.")
+  expect appended.run("{command} --csv") == prints(claims_header)
+  expect appended.run("{command} --csv --all --since 2022-12")
+    == prints("{claims_header}\nNorth,M,1(12),Dec 2022,2022-12-31,1,wait,")
+}
+
+test "old claims don't count against a later issue that has their number" with scenarios {
+  files = Files {
+    patterns: """
+      {monthly}
+      suspended Apr 2022 to Mar 2023
+      from Apr 2023 as 1(4)
+      title E
+      from Jan 2023 as 1(1)
+      volume Jan-Dec
+      """,
+    holdings: "title,issues\nM,1(1-3)\nE,1(1)\nE,1(4)\n",
+    subscriptions: "{subscriptions_header}\nM,,,North,\nE,,,North,\n",
+    sent: """
+      title,issues,sent
+      M,1(4),2022-05-05
+      M,1(4),2022-06-05
+      M,1(4),2022-07-06
+      E,1(2),2023-01-31
+      E,1(3),2023-03-01
+      """,
+  }
+
+  expect files.run("{claims} --sent sent --today 2023-05-05 --csv") == prints(
+    """
+      {claims_header}
+      North,M,1(4),Apr 2023,2023-04-30,0,claim,2023-05-05
+      North,E,1(2),Feb 2023,2023-02-28,0,claim,2023-05-05
+      North,E,1(3),Mar 2023,2023-03-31,1,claim,2023-05-05
+      """,
+    1,
+  )
+}
+
+test "a range that was claimed still counts once its end is suspended" with scenarios {
+  files = Files {
+    ..stopped_monthly,
+    subscriptions: "{subscriptions_header}\nM,,,North,999\n",
+    sent: "",
+  }
+
+  appended = files.run("{claims} --sent sent --ranges --today 2022-08-05 --csv")
+  expect appended == prints(
+    "{claims_header}\nNorth,M,1(4-7),Apr 2022 to Jul 2022,2022-04-30,0,claim,2022-08-05",
+    1,
+  )
+
+  later = Files {
+    ..files,
+    sent: appended.stdout,
+    patterns: "{monthly}\nsuspended since Jun 2022\n",
+  }
+
+  expect later.run("{claims} --sent sent --ranges --today 2022-09-10") == prints(
+    """
+      supplier  title  issues  date                  due         claims  action  sent
+      North     M      1(4-5)  Apr 2022 to May 2022  2022-04-30  1       claim   2022-09-10
+      """,
+    1,
+  )
+}
+
+test "a range that was claimed outlasts any later change to the patterns" with scenarios {
+  files = Files {
+    patterns: """
+      title C
+      from Jan 2022 as 1(1)
+      volume Jan-Dec
+      ceased May 2022
+      title S
+      from Jan 2022 as 1(1)
+      volume Jan-Dec
+      suspended Apr 2022
+      suspended Jul 2022
+      title N
+      from Jan 2022 as 1(1)
+      volume Jan-Dec
+      suspended Apr 2022 to Jun 2022
+      title P
+      from Jan 2022 as 1(1)
+      volume Jan-Dec
+      from Oct 2022 as 2(1)
+      volume Oct Jan Apr Jul
+      """,
+    holdings: """
+      title,issues
+      C,1(1-3)
+      S,1(1-2)
+      S,1(9)-2(1)
+      N,1(1-3)
+      N,1(8)-2(1)
+      P,1(1-8)
+      P,2(2)
+      """,
+    subscriptions: "{subscriptions_header}\nC,,,North,\nS,,,North,\nN,,,North,\nP,,,North,\n",
+    sent: """
+      title,issues,sent
+      C,1(4)-2(1),2023-02-05
+      S,1(4-7),2023-02-05
+      N,1(4-6),2023-02-05
+      P,1(9-12),2023-02-05
+      """,
+  }
+
+  expect files.run("{claims} --sent sent --all --today 2023-02-20 --csv") == prints(
+    """
+      {claims_header}
+      North,C,1(4),Apr 2022,2022-04-30,1,wait,
+      North,C,1(5),May 2022,2022-05-31,1,wait,
+      North,S,1(3),Mar 2022,2022-03-31,0,claim,2023-02-20
+      North,S,1(5),May 2022,2022-05-31,1,wait,
+      North,S,1(6),Jun 2022,2022-06-30,1,wait,
+      North,S,1(8),Aug 2022,2022-08-31,0,claim,2023-02-20
+      North,N,1(7),Jul 2022,2022-07-31,0,claim,2023-02-20
+      North,P,1(9),Sep 2022,2022-09-30,1,wait,
+      North,P,2(1),Oct 2022,2022-10-31,0,claim,2023-02-20
+      """,
+    1,
+  )
+}
+
 test "a sent range may have equal ends, or end at a whole volume" with scenarios {
   sent = """
     title,issues,sent
@@ -277,4 +420,23 @@ test "the holdings refuse an unexpected end that the sent file accepts" with sce
 
   expect files.run("{claims} --sent sent --all --today 2022-08-01 --csv")
     == refuses("holdings:3: 1(13) isn't an expected issue, so a range can't end at it")
+}
+
+test "a mistake in the sent file is blamed on it, even with no subscription" with scenarios {
+  (row, message) = each(
+    ("New,1,2022-01-01", "no pattern is given for 'New'"),
+    ("Old,1,2022", "can't read '2022' as one day: write it as in 2022-06-01"),
+    ("Old,1(2-1),2022-01-01", "a range ends before it starts"),
+    ("Old,1-40,2022-01-01", "volume 40 can't be held yet: volumes from 7 on begin after next year"),
+  )
+  files = Files {
+    ..three_titles,
+    subscriptions: "{subscriptions_header}\nCoast,,,,\n",
+    sent: "title,issues,sent\nCoast,1,2022-01-01\n{row}\n",
+  }
+
+  expect files.run("{claims} --sent sent --today 2023-01-15") == refuses("sent:3: {message}")
+  expect files.run("{claims} --sent none") == refuses("none: no such file or folder")
+  expect files.run("{claims} --sent holdings")
+    == refuses("holdings:1: the header needs these columns: title, issues, sent")
 }
