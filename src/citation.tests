@@ -7,7 +7,7 @@ fn check(numbers: Str, date: Str) -> Text {
   title = title_of("from Jan 2001 as 1(1); volume Jan-Jun Jul+Aug Sep-Dec")
   expected = run.predict(title, run.Horizon { year: 2100 })
   citation = Citation {
-    numbers: entry.read_list(numbers)[0].from,
+    numbers: entry.read_list(numbers)[0].from(),
     dates: dates.readings(date, title.seasons),
   }
 

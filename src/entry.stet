@@ -4,8 +4,29 @@ import ./coverage { Ends, Range }
 import ./label { Label, Reference }
 import ./run { Issue, Run }
 
-// A lone issue or volume has the same two ends.
-pub data Entry { from: Reference, to: Reference, is_range: Bool }
+// An entry as it was written, so 1(13-13) is a range though its ends are equal. The sent file goes
+// by that, since a range there needn't have expected ends: it takes 0-0, and refuses a lone volume
+// 0 that has no issues. The holdings go by `only_issue`.
+pub type Entry = lone(Reference) | range(from: Reference, to: Reference)
+
+// A lone issue or volume is both of its ends.
+pub fn Entry.from(self) -> Reference {
+  match self {
+    :lone(end) | :range(end, _) => end
+  }
+}
+
+fn Entry.to(self) -> Reference {
+  match self {
+    :lone(end) | :range(_, end) => end
+  }
+}
+
+// The issue that it names alone, or at both ends. That's held even if it isn't expected, so the
+// holdings take 1(13-13) for 1(13), though they'd refuse 1(6-13).
+fn Entry.only_issue(self) -> Label? {
+  if @from() is :issue(label) and @from() == @to() { label } else { none }
+}
 
 pub type Problem = unreadable(Text) | not_in_run(Reference) | backward
 
@@ -29,7 +50,7 @@ pub proof fn printed_range_expands_exactly(range: Range, run: Run) {
 }
 
 spec fn Entry.has_ends(self, ends: Ends) -> Bool {
-  @from == :issue(ends.first) and @to == :issue(ends.last)
+  @from() == :issue(ends.first) and @to() == :issue(ends.last)
 }
 
 pub fn read_list(text: Str) -> List<Entry> {
@@ -64,13 +85,14 @@ fn read_entry(text: Str) -> Entry? {
   }
 
   (from, to) = text.cut('-')
-  if to is some(rest) and from.has('(') and not from.has(')') {
+  rest = to else return :lone(try read_end(from))
+  if from.has('(') and not from.has(')') {
     first = try Label.read("{from})")
     last = try Label.read("{first.volume}({rest}")
-    return Entry { from: :issue(first), to: :issue(last), is_range: true }
+    return :range(:issue(first), :issue(last))
   }
 
-  Entry { from: try read_end(from), to: try read_end(to else from), is_range: to is not none }
+  :range(try read_end(from), try read_end(rest))
 }
 
 fn read_end(text: Str) -> Reference? {
@@ -82,41 +104,41 @@ fn read_end(text: Str) -> Reference? {
 }
 
 // The run has to reach this volume before the entry is looked up in it.
-pub fn Entry.last_volume(self) -> Int { max(@from.volume_number(), @to.volume_number()) }
+pub fn Entry.last_volume(self) -> Int { max(@from().volume_number(), @to().volume_number()) }
 
 pub fn Entry.to_range(self, run: Run) -> Range {
   claim if succeeds { result.is_in(run) }
   claim if succeeds and result is :stretch(_, to) { run.issues[to].label.volume <= @last_volume() }
 
-  // A lone issue is taken as it's written.
-  spec is_lone = @from is :issue(_) and @from == @to
-  claim if is_lone {
-    succeeds and result is :single(label) and @from == :issue(label)
+  // One issue, alone or at both ends, is taken as it's written.
+  spec is_one_issue = @from() is :issue(_) and @from() == @to()
+  claim if is_one_issue {
+    succeeds and result is :single(label) and @from() == :issue(label)
   }
 
   // Anything else stands for just the expected issues between its ends, and is refused just if
   // there are none.
-  claim if not is_lone {
+  claim if not is_one_issue {
     succeeds == any at in 0..run.issues.size { @takes_in(at, run) }
   }
 
-  claim if not is_lone and succeeds {
+  claim if not is_one_issue and succeeds {
     result is :stretch(from, to)
       and every at in 0..run.issues.size { (from <= at <= to) == @takes_in(at, run) }
   }
 
-  if @from is :issue(label) and @from == @to { return :single(label) }
+  if @only_issue() is some(label) { return :single(label) }
 
-  (from, _) = positions(@from, run) else fail Problem.not_in_run(@from)
-  (_, to) = positions(@to, run) else fail Problem.not_in_run(@to)
+  (from, _) = positions(@from(), run) else fail Problem.not_in_run(@from())
+  (_, to) = positions(@to(), run) else fail Problem.not_in_run(@to())
   if from > to { fail Problem.backward }
   :stretch(from, to)
 }
 
 // Its start names this issue or an earlier one, and its end names this one or a later one.
 spec fn Entry.takes_in(self, at: Int, run: Run) -> Bool {
-  (any i, issue in run.issues { i <= at and @from.names(issue.label) })
-    and any i, issue in run.issues { i >= at and @to.names(issue.label) }
+  (any i, issue in run.issues { i <= at and @from().names(issue.label) })
+    and any i, issue in run.issues { i >= at and @to().names(issue.label) }
 }
 
 // The first and last of the run's issues that an end stands for.
@@ -145,7 +167,7 @@ pub fn Entry.issues_between(self, run: Run) -> [Issue] {
   // It's refused just if it runs backward, and its ends aren't both in one combined issue.
   claim fails
     == (@runs_backward()
-      and not any issue in run.issues { @from.names(issue.label) and @to.names(issue.label) })
+      and not any issue in run.issues { @from().names(issue.label) and @to().names(issue.label) })
 
   claim if succeeds {
     every issue in result { run.issues.has(issue) }
@@ -155,7 +177,7 @@ pub fn Entry.issues_between(self, run: Run) -> [Issue] {
     every issue in run.issues { result.has(issue) == @meets(issue.label) }
   }
 
-  (first, last) = (@from.numbers(), @to.numbers())
+  (first, last) = (@from().numbers(), @to().numbers())
   if not last.is_before(first) { return run.between(first, last) }
 
   // As in the holdings, 1(3-2) names 1(2/3).
@@ -165,21 +187,21 @@ pub fn Entry.issues_between(self, run: Run) -> [Issue] {
 }
 
 spec fn Entry.runs_backward(self) -> Bool {
-  if (@from, @to) is (:issue(first), :issue(last)) {
+  if (@from(), @to()) is (:issue(first), :issue(last)) {
     (last.volume, last.last) < (first.volume, first.first)
   } else {
-    @to.volume_number() < @from.volume_number()
+    @to().volume_number() < @from().volume_number()
   }
 }
 
 // The issue neither ends before the range's written start, nor starts after its written end.
 spec fn Entry.meets(self, issue: Label) -> Bool {
-  reaches_start = match @from {
+  reaches_start = match @from() {
     :volume(volume) => volume <= issue.volume
     :issue(start) => (start.volume, start.first) <= (issue.volume, issue.last)
   }
 
-  reaches_start and match @to {
+  reaches_start and match @to() {
     :volume(volume) => issue.volume <= volume
     :issue(end) => (issue.volume, issue.first) <= (end.volume, end.last)
   }

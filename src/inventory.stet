@@ -38,7 +38,7 @@ pub fn Listing.labels(self, expected: Run, first_too_far: Int?) -> List<Label> {
 // Like `labels`, for a claim. The patterns may have changed since it was sent, so a range's ends
 // needn't be expected.
 pub fn Listing.claimed_labels(self, expected: Run, first_too_far: Int?) -> List<Label> {
-  if not @entry.is_range { return @labels(expected, first_too_far) }
+  if @entry is :lone(_) { return @labels(expected, first_too_far) }
 
   @check_volume(first_too_far)
   issues = @entry.issues_between(expected) catch e {
