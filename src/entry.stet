@@ -1,6 +1,7 @@
 // Reads lists of issues and ranges, such as "12, 13(1-6), 13(10/11)-14(2)". Staff write their
-// holdings this way, and it's how coverage is printed.
+// holdings and sent claims this way, and it's how coverage is printed.
 import ./coverage { Ends, Range }
+import ./holdings
 import ./label { Label, Reference }
 import ./run { Issue, Run }
 
@@ -105,6 +106,15 @@ fn read_end(text: Str) -> Reference? {
 
 // The run has to reach this volume before the entry is looked up in it.
 pub fn Entry.last_volume(self) -> Int { max(@from().volume_number(), @to().volume_number()) }
+
+// The issues that it stands for in the holdings.
+pub fn Entry.labels(self, run: Run) -> List<Label> {
+  range = @to_range(run)
+  match range {
+    :single(label) => [holdings.item_named(label, run)]
+    :stretch(_, _) => range.expand(run)
+  }
+}
 
 pub fn Entry.to_range(self, run: Run) -> Range {
   claim if succeeds { result.is_in(run) }

@@ -1,72 +1,13 @@
 // The holdings file: what staff say that they hold of each title.
 import time { Date }
-import unicode
 import ./catalog { Catalog }
-import ./entry { Entry }
 import ./holdings { Holdings }
-import ./input { BadLine }
+import ./input
 import ./label { Label }
-import ./run { Horizon, Run }
+import ./listings { Listing, Lookup }
+import ./run { Run }
 import ./schedule
 import ./title { Title }
-
-// An entry of an `issues` cell, here or in the claims that were sent.
-pub type Listing { line: Int, entry: Entry }
-
-pub fn read_listings(line: Int, cell: Str) -> List<Listing> {
-  issues = unicode.words(cell).join(" ")
-  entries = entry.read_list(issues) catch e { fail BadLine { line, message: e.message() } }
-  entries.map(entry => Listing { line, entry })
-}
-
-pub fn Listing.last_volume(self) -> Int { @entry.last_volume() }
-
-// The issues that it stands for, in a run that reaches its last volume. `first_too_far` is the
-// first volume that begins after next year.
-pub fn Listing.labels(self, expected: Run, first_too_far: Int?) -> List<Label> {
-  @check_volume(first_too_far)
-  range = @entry.to_range(expected) catch e { fail BadLine { line: @line, message: e.message() } }
-  labels: List<Label> = match range {
-    :single(label) => [holdings.item_named(label, expected)]
-    :stretch(_, _) => range.expand(expected)
-  }
-
-  @check_digits(labels)
-  labels
-}
-
-// Like `labels`, for a claim. The patterns may have changed since it was sent, so a range's ends
-// needn't be expected.
-pub fn Listing.claimed_labels(self, expected: Run, first_too_far: Int?) -> List<Label> {
-  if @entry is :lone(_) { return @labels(expected, first_too_far) }
-
-  @check_volume(first_too_far)
-  issues = @entry.issues_between(expected) catch e {
-    fail BadLine { line: @line, message: e.message() }
-  }
-
-  labels = issues.map(issue => issue.label)
-  @check_digits(labels)
-  labels
-}
-
-// A slip such as 12-140, for 12-14, would hide every gap.
-fn Listing.check_volume(self, first_too_far: Int?) {
-  named = @last_volume()
-  if first_too_far is some(limit) and named >= limit {
-    fail BadLine {
-      line: @line,
-      message: "volume {named} can't be held yet: volumes from {limit} on begin after next year",
-    }
-  }
-}
-
-// Coverage that had such an issue couldn't be read back.
-fn Listing.check_digits(self, labels: [Label]) {
-  if labels.first_where(each => not each.is_readable()) is some(issue) {
-    fail BadLine { line: @line, message: "{issue} has a number of more than nine digits" }
-  }
-}
 
 pub type Inventory { by_title: Map<Text, List<Listing>> }
 
@@ -74,7 +15,7 @@ pub fn read(text: Str, known: Catalog) -> Inventory {
   var by_title = Map<Text, List<Listing>>()
   for row in input.read_rows(text, ["title", "issues"]) {
     title = known.named_at(row.line, row.cells[0])
-    by_title.get_or_insert(title.name, []).append(read_listings(row.line, row.cells[1]))
+    by_title.get_or_insert(title.name, []).append(listings.read(row.line, row.cells[1]))
   }
 
   Inventory { by_title }
@@ -95,26 +36,24 @@ pub fn Inventory.shelf(self, title: Title, year: Int, today: Date) -> Shelf {
     every item in result.held.items { not is_years_ahead(item.volume, title, today) }
   }
 
-  listings = @by_title.get(title.name) else []
-  volume = listings.map(listing => listing.last_volume()).max() else 0
-  expected = run.predict(title, Horizon { year, volume })
-  first_too_far = expected.first_volume_after(today.year + 1)
+  of_title = @by_title.get(title.name) else []
+  lookup = Lookup.of(title, of_title, year, today)
+  spec expected = lookup.expected
 
   var listed = List<Label>()
-  for listing in listings {
+  for listing in of_title {
     invariant every label in listed { holdings.item_named(label, expected).is_readable() }
     invariant every label in listed { not is_years_ahead(label.volume, title, today) }
 
-    labels = listing.labels(expected, first_too_far)
+    labels = lookup.labels(listing, (entry, run) => entry.labels(run))
     spec named = listing.last_volume()
-    prove named <= volume
     prove not is_years_ahead(named, title, today)
     prove every label in labels { label.volume <= named }
     listed.append(labels)
   }
 
-  held = Holdings.of(listed, expected)
-  Shelf { expected, held }
+  held = Holdings.of(listed, lookup.expected)
+  Shelf { expected: lookup.expected, held }
 }
 
 // This volume or a lower one has issues, and all of them start after next year.

@@ -2,10 +2,11 @@
 import time { Date }
 import ./catalog { Catalog }
 import ./dates
+import ./entry { Entry }
 import ./input { BadLine, Row }
-import ./inventory { Listing }
 import ./label { Label }
-import ./run { Horizon, Issue, Run }
+import ./listings { Listing, Lookup }
+import ./run { Issue, Run }
 import ./title { Title }
 
 // The days up to today on which each of a title's expected issues was claimed.
@@ -86,9 +87,9 @@ pub fn read(text: Str, known: Catalog, titles: [Title], today: Date) -> Sent {
     if date.is_empty() { continue }
 
     title = known.named_at(line, name)
-    listings = inventory.read_listings(line, issues)
+    named = listings.read(line, issues)
     day = read_day(title, line, date)
-    listed.get_or_insert(title.name, []).append(listings.map(listing => (listing, day)))
+    listed.get_or_insert(title.name, []).append(named.map(listing => (listing, day)))
   }
 
   var by_title = Map<Text, Claimed>()
@@ -107,16 +108,22 @@ fn read_day(title: Title, line: Int, text: Str) -> Date {
 }
 
 fn look_up(title: Title, claims: [(Listing, Date)], today: Date) -> Claimed {
-  volume = claims.map(((listing, _)) => listing.last_volume()).max() else 0
-  expected = run.predict(title, Horizon { year: today.year, volume })
-  first_too_far = expected.first_volume_after(today.year + 1)
+  lookup = Lookup.of(title, claims.map(((listing, _)) => listing), today.year, today)
 
   var mentions = List<Mention>()
   for (listing, day) in claims {
-    for numbers in listing.claimed_labels(expected, first_too_far) {
+    for numbers in lookup.labels(listing, claimed_labels) {
       mentions.push(Mention { numbers, day })
     }
   }
 
-  Claimed.of(mentions, expected, today)
+  Claimed.of(mentions, lookup.expected, today)
+}
+
+// The patterns may have changed since a claim was sent, so a range's ends needn't be expected.
+fn claimed_labels(entry: Entry, expected: Run) -> List<Label> {
+  match entry {
+    :lone(_) => entry.labels(expected)
+    :range(_, _) => entry.issues_between(expected).map(issue => issue.label)
+  }
 }

@@ -1,4 +1,5 @@
 import ./fixtures { day, labels }
+import ./inventory
 
 // Each of J's volumes has 1, 2/3 and 4. Volume 1 is 2020, so in 2022 the fifth is too far ahead.
 fn known() -> Catalog {
