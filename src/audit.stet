@@ -4,12 +4,12 @@ import time { Date }
 import unicode
 import ./catalog { Catalog }
 import ./citation { Citation, Correction }
+import ./date_rules
+import ./input
 import ./label { Label, Reference }
 import ./report { Report }
 import ./run { Horizon, Run }
 import ./title { Title }
-import ./input
-import ./dates
 
 // A row of the file, as it was written.
 data Cited { line: Int, id: Text, title: Text, volume: Text, issue: Text, date: Text }
@@ -69,7 +69,7 @@ fn check_title(title: Title, group: [Cited], today: Date) -> List<Finding> {
       continue
     }
 
-    readings = dates.lenient_readings(cited.date, title.seasons)
+    readings = date_rules.in_citation(cited.date, title.seasons)
     readable.push((cited, Citation { numbers, dates: readings }))
   }
 

@@ -50,7 +50,7 @@ test "a citation is judged as it would be against a longer run" {
     for date in ["2021", "2021/22", "Winter 2022", "Jan 2022", "Dec 2022", "2029", "n.d."] {
       for issue in ["", "1", "2", "40"] {
         numbers = Reference.read(volume, issue) else panic("they're numbers")
-        citation = Citation { numbers, dates: dates.readings(date, title.seasons) }
+        citation = Citation { numbers, dates: date_rules.in_citation(date, title.seasons) }
         enough = run_for(title, [citation], today)
         expect citation.fits(enough) == citation.fits(longer)
         expect citation.corrections(enough, today) == citation.corrections(longer, today)

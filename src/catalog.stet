@@ -2,7 +2,8 @@
 import time
 import unicode
 import ./calendar { Calendar, Planned }
-import ./cover { Cover, Span, end_of_calendar }
+import ./cover { Span, end_of_calendar }
+import ./date_rules
 import ./dates { Period }
 import ./label { Label }
 import ./run { Horizon }
@@ -112,7 +113,7 @@ fn read_pattern(edit title: Title, lines: [Line]) {
   (date, numbers) = heading.rest.cut_text(" as ")
   first = Label.read(numbers else "")
     else fail heading.mistake("expected the first issue, as in: from Oct 2018 as 12(1)")
-  opening = read_date(title, heading.number, date)
+  opening = date_rules.exact(date, title.seasons, heading.number)
   if title.ceased is not none { fail heading.mistake("a pattern can't follow 'ceased'") }
 
   var pattern = Pattern {
@@ -132,7 +133,7 @@ fn read_pattern(edit title: Title, lines: [Line]) {
       "suspended" => title.suspensions.push(read_suspension(title, line))
       "combined" => title.combined.push(read_combined(line))
       "ceased" if title.ceased is none => {
-        last_day = read_date(title, line.number, line.rest).last
+        last_day = date_rules.exact(line.rest, title.seasons, line.number).last
         if last_day < pattern.start { fail line.mistake("it ceased before this pattern began") }
         title.ceased = last_day
       }
@@ -190,36 +191,18 @@ fn read_combined(line: Line) -> Label {
 
 fn read_suspension(title: Title, line: Line) -> Span {
   if line.rest.strip_prefix("since ") is some(date) {
-    return Span { first: read_date(title, line.number, date).first, last: end_of_calendar }
-  }
-
-  if dates.has_unclear_end(line.rest, title.seasons) {
-    fail line.mistake(
-      "'{line.rest}' could mean two dates: write it as in Fall 2019 to Winter 2020/21"
-    )
-  }
-
-  (from, to) = line.rest.cut_text(" to ")
-  Span.of(
-    read_date(title, line.number, from).first,
-    read_date(title, line.number, to else from).last,
-  ) else fail line.mistake("the suspension ends before it starts")
-}
-
-// Reads a cover date that has just one meaning. The subscriptions write theirs the same way.
-pub fn read_date(title: Title, line: Int, text: Str) -> Span {
-  message = match dates.readings(text, title.seasons) {
-    [span] => return span
-    [] => "can't read the date '{text}'"
-    [month, _] if dates.numeric_month(text) == month => {
-      as_month = Cover { span: month, wording: :months }
-      as_years = unicode.trim(text).replace("-", "/")
-      "'{text}' could mean two dates: write {as_month} or {as_years}"
+    return Span {
+      first: date_rules.exact(date, title.seasons, line.number).first,
+      last: end_of_calendar,
     }
-    else => "'{text}' could mean two dates: write it as in Winter 2020/21"
   }
 
-  fail input.BadLine { line, message }
+  (from, some(to)) = line.rest.cut_text(" to ")
+    else return date_rules.as_suspension(line.rest, title.seasons, line.number)
+  Span.of(
+    date_rules.exact(from, title.seasons, line.number).first,
+    date_rules.exact(to, title.seasons, line.number).last,
+  ) else fail line.mistake("the suspension ends before it starts")
 }
 
 // A suspension that was left open would hide every issue of a title that has come back.

@@ -228,7 +228,7 @@ test "a change of pattern keeps just the old issues that come before the new one
     ("Winter 2020/21", "Feb"),
   )
 
-  start = dates.readings(date, dates.usual_seasons)[0].first
+  start = date_rules.exact(date, dates.usual_seasons, 1).first
   carried_on = issues_of(earlier)
   for numbers in ["1(13)", "2(1)", "2(2)", "2(3)", "2(9)", "2(10)", "2(29)", "3(1)"] {
     later = "from {date} as {numbers}; volume {calendar}"

@@ -1,6 +1,6 @@
-import ./fixtures { day, title_of }
+import ./date_rules
 import ./entry
-import ./dates
+import ./fixtures { day, title_of }
 
 // Volume 20 is 2020, and 7/8 is its summer issue.
 fn check(numbers: Str, date: Str) -> Text {
@@ -8,7 +8,7 @@ fn check(numbers: Str, date: Str) -> Text {
   expected = run.predict(title, run.Horizon { year: 2100 })
   citation = Citation {
     numbers: entry.read_list(numbers)[0].from(),
-    dates: dates.readings(date, title.seasons),
+    dates: date_rules.in_citation(date, title.seasons),
   }
 
   if citation.fits(expected) { return "fits" }

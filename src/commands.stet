@@ -3,7 +3,7 @@ import time { Date }
 import ./chase { Verdict }
 import ./cover { Span }
 import ./coverage { Range }
-import ./dates
+import ./date_rules
 import ./gap_ranges { GapRange }
 import ./inventory { Inventory, Shelf }
 import ./label { Label, Reference }
@@ -17,22 +17,15 @@ import ./title { Title }
 // Something on the command line can't be used.
 pub data BadArgument { message: Text }
 
-fn read_dates(title: Title, text: Str) -> List<Span> {
-  // On the command line, 2010-11 is never two years.
-  if dates.numeric_month(text) is some(month) { return [month] }
-
-  readings = dates.lenient_readings(text, title.seasons)
-  if readings.is_empty() { fail BadArgument { message: "can't read the date '{text}'" } }
-  readings
+fn unreadable_date(text: Str) -> BadArgument {
+  BadArgument { message: "can't read the date '{text}'" }
 }
 
-// Where a date has two readings, this spans both.
-fn read_date(title: Title, text: Str) -> Span {
-  readings = read_dates(title, text)
-  Span { first: readings[0].first, last: readings[readings.size - 1].last }
+fn read_limit(title: Title, text: Str) -> Span {
+  date_rules.as_limit(text, title.seasons) else fail unreadable_date(text)
 }
 
-fn read_since(title: Title, since: Str?) -> Span? { read_date(title, try since) }
+fn read_since(title: Title, since: Str?) -> Span? { read_limit(title, try since) }
 
 fn issue_row(title: Title, issue: Issue) -> List<Text> {
   [title.name, "{issue.label}", "{issue.cover}"]
@@ -45,7 +38,7 @@ pub fn expected_run(titles: [Title], since: Str?, until: Str?, today: Date) -> R
   for title in titles {
     start = read_since(title, since)
     usual_last_year = max(today.year, start?.last.year else today.year)
-    end = read_date(title, until else usual_last_year.zero_pad(4))
+    end = read_limit(title, until else usual_last_year.zero_pad(4))
     expected = run.predict(title, Horizon { year: end.last.year })
     for issue in expected.issues {
       if issue.ends_before(start) or end.is_before(issue.cover.span) { continue }
@@ -70,8 +63,9 @@ pub fn dates_of(title: Title, volume: Str, issue: Str) -> Report {
 
 // Converts a cover date to the issues that share a day with it.
 pub fn numbers_of(title: Title, date: Str) -> Report {
-  readings = read_dates(title, date)
-  expected = run.predict(title, Horizon { year: readings[readings.size - 1].last.year })
+  readings = date_rules.on_command_line(date, title.seasons)
+  latest = readings.last() else fail unreadable_date(date)
+  expected = run.predict(title, Horizon { year: latest.last.year })
   found = expected.issues.filter(issue => issue.is_dated(readings))
   if title.is_suspended(readings) {
     conversion(title, found, "No issue is expected then: the title was suspended.")

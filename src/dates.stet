@@ -1,4 +1,4 @@
-// Reads dates as staff and authors write them.
+// Reads dates as staff and authors write them. src/date_rules.stet says which readings count where.
 import time { Date, Month, YearMonth }
 import unicode
 import ./cover { Months, Season, Span, whole_year }
@@ -41,49 +41,38 @@ pub fn Seasons.between(self, opening: Period, closing: Period) -> Months {
   Months { first: @months_of(opening).first, last: @months_of(closing).last }
 }
 
-// Returns each span that `text` could mean, and none if it isn't a date. Winter 2021 may end or
-// begin in that year, and those come earliest first. 2011-12 is a month or two years, in that
-// order.
-pub fn readings(text: Str, seasons: Seasons) -> List<Span> {
-  if Date.parse(unicode.trim(text)) is some(day) { return [Span.of_day(day)] }
+// What a written date could mean.
+pub type Meaning =
+  | unreadable
+  | only(Span)
+  | either_year(earlier: Span, later: Span)  // Winter 2021, or May 2020/21
+  | month_or_years(month: Span, years: Span)  // 2011-12
+  | from_year_before(Span)  // Winter 2021/Spring 2021, if that winter began in 2020
 
-  tokens = tokenize(text) else return []
-  spans: List<Span?> = match tokens {
-    [:year(year)] => [whole_year.starting_in(year)]
-    [:year(first), last] =>
-      [months_of_years(whole_year, first, last)] + in_year(first, last, seasons)
-    else => named_readings(tokens, seasons)
+pub data Written {
+  meaning: Meaning,
+
+  // It runs between two dates of which one has two readings, as Spring 1940-Winter 1945 does. With
+  // a slash it's a single cover date, such as Fall 2020/Winter 2021, whose meaning is settled.
+  has_unclear_end: Bool = false,
+}
+
+pub fn parse(text: Str, seasons: Seasons) -> Written {
+  trimmed = unicode.trim(text)
+  if Date.parse(trimmed) is some(day) { return Written { meaning: :only(Span.of_day(day)) } }
+
+  tokens = tokenize(text) else return Written { meaning: :unreadable }
+  match tokens {
+    [:year(year), :number(digits)] => Written { meaning: month_or_years(trimmed, year, digits) }
+    [:period(opening), :year(year), :period(closing), last] => {
+      has_crossing_end = [opening, closing].any(end => seasons.months_of(end).crosses_new_year())
+      Written {
+        meaning: between_dates(opening, year, closing, last, seasons),
+        has_unclear_end: has_crossing_end and not text.has('/'),
+      }
+    }
+    else => Written { meaning: meaning_of(tokens, seasons) }
   }
-
-  ([numeric_month(text)] + spans).filter_map(span => span)
-}
-
-// Like `readings`, for a citation or the command line. There, a winter that would begin after the
-// date that follows it, as in Winter 2021/Spring 2021, is the one that ends in its year.
-pub fn lenient_readings(text: Str, seasons: Seasons) -> List<Span> {
-  found = readings(text, seasons)
-  if found.is_empty()
-      and tokenize(text) is some([:period(opening), :year(year), :period(closing), :year(last)])
-      and seasons.months_of(opening).crosses_new_year()
-      and months_of_years(seasons.between(opening, closing), year - 1, :year(last)) is some(span) {
-    return [span]
-  }
-
-  found
-}
-
-// Reads a month that's written as 2011-12.
-pub fn numeric_month(text: Str) -> Span? {
-  month = try YearMonth.parse(unicode.trim(text))
-  Span { first: month.first_day(), last: month.last_day() }
-}
-
-// Whether it runs between two dates of which one has two readings, as Spring 1940-Winter 1945 does.
-// With a slash it's a single cover date, such as Fall 2020/Winter 2021, whose meaning is settled.
-pub fn has_unclear_end(text: Str, seasons: Seasons) -> Bool {
-  tokens = tokenize(text) else return false
-  [:period(opening), :year(_), :period(closing), _] = tokens else return false
-  not text.has('/') and [opening, closing].any(end => seasons.months_of(end).crosses_new_year())
 }
 
 type Token = year(Int) | number(Int) | period(Period)
@@ -105,29 +94,53 @@ fn tokenize(text: Str) -> List<Token>? {
   tokens
 }
 
-fn in_year(year: Int, token: Token, seasons: Seasons) -> List<Span?> {
-  if token is :period(period) { touching_year(seasons.months_of(period), year) } else { [] }
+// Reads 2011-12. Only with a plain hyphen can it be a month.
+fn month_or_years(text: Str, year: Int, digits: Int) -> Meaning {
+  as_years = months_of_years(whole_year, year, :number(digits))
+  month = YearMonth.parse(text) else return only(as_years)
+  as_month = Span { first: month.first_day(), last: month.last_day() }
+  if as_years is some(years) { :month_or_years(as_month, years) } else { :only(as_month) }
 }
 
-// The forms that name a month or a season.
-fn named_readings(tokens: [Token], seasons: Seasons) -> List<Span?> {
+// Reads Fall 2020/Spring 2021. A winter that would begin after the date that follows it can only be
+// the one that ends in its year.
+fn between_dates(
+  opening: Period,
+  year: Int,
+  closing: Period,
+  last: Token,
+  seasons: Seasons,
+) -> Meaning {
+  months = seasons.between(opening, closing)
+  if months_of_years(months, year, last) is some(span) { return :only(span) }
+  if seasons.months_of(opening).crosses_new_year()
+      and months_of_years(months, year - 1, last) is some(span)
+      and last is :year(_) {
+    return :from_year_before(span)
+  }
+
+  :unreadable
+}
+
+// The forms whose punctuation makes no difference.
+fn meaning_of(tokens: [Token], seasons: Seasons) -> Meaning {
   match tokens {
-    [:period(period), :year(year)] => touching_year(seasons.months_of(period), year)
+    [:year(year)] => only(whole_year.starting_in(year))
+    [:year(year), :year(last)] => only(months_of_years(whole_year, year, :year(last)))
+
+    [:period(period), :year(year)] | [:year(year), :period(period)] =>
+      touching_year(seasons.months_of(period), year)
 
     [:period(a), :period(b), :year(year)] | [:year(year), :period(a), :period(b)] =>
       touching_year(seasons.between(a, b), year)
 
     [:number(day), :period(:month(month)), :year(year)]
       | [:period(:month(month)), :number(day), :year(year)]
-      | [:year(year), :period(:month(month)), :number(day)] => [
-        Date.of(year, month, day).map(date => Span.of_day(date)),
-      ]
+      | [:year(year), :period(:month(month)), :number(day)] =>
+        only(Date.of(year, month, day).map(date => Span.of_day(date)))
 
     [:period(period), :year(year), next] => in_two_years(seasons.months_of(period), year, next)
     [:period(a), :period(b), :year(year), next] => in_two_years(seasons.between(a, b), year, next)
-    [:period(a), :year(year), :period(b), last] => [
-      months_of_years(seasons.between(a, b), year, last),
-    ]
 
     [
       :number(day),
@@ -136,29 +149,38 @@ fn named_readings(tokens: [Token], seasons: Seasons) -> List<Span?> {
       :number(last_day),
       :period(:month(last_month)),
       :year(last_year),
-    ] => [days(Date.of(year, month, day), Date.of(last_year, last_month, last_day))]
+    ] => only(days(Date.of(year, month, day), Date.of(last_year, last_month, last_day)))
 
-    else => []
+    else => :unreadable
   }
+}
+
+fn only(span: Span?) -> Meaning {
+  if span is some(found) { :only(found) } else { :unreadable }
 }
 
 fn days(first: Date?, last: Date?) -> Span? { Span.of(try first, try last) }
 
-fn touching_year(months: Months, year: Int) -> List<Span?> {
+fn touching_year(months: Months, year: Int) -> Meaning {
   if months.crosses_new_year() {
-    [months.starting_in(year - 1), months.starting_in(year)]
+    either_year(months, year - 1)
   } else {
-    [months.starting_in(year)]
+    only(months.starting_in(year))
   }
 }
 
 // Reads Winter 2020/21. If the months don't cross New Year, they may be in either year.
-fn in_two_years(months: Months, year: Int, next: Token) -> List<Span?> {
-  if closing_year(year, next) != year + 1 { return [] }
-  if months.crosses_new_year() {
-    [months.starting_in(year)]
-  } else {
-    [months.starting_in(year), months.starting_in(year + 1)]
+fn in_two_years(months: Months, year: Int, next: Token) -> Meaning {
+  if closing_year(year, next) != year + 1 { return :unreadable }
+  if months.crosses_new_year() { only(months.starting_in(year)) } else { either_year(months, year) }
+}
+
+// The months start in `year` or the next. At the calendar's ends there's room for just one of
+// those.
+fn either_year(months: Months, year: Int) -> Meaning {
+  match (months.starting_in(year), months.starting_in(year + 1)) {
+    (some(earlier), some(later)) => :either_year(earlier, later)
+    (earlier, later) => only(earlier else later)
   }
 }
 

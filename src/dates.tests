@@ -1,7 +1,15 @@
 import ./cover { Cover }
+import ./date_rules
+
+fn days_text(span: Span) -> Text { "{span.first}..{span.last}" }
 
 fn read(text: Str) -> Text {
-  readings(text, usual_seasons).map(span => "{span.first}..{span.last}").join(" or ")
+  match parse(text, usual_seasons).meaning {
+    :unreadable => ""
+    :only(span) => days_text(span)
+    :either_year(a, b) | :month_or_years(a, b) => "{days_text(a)} or {days_text(b)}"
+    :from_year_before(span) => "moved back to {days_text(span)}"
+  }
 }
 
 test "days, months and years are read in their usual spellings" {
@@ -33,7 +41,9 @@ test "what isn't a date has no reading" {
   expect read(each("Winter 2020/22", "Mar 2021/Jan 2020", "1 Spring 2020", "Mär 2020")) == ""
 }
 
-test "leniency only moves a winter, and only to the year before" {
+test "only a winter is moved back, and only to the year before" {
+  expect read("Winter 2021/Spring 2021") == "moved back to 2020-12-01..2021-05-31"
+
   text = each(
     "Fall 2021/Spring 2021",
     "Dec 2021/Feb 2021",
@@ -41,14 +51,14 @@ test "leniency only moves a winter, and only to the year before" {
     "Winter 2021/Spring 21",
     "Winter 0000/Spring 0000",
   )
-  expect lenient_readings(text, usual_seasons).is_empty()
+  expect read(text) == ""
 }
 
-test "leniency doesn't change a date that can be read without it" {
-  text =
-    each("Winter 2021", "Winter 2021/Dec 2021", "Winter 2021-Fall 2022", "Winter 2021/Spring 22")
-  expect not read(text).is_empty()
-  expect lenient_readings(text, usual_seasons) == readings(text, usual_seasons)
+test "a date that can be read as it's written isn't moved back" {
+  expect read("Winter 2021") == "2020-12-01..2021-02-28 or 2021-12-01..2022-02-28"
+  expect read("Winter 2021/Dec 2021") == "2021-12-01..2021-12-31"
+  expect read("Winter 2021-Fall 2022") == "2021-12-01..2022-11-30"
+  expect read("Winter 2021/Spring 22") == "2021-12-01..2022-05-31"
 }
 
 type AnyYear = Int where 0 <= it <= 9998
@@ -60,14 +70,14 @@ test "a printed cover date reads back as the same days" (
   closing: Season,
 ) {
   span = months.starting_in(year) else panic("it ends by 9999")
-  expect readings("{Cover { span, wording: each(:months, :days) }}", usual_seasons) == [span]
+  expect read("{Cover { span, wording: each(:months, :days) }}") == days_text(span)
 
   of_seasons = usual_seasons.between(:season(opening), :season(closing)).starting_in(year)
     else panic("it ends by 9999")
   cover = Cover { span: of_seasons, wording: :seasons(opening, closing) }
-  expect readings("{cover}", usual_seasons) == [of_seasons]
+  expect read("{cover}") == days_text(of_seasons)
 }
 
 test "any text has at most two readings" (text: Text, seasons: Seasons) {
-  expect readings(text, seasons).size <= 2
+  expect date_rules.in_citation(text, seasons).size <= 2
 }

@@ -3,6 +3,7 @@ import time { Date, Day }
 import ./audit
 import ./catalog
 import ./commands { ClaimQuery, GapQuery }
+import ./date_rules
 import ./fixtures { collection_of }
 import ./history { Elapsed, History, Lag, Made, Plan, day_text, first_day, last_day, month_text }
 import ./input
@@ -641,7 +642,7 @@ test "a date of up to a year means its own months, whichever year its first seas
 
         // The patterns and the subscriptions need the year in which it starts.
         is_read = {
-          _ = catalog.read_date(title, 1, date)
+          _ = date_rules.exact(date, title.seasons, 1)
           true
         } catch _ {
           false

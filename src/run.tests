@@ -1,7 +1,8 @@
 import ./calendar { Calendar }
+import ./date_rules
 import ./dates
 
-fn month(text: Str) -> Span { dates.readings(text, dates.usual_seasons)[0] }
+fn month(text: Str) -> Span { date_rules.exact(text, dates.usual_seasons, 1) }
 
 fn pattern(start: Str, volume: Int, number: Int, issues: Str) -> Pattern {
   var calendar = Calendar.new()

@@ -1,7 +1,7 @@
 // The sent file: the claims that have already been made.
 import time { Date }
 import ./catalog { Catalog }
-import ./dates
+import ./date_rules
 import ./entry { Entry }
 import ./input { BadLine, Row }
 import ./label { Label }
@@ -88,7 +88,7 @@ pub fn read(text: Str, known: Catalog, titles: [Title], today: Date) -> Sent {
 
     title = known.named_at(line, name)
     named = listings.read(line, issues)
-    day = read_day(title, line, date)
+    day = date_rules.one_day(date, title.seasons, line)
     listed.get_or_insert(title.name, []).append(named.map(listing => (listing, day)))
   }
 
@@ -100,11 +100,6 @@ pub fn read(text: Str, known: Catalog, titles: [Title], today: Date) -> Sent {
   }
 
   Sent { by_title }
-}
-
-fn read_day(title: Title, line: Int, text: Str) -> Date {
-  if dates.readings(text, title.seasons) is [span] and span.first == span.last { return span.first }
-  fail BadLine { line, message: "can't read '{text}' as one day: write it as in 2022-06-01" }
 }
 
 fn look_up(title: Title, claims: [(Listing, Date)], today: Date) -> Claimed {

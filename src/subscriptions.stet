@@ -2,6 +2,7 @@
 import unicode
 import ./catalog { Catalog }
 import ./cover { Span, end_of_calendar, start_of_calendar }
+import ./date_rules
 import ./input { BadLine, Row }
 import ./title { Title }
 
@@ -73,10 +74,15 @@ fn read_span(title: Title, line: Int, from: Str, to: Str) -> Span {
   first = if from.is_empty() {
     start_of_calendar
   } else {
-    catalog.read_date(title, line, from).first
+    date_rules.exact(from, title.seasons, line).first
   }
 
-  last = if to.is_empty() { end_of_calendar } else { catalog.read_date(title, line, to).last }
+  last = if to.is_empty() {
+    end_of_calendar
+  } else {
+    date_rules.exact(to, title.seasons, line).last
+  }
+
   Span.of(first, last) else fail BadLine { line, message: "the subscription ends before it starts" }
 }
 

@@ -25,7 +25,7 @@ fn mistake(rows: Str) -> Text {
 
 fn covering(rows: Str, name: Str, date: Str) -> Subscription? {
   title = known().named_at(0, name)
-  taken(rows).covering(title, catalog.read_date(title, 0, date))
+  taken(rows).covering(title, date_rules.exact(date, title.seasons, 0))
 }
 
 test "a subscription runs from the first day of one date to the last of the other" {
