@@ -1,5 +1,7 @@
+import ./audit
 import ./catalog
-import ./fixtures { collection_of, day, title_of }
+import ./fixtures { NearLabel, collection_of, day, title_of }
+import ./input
 
 // Volume 10 is 2010. Each year opens a volume, so a horizon that's a year short loses an issue.
 fn annual() -> Title { title_of("from 2001 as 1(1); volume Year") }
@@ -50,4 +52,51 @@ test "run every day, it claims a gap every 30 days until the third, whatever the
   }
 
   expect claimed == ["2002-01-01", "2002-01-31", "2002-03-02"]
+}
+
+// Lines that make sense alone, at the ends of the calendar and of the numbers as well as between.
+const odd_lines: List<Text> = [
+  "from 0000 as 0(0)\nvolume Year\nceased 0003",
+  "from Dec 9990 as 1(1)\nvolume Winter Spring*999",
+  "from Jan 9995 as 3(2)\nvolume Jan-Feb on 31\nvolume Dec on Fri",
+  "from Dec 9999 as 999999999(999999999)\nvolume Dec",
+  "from Mar 9992 as 2(5)",
+  "continuous",
+  "suspended since 9996",
+  "suspended Winter 9991/92",
+  "combined 3(2/3)",
+  "ceased 9999",
+]
+
+type OddLine = Int where 0 <= it < 10
+
+test "odd input is answered or refused, and never crashes a command" (
+  lines: [OddLine; 3],
+  has_long_lag: Bool,
+  near: NearLabel,
+  text: Text,
+) {
+  lag = if has_long_lag { 999_999_999 } else { 0 }
+  known = catalog.read(
+    "title J\nlag {lag} days\n{lines.map(at => copy odd_lines[at]).join("\n")}"
+  ) catch _ {
+    return
+  }
+
+  titles = known.titles()
+  today = Date { year: 9999, month: 12, day: 31 }
+  label = near.label()
+
+  for date in ["0000", "Winter 0000", "Winter 9999", "9999-12-31", "9995/96", text] {
+    _ = numbers_of(titles[0], date) catch BadArgument(_) {}
+    cited = "id,title,volume,issue,date\n1,J,{label.volume},{label.numbers_text()},{date}"
+    _ = audit.check_citations(cited, known, today) catch input.BadLine(_) {}
+  }
+
+  for held in ["{label}", "{label}-3", "1(0/999999999)", text] {
+    collection = collection_of(known, "title,issues\nJ,{held}", today) catch _ { continue }
+    _ = coverage_ranges(collection) catch input.BadLine(_) {}
+    _ = late_issues(collection) catch input.BadLine(_) {}
+    _ = late_issues(collection, GapQuery { joins_runs: true }) catch input.BadLine(_) {}
+  }
 }

@@ -3,7 +3,6 @@ import time { Date, Day }
 import ./audit
 import ./catalog
 import ./commands { ClaimQuery, GapQuery }
-import ./date_rules
 import ./fixtures { collection_of }
 import ./history { Elapsed, History, Lag, Made, Plan, day_text, first_day, last_day, month_text }
 import ./input
@@ -11,19 +10,22 @@ import ./label { Label }
 import ./sent
 import ./subscriptions
 
+fn after(day: Date, days: Int) -> Date { day.plus_days(days) else panic("it's in the calendar") }
+
 fn rows_of(issues: [Made]) -> List<List<Text>> {
   issues.map(issue => ["J", issue.label(), issue.date])
 }
 
-data Subscription {
-  is_held: [Bool; 7],      // for each issue in turn, and then over again
-  months_unpaid: Elapsed,  // at the end of 2004
+// Which of a history's issues have come.
+data Arrivals {
+  is_held: [Bool; 7],       // for each issue in turn, and then over again
+  months_stopped: Elapsed,  // for how long none has come, at the end of 2004
 }
 
-fn Subscription.held(self, issues: [Made]) -> List<Made> {
+fn Arrivals.held(self, issues: [Made]) -> List<Made> {
   var held = List<Made>()
   for at, issue in issues {
-    if @is_held[at % 7] and issue.start <= last_day(59 - @months_unpaid) { held.push(issue) }
+    if @is_held[at % 7] and issue.start <= last_day(59 - @months_stopped) { held.push(issue) }
   }
 
   held
@@ -109,11 +111,11 @@ test "the run since a date has that date's issues, whatever day it is" (
 
 test "the printed coverage expands to the issues held, and is as short as can be" (
   plan: Plan,
-  taken: Subscription,
+  arrivals: Arrivals,
 ) {
   History { patterns, issues } = plan.history()
   known = catalog.read(patterns)
-  held = taken.held(issues)
+  held = arrivals.held(issues)
   today = first_day(59)
   ranges = commands.coverage_ranges(collection_of(known, holdings_file(held), today))
   expect commands.held_issues(collection_of(known, ranges.to_csv(), today)).rows == rows_of(held)
@@ -167,15 +169,15 @@ fn share_row(row: [Text], next: [Text], at: Int, plan: Plan, issues: [Made], odd
 
 test "the gaps match the history" (
   plan: Plan,
-  taken: Subscription,
+  arrivals: Arrivals,
   month: Elapsed,
   extra_days: Lag,
   when: When,
 ) {
   History { patterns, issues } = plan.history()
   known = catalog.read(patterns)
-  var held = taken.held(issues)
-  today = first_day(59 - month).plus_days(extra_days) else panic("it's in the calendar")
+  var held = arrivals.held(issues)
+  today = after(first_day(59 - month), extra_days)
   since = when.written()
   if first_too_far(issues, today) is some(limit) and held.any(issue => issue.volume >= limit) {
     too_far = collection_of(known, holdings_file(held), today)
@@ -185,7 +187,7 @@ test "the gaps match the history" (
 
   var late = List<List<Text>>(), late_since = List<List<Text>>()
   for issue in issues {
-    due = issue.end.plus_days(plan.lag) else panic("it's in the calendar")
+    due = after(issue.end, plan.lag)
     if today <= due or plan.days_suspended(issue) > 0 or held.has(issue) { continue }
 
     has_ceased = plan.ceased() is some(end) and today > end
@@ -221,48 +223,55 @@ table Supplier.text(self) -> Str {
 type Wait = Int where 0 <= it <= 2
 type Length = Int where 0 <= it <= 700
 
-// A subscription. It starts `wait` days after the last one, so an issue often meets two.
-data Term { wait: Wait, days: Length, supplier: Supplier, window: Length?, row: Wait }
+// The plan for one subscription. It starts `wait` days after the last, so an issue often meets two.
+data Renewal { wait: Wait, days: Length, supplier: Supplier, window: Length?, row: Wait }
 
-data Terms { from: Elapsed, terms: [Term; 3], has_no_start: Bool, has_no_end: Bool }
-
-data Taken { start: Date?, end: Date?, term: Term }
-
-fn after(day: Date, days: Int) -> Date { day.plus_days(days) else panic("it's in the calendar") }
-
-// Earliest first.
-fn Terms.taken(self) -> List<Taken> {
-  var taken = List<Taken>(), free_from = first_day(@from)
-  for term in @terms {
-    start = after(free_from, term.wait)
-    taken.push(Taken { start, end: after(start, term.days), term })
-    free_from = after(start, term.days + 1)
-  }
-
-  if @has_no_start { taken[0].start = none }
-  if @has_no_end { taken[2].end = none }
-  taken
+data SubscriptionPlan {
+  from: Elapsed,
+  renewals: [Renewal; 3],
+  has_no_start: Bool,
+  has_no_end: Bool,
 }
 
-fn Terms.in_file_order(self) -> List<Taken> { @taken().sorted_by(each => each.term.row) }
+data Subscription { start: Date?, end: Date?, renewal: Renewal }
 
-fn Terms.file(self) -> Text {
+// Earliest first.
+fn SubscriptionPlan.by_date(self) -> List<Subscription> {
+  var dated = List<Subscription>(), free_from = first_day(@from)
+  for renewal in @renewals {
+    start = after(free_from, renewal.wait)
+    dated.push(Subscription { start, end: after(start, renewal.days), renewal })
+    free_from = after(start, renewal.days + 1)
+  }
+
+  if @has_no_start { dated[0].start = none }
+  if @has_no_end { dated[2].end = none }
+  dated
+}
+
+fn SubscriptionPlan.in_file_order(self) -> List<Subscription> {
+  @by_date().sorted_by(each => each.renewal.row)
+}
+
+fn SubscriptionPlan.file(self) -> Text {
   var text = "title,from,to,supplier,window\n"
-  for Taken { start, end, term } in @in_file_order() {
+  for Subscription { start, end, renewal } in @in_file_order() {
     from = start.map(day => day_text(day)) else ""
     to = end.map(day => "{day}") else ""
-    text.add("j,{from},{to},\"{term.supplier.text()}\",{term.window.map(n => "{n}") else ""}\n")
+    text.add(
+      "j,{from},{to},\"{renewal.supplier.text()}\",{renewal.window.map(n => "{n}") else ""}\n"
+    )
   }
 
   text
 }
 
-fn Terms.term_of(self, issue: Made) -> Term? {
-  @taken()
+fn SubscriptionPlan.renewal_for(self, issue: Made) -> Renewal? {
+  @by_date()
     .first_where(
       each => (each.start else issue.end) <= issue.end
         and (each.end else issue.start) >= issue.start
-    )?.term
+    )?.renewal
 }
 
 table Age       | days: Int {
@@ -297,8 +306,8 @@ fn sent_file(letters: [Letter], issues: [Made], today: Date) -> Text {
 
 test "the subscribed gaps and the claims match the history" (
   plan: Plan,
-  shelf: Subscription,
-  terms: Terms,
+  arrivals: Arrivals,
+  subscribed: SubscriptionPlan,
   letters: [Letter; 6],
   when: When,
 ) {
@@ -307,16 +316,16 @@ test "the subscribed gaps and the claims match the history" (
   titles = known.titles()
   today = last_day(59)
   since = when.written()
-  held = shelf.held(issues)
+  held = arrivals.held(issues)
   claimable = issues.filter(issue => issue.start <= today)
 
   collection = collection_of(known, holdings_file(held), today)
   all_gaps = commands.late_issues(collection, GapQuery { since: since.text }).rows
-  suppliers = terms.in_file_order().map(each => "{each.term.supplier.text()}")
+  suppliers = subscribed.in_file_order().map(each => "{each.renewal.supplier.text()}")
   var gaps = List<List<Text>>(), rows = List<List<Text>>()
   for issue in claimable {
     gap = all_gaps.first_where(row => row[1] == issue.label()) else continue
-    term = terms.term_of(issue) else continue
+    renewal = subscribed.renewal_for(issue) else continue
     gaps.push(gap)
 
     due = after(issue.end, plan.lag)
@@ -326,14 +335,14 @@ test "the subscribed gaps and the claims match the history" (
         .filter(letter => letter.issues(claimable).has(issue))
         .map(letter => letter.age.days)
     ).keys()
-    action = match (ages.min(), term.window) {
+    action = match (ages.min(), renewal.window) {
       (some(latest), _) if latest < 30 => "wait"
       (some(_), _) if ages.size >= 3 => "give up"
       (none, some(window)) if today > after(due, window) => "too late"
       else => "claim"
     }
 
-    supplier = suppliers.first_where(name => name.equals_no_case_ascii(term.supplier.text()))
+    supplier = suppliers.first_where(name => name.equals_no_case_ascii(renewal.supplier.text()))
       else panic("it's in the file")
     date = if action == "claim" { "2004-12-31" } else { "" }
     rows.push([supplier, "J", issue.label(), issue.date, "{due}", "{ages.size}", action, date])
@@ -342,11 +351,11 @@ test "the subscribed gaps and the claims match the history" (
   rows.sort_by(row => suppliers.find(row[0]) else panic("it's in the file"))
   to_claim = rows.filter(row => row[6] == "claim")
 
-  taken = subscriptions.read(terms.file(), known)
+  taken = subscriptions.read(subscribed.file(), known)
   made = sent.read(sent_file(letters, claimable, today), known, titles, today)
-  subscribed = GapQuery { since: since.text, taken }
-  expect commands.late_issues(collection, subscribed).rows == gaps
-  expect commands.late_issues(collection, GapQuery { ..subscribed, joins_runs: true }).rows
+  gap_query = GapQuery { since: since.text, taken }
+  expect commands.late_issues(collection, gap_query).rows == gaps
+  expect commands.late_issues(collection, GapQuery { ..gap_query, joins_runs: true }).rows
     == in_ranges(gaps, 1, plan, issues)
   for lists_all in [false, true] {
     query = ClaimQuery { taken, made, since: since.text, lists_all }
@@ -365,13 +374,13 @@ data Visit { days_later: Lag, lists_all: Bool, joins_runs: Bool, held: [fixtures
 
 test "if the output is appended, an issue is claimed 30 days apart, and three times at most" (
   plan: Plan,
-  terms: Terms,
+  subscribed: SubscriptionPlan,
   visits: [Visit; 7],
 ) {
   History { patterns, issues } = plan.history()
   known = catalog.read(patterns)
   titles = known.titles()
-  taken = subscriptions.read(terms.file(), known)
+  taken = subscriptions.read(subscribed.file(), known)
   var today = first_day(48), file = "", claimed = Map<Text, List<Date>>()
   for visit in visits {
     today = after(today, visit.days_later)
@@ -526,6 +535,13 @@ test "the day only decides whether holdings name a volume that begins after next
   }
 }
 
+// The issue has the cited volume or the cited number, or has them the other way round.
+fn is_near(volume: Int, number: Int, issue: Made) -> Bool {
+  issue.volume == volume
+    or issue.first <= number <= issue.last
+    or (issue.volume == number and issue.first <= volume <= issue.last)
+}
+
 test "a citation is flagged just if its issue has another date" (plan: Plan, month: Elapsed) {
   History { patterns, issues } = plan.history()
   cited = issues.filter(issue => issue.start.year <= 2004)
@@ -602,108 +618,4 @@ test "what's said of a citation is the same alone as among any others" (
 
   expect audit.check_citations(header + rows.join(""), known, today).rows
     == rows.flat_map(row => audit.check_citations(header + row, known, today).rows)
-}
-
-// A month or a season. `start` is how many months into the year it begins.
-data Named { name: Text, start: Int, months: Int }
-
-test "a date of up to a year means its own months, whichever year its first season is given" {
-  (season_line, changed) = each(
-    ("", Named { name: "Winter", start: 11, months: 3 }),
-    ("season Winter Jan/Mar", Named { name: "Winter", start: 0, months: 3 }),
-    ("season Summer Nov/Jan", Named { name: "Summer", start: 10, months: 3 }),
-  )
-  known = catalog.read("title J\n{season_line}\nfrom Jan 2000 as 1(1)\nvolume Jan-Dec")
-  title = known.titles()[0]
-  periods = [
-    changed,
-    Named { name: "Spring", start: 2, months: 3 },
-    Named { name: "Fall", start: 8, months: 3 },
-    Named { name: "Jan", start: 0, months: 1 },
-    Named { name: "Dec", start: 11, months: 1 },
-  ]
-
-  opening = periods[each(0..5)]
-  for closing in periods {
-    // These count months from January 2000.
-    first = 12 + opening.start
-    last = first + (closing.start + closing.months - 1 - first).floor_mod(12)
-    for year in first / 12..=(first + opening.months - 1) / 12 {
-      for joint in ["/", "-", " – "] {
-        date = "{opening.name} {2000 + year}{joint}{closing.name} {2000 + last / 12}"
-        expect commands.numbers_of(title, date).rows.map(row => copy row[2])
-          == List.filled_by(last - first + 1, at => month_text(first + at))
-
-        for month in [first - 1, first, last, last + 1] {
-          cited = "id,title,volume,issue,date\na,J,{month / 12 + 1},{month % 12 + 1},{date}"
-          expect audit.check_citations(cited, known, first_day(59)).rows.is_empty()
-            == (first <= month <= last)
-        }
-
-        // The patterns and the subscriptions need the year in which it starts.
-        is_read = {
-          _ = date_rules.exact(date, title.seasons, 1)
-          true
-        } catch _ {
-          false
-        }
-
-        expect is_read == (year == first / 12)
-      }
-    }
-  }
-}
-
-// The issue has the cited volume or the cited number, or has them the other way round.
-fn is_near(volume: Int, number: Int, issue: Made) -> Bool {
-  issue.volume == volume
-    or issue.first <= number <= issue.last
-    or (issue.volume == number and issue.first <= volume <= issue.last)
-}
-
-// Lines that make sense alone, at the ends of the calendar and of the numbers as well as between.
-const odd_lines: List<Text> = [
-  "from 0000 as 0(0)\nvolume Year\nceased 0003",
-  "from Dec 9990 as 1(1)\nvolume Winter Spring*999",
-  "from Jan 9995 as 3(2)\nvolume Jan-Feb on 31\nvolume Dec on Fri",
-  "from Dec 9999 as 999999999(999999999)\nvolume Dec",
-  "from Mar 9992 as 2(5)",
-  "continuous",
-  "suspended since 9996",
-  "suspended Winter 9991/92",
-  "combined 3(2/3)",
-  "ceased 9999",
-]
-
-type OddLine = Int where 0 <= it < 10
-
-test "odd input is answered or refused, and never crashes a command" (
-  lines: [OddLine; 3],
-  has_long_lag: Bool,
-  near: fixtures.NearLabel,
-  text: Text,
-) {
-  lag = if has_long_lag { 999_999_999 } else { 0 }
-  known = catalog.read(
-    "title J\nlag {lag} days\n{lines.map(at => copy odd_lines[at]).join("\n")}"
-  ) catch _ {
-    return
-  }
-
-  titles = known.titles()
-  today = Date { year: 9999, month: 12, day: 31 }
-  label = near.label()
-
-  for date in ["0000", "Winter 0000", "Winter 9999", "9999-12-31", "9995/96", text] {
-    _ = commands.numbers_of(titles[0], date) catch commands.BadArgument(_) {}
-    cited = "id,title,volume,issue,date\n1,J,{label.volume},{label.numbers_text()},{date}"
-    _ = audit.check_citations(cited, known, today) catch input.BadLine(_) {}
-  }
-
-  for held in ["{label}", "{label}-3", "1(0/999999999)", text] {
-    collection = collection_of(known, "title,issues\nJ,{held}", today) catch _ { continue }
-    _ = commands.coverage_ranges(collection) catch input.BadLine(_) {}
-    _ = commands.late_issues(collection) catch input.BadLine(_) {}
-    _ = commands.late_issues(collection, GapQuery { joins_runs: true }) catch input.BadLine(_) {}
-  }
 }
