@@ -116,25 +116,20 @@ fn read_pattern(edit title: Title, lines: [Line]) {
   opening = date_rules.exact(date, title.seasons, heading.number)
   if title.ceased is not none { fail heading.mistake("a pattern can't follow 'ceased'") }
 
-  var pattern = Pattern {
-    start: opening.first,
-    first_day: opening.first,  // until the calendar has been read
-    volume: first.volume,
-    number: first.first,
-    calendar: Calendar.new(),
-  }
-
+  applies_from = opening.first
+  var calendar = Calendar.new(), is_continuous = false
   for line in lines[1..] {
     match line.keyword {
-      "volume" => pattern.calendar.add_volume(line.rest.words().list(), title.seasons) catch e {
+      "volume" => calendar.add_volume(line.rest.words().list(), title.seasons) catch e {
         fail line.mistake(e.message())
       }
-      "continuous" if line.rest.is_empty() => pattern.is_continuous = true
+      "continuous" if line.rest.is_empty() => is_continuous = true
       "suspended" => title.suspensions.push(read_suspension(title, line))
       "combined" => title.combined.push(read_combined(line))
       "ceased" if title.ceased is none => {
         last_day = date_rules.exact(line.rest, title.seasons, line.number).last
-        if last_day < pattern.start { fail line.mistake("it ceased before this pattern began") }
+        if last_day < applies_from { fail line.mistake("it ceased before this pattern began") }
+
         title.ceased = last_day
       }
       else => fail line.mistake(
@@ -144,31 +139,37 @@ fn read_pattern(edit title: Title, lines: [Line]) {
   }
 
   if title.patterns.last() is some(earlier) {
-    if pattern.start <= earlier.start { fail heading.mistake("patterns go oldest first") }
-    if pattern.calendar.is_empty() {
-      pattern.calendar = earlier.calendar
-      pattern.is_continuous = pattern.is_continuous or earlier.is_continuous
+    if applies_from <= earlier.applies_from { fail heading.mistake("patterns go oldest first") }
+
+    if calendar.is_empty() {
+      calendar = earlier.calendar
+      is_continuous = is_continuous or earlier.is_continuous
     }
   }
 
-  pattern.first_day = first_issue(title, pattern, opening, first, heading).cover.span.first
-  title.patterns.push(pattern)
+  issue = first_issue(title, calendar, opening, first, heading)
+  title.patterns.push(Pattern {
+    applies_from,
+    first_issue_day: issue.cover.span.first,
+    volume: first.volume,
+    number: first.first,
+    calendar,
+    is_continuous,
+  })
 }
 
 // A date that misses its issue would shift every later number without any sign.
 fn first_issue(
   title: Title,
-  pattern: Pattern,
+  calendar: Calendar,
   opening: Span,
   first: Label,
   heading: Line,
 ) -> Planned {
-  if pattern.calendar.is_empty() { fail heading.mistake("this pattern needs a 'volume' line") }
+  if calendar.is_empty() { fail heading.mistake("this pattern needs a 'volume' line") }
 
   var planned = List<Planned>()
-  for year in opening.first.year - 1..=opening.last.year {
-    planned.append(pattern.calendar.plan(year))
-  }
+  for year in opening.first.year - 1..=opening.last.year { planned.append(calendar.plan(year)) }
 
   issue = planned.first_where(each => opening.contains(Span.of_day(each.cover.span.first)))
     else fail heading.mistake("no issue of this pattern starts at that date")
@@ -207,7 +208,7 @@ fn read_suspension(title: Title, line: Line) -> Span {
 
 // A suspension that was left open would hide every issue of a title that has come back.
 fn check_resumption(title: Title, pattern: Pattern, heading: Line) {
-  first_day = pattern.first_day
+  first_day = pattern.first_issue_day
   if title.suspensions.any(span => span.first < first_day and span.last == end_of_calendar) {
     fail heading.mistake(
       "this pattern starts in a suspension that has no end: write 'suspended DATE to DATE'"

@@ -148,7 +148,7 @@ fn Run.follow(edit self, title: Title, at: Size, horizon: Horizon) {
   spec var seen = 0  // how many planned issues the loops have come to, in force or not
 
   // The publishing year that holds the pattern's start may have begun in the year before.
-  for year in pattern.start.year - 1..last_year + 1 {
+  for year in pattern.applies_from.year - 1..last_year + 1 {
     invariant seen == schedule.planned_before(pattern, year).size
     invariant @has_followed(title, at, schedule.count_in_force(title, at, seen), previous)
 
@@ -163,7 +163,7 @@ fn Run.follow(edit self, title: Title, at: Size, horizon: Horizon) {
       spec seen += 1
 
       day = planned.cover.span.first
-      if day < pattern.start { continue }
+      if day < pattern.applies_from { continue }
       if title.ceased is some(end) and day > end { return }
 
       label = next_label(pattern, previous, planned)
@@ -199,12 +199,12 @@ fn Issue.is_replaced(self, title: Title, at: Size) -> Bool {
 
   day = @cover.span.first
   next = title.patterns.get(at + 1) else return false
-  next.start <= day
-    and title.patterns[at + 1..].any(later => later.start <= day and not @precedes(later))
+  next.applies_from <= day
+    and title.patterns[at + 1..].any(later => later.applies_from <= day and not @precedes(later))
 }
 
 fn Issue.precedes(self, pattern: Pattern) -> Bool {
-  @cover.span.last < pattern.first_day
+  @cover.span.last < pattern.first_issue_day
     and (@label.volume, @label.last) < (pattern.volume, pattern.number)
 }
 

@@ -1,13 +1,12 @@
-import ./calendar { Calendar }
 import ./date_rules
 import ./dates
+import ./fixtures { title_of }
 
 fn month(text: Str) -> Span { date_rules.exact(text, dates.usual_seasons, 1) }
 
-fn pattern(start: Str, volume: Int, number: Int, issues: Str) -> Pattern {
-  var calendar = Calendar.new()
-  calendar.add_volume(issues.words().list(), dates.usual_seasons)
-  Pattern { start: month(start).first, first_day: month(start).first, volume, number, calendar }
+// Each pattern is read alone, so that a test can put together ones that conflict.
+fn pattern(from: Str, volume: Int, number: Int, issues: Str) -> Pattern {
+  title_of("from {from} as {volume}({number}); volume {issues}").patterns[0]
 }
 
 fn listed(title: Title, horizon: Horizon = Horizon { year: 2021 }) -> Text {

@@ -46,9 +46,9 @@ pub spec fn was_publishing(title: Title, span: Span) -> Bool {
 // What a pattern's calendar plans in the publishing years before `year`.
 pub spec fn planned_before(pattern: Pattern, year: Int) -> [Planned] {
   require year <= 10_000
-  decreases year - pattern.start.year + 1
+  decreases year - pattern.applies_from.year + 1
 
-  if year < pattern.start.year { return [] }
+  if year < pattern.applies_from.year { return [] }
   planned_before(pattern, year - 1) + pattern.calendar.plan(year - 1)
 }
 
@@ -58,7 +58,7 @@ pub spec fn ever_planned(pattern: Pattern) -> [Planned] { planned_before(pattern
 pub spec fn is_in_force(title: Title, at: Int, issue: Planned) -> Bool {
   require 0 <= at < title.patterns.size
 
-  title.patterns[at].start <= issue.cover.span.first and not is_too_late(title, issue)
+  title.patterns[at].applies_from <= issue.cover.span.first and not is_too_late(title, issue)
 }
 
 pub spec fn is_too_late(title: Title, issue: Planned) -> Bool {
@@ -77,12 +77,12 @@ pub spec fn carried_on(title: Title, at: Int) -> [Scheduled] {
 
 // All of its days and all of its numbers come before the pattern's first issue.
 spec fn Scheduled.precedes(self, pattern: Pattern) -> Bool {
-  @cover.span.last.day_number() < pattern.first_day.day_number()
+  @cover.span.last.day_number() < pattern.first_issue_day.day_number()
     and (@volume < pattern.volume or (@volume == pattern.volume and @last < pattern.number))
 }
 
 spec fn Scheduled.starts_before(self, pattern: Pattern) -> Bool {
-  @cover.span.first.day_number() < pattern.start.day_number()
+  @cover.span.first.day_number() < pattern.applies_from.day_number()
 }
 
 // It comes before the first issue of each of these patterns that has started.

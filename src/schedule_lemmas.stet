@@ -3,7 +3,7 @@ part of schedule
 
 // A year's plan comes right after those of the years before it.
 pub proof fn year_is_next(pattern: Pattern, year: Int, end: Int) {
-  require pattern.start.year - 1 <= year < end <= 10_000
+  require pattern.applies_from.year - 1 <= year < end <= 10_000
   decreases end - year
   claim (planned_before(pattern, year) + pattern.calendar.plan(year)).is_prefix_of(
     planned_before(pattern, end)
@@ -14,13 +14,13 @@ pub proof fn year_is_next(pattern: Pattern, year: Int, end: Int) {
 
 proof fn plans_are_in_order(pattern: Pattern, year: Int) {
   require year <= 10_000
-  decreases year - pattern.start.year + 1
+  decreases year - pattern.applies_from.year + 1
   claim calendar.is_in_order(planned_before(pattern, year))
   claim every issue in planned_before(pattern, year) {
     pattern.calendar.ends_before_year(issue, year)
   }
 
-  if year >= pattern.start.year { plans_are_in_order(pattern, year - 1) }
+  if year >= pattern.applies_from.year { plans_are_in_order(pattern, year - 1) }
 }
 
 proof fn numbers_count_up(pattern: Pattern, issues: [Planned]) {

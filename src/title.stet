@@ -5,12 +5,12 @@ import ./cover { Span }
 import ./dates { Seasons }
 import ./label { Label }
 
-// A pattern applies from `start` until a later one replaces its issues.
+// A pattern applies until a later one replaces its issues.
 pub data Pattern {
-  start: Date,      // the first day of its `from` date
-  first_day: Date,  // of its first issue, which may be later
-  volume: Int,      // of that issue
-  number: Int,      // likewise
+  applies_from: Date,     // the first day of its `from` date
+  first_issue_day: Date,  // when its first issue starts, which may be later
+  volume: Int,            // of that issue
+  number: Int,            // likewise
   calendar: Calendar,
   is_continuous: Bool = false,  // Issue numbers don't go back to 1 with each volume.
 }
