@@ -1,91 +1,205 @@
 # gapfinder
 
-Predicts a journal's volumes, issues and cover dates from its publishing pattern, then finds missing
-issues and citations whose numbers and dates disagree. It also says what to claim from each supplier.
+gapfinder is a command for staff who keep track of journals. You tell it how each title is published
+and which issues you hold. It predicts the volumes, issues and cover dates, and lists the issues that
+are missing. It also finds citations whose numbers and dates disagree, and says what to claim from
+each supplier.
 
-Build it with `stet build -o gapfinder`, and try it on the files in examples/:
+Build it with `stet build -o gapfinder`. The examples below then run as shown from the project's top
+folder. Some pass `--today` so that their answers don't change, and you can leave that out in real use.
 
-    ./gapfinder run examples/patterns.txt --title "Coastal Studies" --since 2020 --until 2021
-    ./gapfinder date examples/patterns.txt "Coastal Studies" 12 11
-    ./gapfinder number examples/patterns.txt "Coastal Studies" "August 2019"
-    ./gapfinder coverage examples/patterns.txt examples/holdings.csv
-    ./gapfinder expand examples/patterns.txt examples/holdings.csv
-    ./gapfinder citations examples/patterns.txt examples/citations.csv
-    ./gapfinder gaps examples/patterns.txt examples/holdings.csv --today 2022-08-15
+## Finding the gaps
 
-The last one prints:
+You need two files. The first gives each title's publishing [patterns](#patterns):
 
-    title                 issue      date              due         status
-    Coastal Studies       13(4)      Jan 2020          2020-03-01  missing
-    Coastal Studies       14(10/11)  Jul/Aug 2021      2021-09-30  missing
-    Coastal Studies       15(3)      Apr 2022          2022-05-30  overdue
-    Alpine Botany Review  4(4)       Winter 1947/1948  1948-02-29  missing
+```console
+$ cat examples/patterns.txt
+# Volumes start in October. It was monthly with a combined summer issue, and is now quarterly.
+title Coastal Studies
+  lag 30 days
+  from Oct 2018 as 12(1)
+    volume Oct-Jun Jul+Aug Sep
+    suspended Apr 2020 to Jun 2020
+  from Oct 2021 as 15(1)
+    volume Oct Jan Apr Jul
 
-A late issue is *missing* if a later one is held or the title has ceased, and otherwise *overdue*.
-Leave out the years that you never took with `--subscriptions FILE`, or the early ones with `--since`.
-Every command takes `--csv` and `--help`. The exit code is 1 if there are gaps, issues to claim or bad
-citations or a conversion finds nothing, 2 for input that can't be used, and 3 if the output couldn't
-be written (or 141 for a closed pipe).
+# Its numbering stood still during the war, and then took up where it had left off.
+title Alpine Botany Review
+  from Spring 1938 as 1(1)
+    volume Spring Summer Fall Winter
+    suspended Spring 1940 to Winter 1945/46
+  from Spring 1946 as 3(1)
+    ceased Winter 1947/48
+```
+
+So Coastal Studies began volume 12 in October 2018. It had an issue each month from October to June,
+one combined issue for July and August, and one for September. Each is due 30 days after its cover
+date ends.
+
+The second file lists your [holdings](#the-csv-files). There, `12` is a whole volume, `13(1-3)` is the
+first three issues of volume 13, and `14(3/4)` is one combined issue:
+
+```console
+$ cat examples/holdings.csv
+title,issues
+Coastal Studies,"12, 13(1-3), 13(5-6)"
+Coastal Studies,13(10/11)-14(2)
+Coastal Studies,14(3/4)
+Coastal Studies,14(5-9)
+Coastal Studies,14(12)-15(2)
+Alpine Botany Review,1-3
+Alpine Botany Review,4(1-3)
+```
+
+`gaps` compares the two, and lists each issue that was due before today and isn't held:
+
+```console
+$ ./gapfinder gaps examples/patterns.txt examples/holdings.csv --today 2022-08-15
+title                 issue      date              due         status
+Coastal Studies       13(4)      Jan 2020          2020-03-01  missing
+Coastal Studies       14(10/11)  Jul/Aug 2021      2021-09-30  missing
+Coastal Studies       15(3)      Apr 2022          2022-05-30  overdue
+Alpine Botany Review  4(4)       Winter 1947/1948  1948-02-29  missing
+```
+
+A late issue is *missing* if a later one is held or the title has ceased, and otherwise it's *overdue*.
+To leave out the early years, pass `--since 2021`, and to see one title, pass `--title NAME`.
+
+## Checking citations
+
+Put the citations in a CSV file, and `citations` checks them against the same patterns:
+
+```console
+$ cat examples/citations.csv
+id,title,volume,issue,date
+c1,Coastal Studies,12,11,August 2019
+c2,Coastal Studies,13,2,Nov 2020
+c3,Coastal Studies,2,15,Jan 2022
+c4,Coastal Studies,13,8,May 2020
+c5,Alpine Botany Review,9,1,Spring 1946
+```
+
+```console
+$ ./gapfinder citations examples/patterns.txt examples/citations.csv --today 2022-08-15
+id  title                 cited  cited date   problem                    likely  likely date  change
+c2  Coastal Studies       13(2)  Nov 2020     numbers and date disagree  13(2)   Nov 2019     date
+c2  Coastal Studies       13(2)  Nov 2020     numbers and date disagree  14(2)   Nov 2020     volume
+c3  Coastal Studies       2(15)  Jan 2022     no such issue              15(2)   Jan 2022     volume and issue swapped
+c4  Coastal Studies       13(8)  May 2020     title was suspended
+c5  Alpine Botany Review  9(1)   Spring 1946  no such issue              3(1)    Spring 1946  volume
+```
+
+The first citation fits, so it isn't listed. Each of the others gets a row for each of up to three
+corrections, likeliest first, or a single row if there's none to offer.
+
+## Converting numbers and dates
+
+`date` finds the cover date of a volume or an issue, and `number` goes the other way. `run` lists all
+the expected issues.
+
+```console
+$ ./gapfinder date examples/patterns.txt "Coastal Studies" 12 11
+title            issue      date
+Coastal Studies  12(10/11)  Jul/Aug 2019
+$ ./gapfinder number examples/patterns.txt "Coastal Studies" "August 2019"
+title            issue      date
+Coastal Studies  12(10/11)  Jul/Aug 2019
+$ ./gapfinder run examples/patterns.txt --title "Coastal Studies" --since 2020-03 --until 2020-10
+title            issue      date
+Coastal Studies  13(6)      Mar 2020
+Coastal Studies  13(10/11)  Jul/Aug 2020
+Coastal Studies  13(12)     Sep 2020
+Coastal Studies  14(1)      Oct 2020
+```
+
+## Printing your coverage
+
+`coverage` writes what you hold as compact ranges, and `expand` lists it an issue at a time:
+
+```console
+$ ./gapfinder coverage examples/patterns.txt examples/holdings.csv
+title                 issues        items  dates
+Coastal Studies       12(1)-13(3)   14     Oct 2018 to Dec 2019
+Coastal Studies       13(5)-14(2)   6      Feb 2020 to Nov 2020
+Coastal Studies       14(3/4)       1      Dec 2020 to Jan 2021
+Coastal Studies       14(5-9)       5      Feb 2021 to Jun 2021
+Coastal Studies       14(12)-15(2)  3      Sep 2021 to Jan 2022
+Alpine Botany Review  1(1)-4(3)     15     Spring 1938 to Fall 1947
+$ ./gapfinder expand examples/patterns.txt examples/holdings.csv | tail -n 2
+Alpine Botany Review  4(2)       Summer 1947
+Alpine Botany Review  4(3)       Fall 1947
+```
 
 ## A run of gaps on one row
 
-A year later, if nothing more has come, `--ranges` keeps the list short:
+If nothing more has come a year after the first report, `--ranges` keeps the list short:
 
-    ./gapfinder gaps examples/patterns.txt examples/holdings.csv --ranges --today 2023-08-15
+```console
+$ ./gapfinder gaps examples/patterns.txt examples/holdings.csv --ranges --today 2023-08-15
+title                 issue        date                  due         status
+Coastal Studies       13(4)        Jan 2020              2020-03-01  missing
+Coastal Studies       14(10/11)    Jul/Aug 2021          2021-09-30  missing
+Coastal Studies       15(3)-16(3)  Apr 2022 to Apr 2023  2022-05-30  overdue
+Alpine Botany Review  4(4)         Winter 1947/1948      1948-02-29  missing
+```
 
-    title                 issue        date                  due         status
-    Coastal Studies       13(4)        Jan 2020              2020-03-01  missing
-    Coastal Studies       14(10/11)    Jul/Aug 2021          2021-09-30  missing
-    Coastal Studies       15(3)-16(3)  Apr 2022 to Apr 2023  2022-05-30  overdue
-    Alpine Botany Review  4(4)         Winter 1947/1948      1948-02-29  missing
+The numbers and dates are written as `coverage` writes them, and `due` is that of the row's first gap.
 
-`claims` takes it too, and its CSV can still be appended to the sent file. The numbers and dates
-are written as `coverage` writes them, and `due` is that of the row's first gap.
+Gaps share a row only if all of their other cells are the same. A held issue ends a run, even if it
+wasn't predicted. So does any expected issue that isn't listed, such as one that you didn't subscribe
+to. So does any suspension between two gaps, even if it skips no number. The end of a volume doesn't
+end a run, and nor does a change of pattern or a renewal. A change of supplier ends one only in `claims`.
 
-Gaps share a row only if all of their other cells are the same. An issue that's held ends a run, and
-so does any other expected issue that isn't listed, such as one that you didn't subscribe to. So does
-any suspension between two gaps, even if it skips no number, though `coverage` writes its ranges across
-one. The end of a volume doesn't end a run, and nor does a renewal with the same supplier.
+## Claiming from suppliers each day
 
-## The daily routine
+To claim issues, you need a third file, which says who supplied each title and when. Its `window` is
+the number of days after an issue is due in which it may first be claimed.
+
+```console
+$ cat examples/subscriptions.csv
+title,from,to,supplier,window
+Coastal Studies,2019,2020,Harbour Agency,180
+Coastal Studies,2021,,Tidewater Press,365
+```
 
 Start once with an empty file for the claims that you send:
 
-    touch sent.csv
+```console
+$ touch sent.csv
+```
 
-Then each day, bring the holdings up to date and see what to claim. Leave out `--today` in real use.
+Then each day, bring the holdings up to date and see what to claim:
 
-    ./gapfinder claims examples/patterns.txt examples/holdings.csv examples/subscriptions.csv \
-      --sent sent.csv --today 2022-08-15
-
-    supplier         title            issues     date          due         claims  action  sent
-    Tidewater Press  Coastal Studies  14(10/11)  Jul/Aug 2021  2021-09-30  0       claim   2022-08-15
-    Tidewater Press  Coastal Studies  15(3)      Apr 2022      2022-05-30  0       claim   2022-08-15
+```console
+$ ./gapfinder claims examples/patterns.txt examples/holdings.csv examples/subscriptions.csv \
+    --sent sent.csv --today 2022-08-15
+supplier         title            issues     date          due         claims  action  sent
+Tidewater Press  Coastal Studies  14(10/11)  Jul/Aug 2021  2021-09-30  0       claim   2022-08-15
+Tidewater Press  Coastal Studies  15(3)      Apr 2022      2022-05-30  0       claim   2022-08-15
+```
 
 Send those claims, and record them by appending the same report as CSV:
 
-    ./gapfinder claims examples/patterns.txt examples/holdings.csv examples/subscriptions.csv \
-      --sent sent.csv --today 2022-08-15 --csv >> sent.csv
+```console
+$ ./gapfinder claims examples/patterns.txt examples/holdings.csv examples/subscriptions.csv \
+    --sent sent.csv --today 2022-08-15 --csv >> sent.csv
+```
 
 Don't append the output of a run with an earlier `--today` than a claim that's already in the file.
 A claim that's dated after today holds nothing back, so the same issue could be claimed too often.
 
 The next day it says `Nothing to claim.`, and `--all` shows why:
 
-    ./gapfinder claims examples/patterns.txt examples/holdings.csv examples/subscriptions.csv \
-      --sent sent.csv --today 2022-08-16 --all
+```console
+$ ./gapfinder claims examples/patterns.txt examples/holdings.csv examples/subscriptions.csv \
+    --sent sent.csv --today 2022-08-16 --all
+supplier         title            issues     date          due         claims  action    sent
+Harbour Agency   Coastal Studies  13(4)      Jan 2020      2020-03-01  0       too late
+Tidewater Press  Coastal Studies  14(10/11)  Jul/Aug 2021  2021-09-30  1       wait
+Tidewater Press  Coastal Studies  15(3)      Apr 2022      2022-05-30  1       wait
+```
 
-    supplier         title            issues     date          due         claims  action    sent
-    Harbour Agency   Coastal Studies  13(4)      Jan 2020      2020-03-01  0       too late
-    Tidewater Press  Coastal Studies  14(10/11)  Jul/Aug 2021  2021-09-30  1       wait
-    Tidewater Press  Coastal Studies  15(3)      Apr 2022      2022-05-30  1       wait
-
-Those are the gaps that belong to a subscription, which this lists too:
-
-    ./gapfinder gaps examples/patterns.txt examples/holdings.csv \
-      --subscriptions examples/subscriptions.csv --today 2022-08-16
-
-`claims` counts the claims already made, and each gap gets the first action that applies:
+The `claims` column counts the claims already made, and each gap gets the first action that applies:
 
 | Action | When |
 |-|-|
@@ -95,19 +209,37 @@ Those are the gaps that belong to a subscription, which this lists too:
 | `claim` | Otherwise. Only these rows have a `sent` date, and only they make the exit code 1. |
 
 Rows go by supplier, in the order that the subscriptions first name them, and then in the order of
-`gaps`. The command also takes `--title` and `--since`.
+`gaps`. The command also takes `--title`, `--since` and `--ranges`. With `--ranges`, its CSV can still
+be appended to the sent file.
+
+`claims` looks only at the gaps that belong to a subscription, and `gaps` can keep to those too:
+
+```console
+$ ./gapfinder gaps examples/patterns.txt examples/holdings.csv \
+    --subscriptions examples/subscriptions.csv --today 2022-08-16
+title            issue      date          due         status
+Coastal Studies  13(4)      Jan 2020      2020-03-01  missing
+Coastal Studies  14(10/11)  Jul/Aug 2021  2021-09-30  missing
+Coastal Studies  15(3)      Apr 2022      2022-05-30  overdue
+$ echo $?
+1
+```
+
+## Options and exit codes
+
+Every command takes `--csv`, `--today` and `--help`.
+
+| Exit code | Meaning |
+|-|-|
+| 0 | Nothing needs attention. |
+| 1 | There are gaps, issues to claim or bad citations, or a conversion found nothing. |
+| 2 | The input can't be used. |
+| 3 | The output couldn't be written. For a closed pipe, the code is 141. |
 
 ## Patterns
 
-    title Coastal Studies
-      lag 30 days
-      from Oct 2018 as 12(1)
-        volume Oct-Jun Jul+Aug Sep
-        suspended Apr 2020 to Jun 2020
-      from Oct 2021 as 15(1)
-        volume Oct Jan Apr Jul
-
-Indentation is optional, and a line that starts with `#` is a comment.
+The patterns file is made of these lines. Indentation is optional, and a line that starts with `#` is
+a comment.
 
 | Line | Meaning |
 |-|-|
@@ -121,6 +253,8 @@ Indentation is optional, and a line that starts with `#` is a comment.
 | `suspended DATE to DATE` | Nothing is expected in this time. You can also write `suspended DATE` or, until the title comes back, `suspended since DATE`. |
 | `ceased DATE` | No issue starts after this date. |
 
+A `volume` line lists its issues in these words:
+
 | Issues | Meaning |
 |-|-|
 | `Mar`, `Spring`, `Year` | One issue. |
@@ -128,8 +262,6 @@ Indentation is optional, and a line that starts with `#` is a comment.
 | `Jul/Aug` | One issue with one number. |
 | `Jul+Aug`, `Summer*3` | One combined issue, with two numbers or with three. |
 | `Jan-Jun on Thursday`, `Jan-Dec on 1 15` | At the end of a line, `on` gives each plain month an issue on each of those days. |
-
-A pattern repeats each year, so it can't describe a fortnightly, or a volume longer than a year.
 
 At a change of pattern, the old one keeps each issue that starts within the `from` date, if all of its
 days and numbers come before the new first issue's. So `from Fall 2021`, for an October issue, keeps
@@ -139,14 +271,16 @@ Dates may be written as `2020`, `2020-07`, `2020-07-15`, `Jul 2020`, `15 July 20
 `2020 Jul-Aug` or `Winter 2020/21`. One like `2010-11`, whose last two digits are both a month and the
 next year, is refused here, so write `Nov 2010` or `2010/11`. On the command line it's the month.
 
-## Holdings, subscriptions, sent claims and citations
+## The CSV files
 
-All are CSV files with a header, and other columns are ignored.
+Each has a header that names its columns, and any other columns are ignored.
 
 - **Holdings** need `title` and `issues`. A title may have many rows, and a cell may list several of
   `12(3)`, `12(7/8)`, `12(1-6)`, `12(1)-14(6)`, `12` and `12-14`. A range or a whole volume stands
   for the expected issues in it. What `coverage --csv` prints is itself a holdings file. An entry is
-  refused if it names a volume that begins after next year, or a higher one, as `12-140` would.
+  refused if it names a volume that begins after next year, or a higher one, as `12-140` would. A range
+  is refused if an end isn't expected, unless it has the same issue at both ends. That's taken as a
+  lone issue, which needn't be expected, so `1(13-13)` means `1(13)`.
 - **Subscriptions** need `title`, `from`, `to`, `supplier` and `window`. One runs from the first day of
   `from` to the last of `to`, which are cover dates as in the patterns, and `window` is a number of
   days. In those three a blank sets no limit, and the supplier may be blank too. A title may have many
@@ -162,10 +296,25 @@ All are CSV files with a header, and other columns are ignored.
   counts for nothing if there's none. It's still refused if it runs backwards, or names a volume that
   begins after next year.
 - **Citations** need `id`, `title`, `volume`, `issue` and `date`, and `issue` may be blank. One fits
-  if an expected issue has its numbers and shares a day with its date. Each of the others gets up to
-  three corrections, likeliest first. A date with two readings, such as `Winter 2021` or `2010-11`,
-  may fit by either, so a wrong citation can pass when it has one. A row with too many or too few
-  cells is reported as an `unreadable row`, with the line that it starts on for its id, as in `line 3`.
+  if an expected issue has its numbers and shares a day with its date. A date with two readings, such
+  as `Winter 2021` or `2010-11`, may fit by either, so a wrong citation can pass when it has one. A row
+  with too many or too few cells is reported as an `unreadable row`, with the line that it starts on
+  for its id, as in `line 3`.
+
+## Limits
+
+- A pattern repeats each year, so it can't describe a fortnightly, or a volume longer than a year.
+- `2018/19` is two whole calendar years. For a July-to-June title, write `Jul 2018/Jun 2019`.
+- An old pattern runs up to the next `from` date. If a monthly ends with volume 2 in December 2021, and
+  a quarterly follows in March, write `from 2022 as 3(1)`. With `from Mar 2022`, the monthly would go
+  on through February.
+- An issue that's partly suspended is still expected, but is never reported as missing or overdue.
+- The holdings refuse supplements, and open ranges such as `1-`.
+- `coverage` writes its ranges across a suspension. If you save them as your holdings, and later
+  shorten the suspension, they take in issues that never came.
+- If an option is given twice, only the last counts, so keep all your claims in one sent file.
+- A row in the sent file is refused if a later pattern makes its volume begin after next year, even if
+  `claims` wrote that row.
 
 ## What's proved
 
@@ -190,7 +339,8 @@ have it may be refused.
 **Holdings and coverage.**
 
 - A range stands for just the expected issues between its written ends. It's refused if an end isn't
-  expected.
+  expected. The exception is a range with the same issue at both ends, such as `1(13-13)`, which is
+  taken as that lone issue.
 - A combined issue satisfies each number that it covers. Listing an expected one several times, or
   by its separate numbers, gives one item. No listed issue is lost, and none is made up.
 - Nothing that's held is of a volume that begins after next year, or of a higher one. This sets no
@@ -239,6 +389,8 @@ have it may be refused.
 
 ## What's only tested
 
+Tests check these, and no proof does:
+
 - Reading the patterns, dates and CSV, and any range that isn't written as coverage prints it.
 - That what's said of a citation doesn't depend on the other rows, and that a row with the wrong number
   of cells is reported.
@@ -258,6 +410,8 @@ weeklies, days of the month, seasons, annuals, several volumes a year, changes o
 combined issues, suspensions and titles that have ceased, and their gaps are checked with and without
 `--since`. So are holdings that weren't predicted, subscriptions, claims, `--ranges`, and citations of
 whole volumes.
+
+## Speed and memory
 
 With 5,000 titles of 70 years each, `coverage` and `gaps` take about a second, and so do 200,000
 citations. With a subscription for each year and 100,000 claims sent, `claims` takes three. A report
